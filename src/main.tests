@@ -1,0 +1,40 @@
+// These tests run the real main on a simulated machine.
+import server/scenarios { CommandResult, run_command, start_command, write_file }
+
+const one_task = "task a period 10: run 2\n"
+
+fn with_tool(scene: fn()) {
+  scenarios.run(main, autostart: false, files: [("one", one_task)], scene)
+}
+
+fn refusal(message: Str) -> CommandResult {
+  CommandResult { exit_code: 2, stderr: "midway: {message}\n" }
+}
+
+test "reads a file or standard input" with scenarios {
+  with_tool(() => {
+    from_file = run_command("one")
+    expect from_file.exit_code == 0 and not from_file.stdout.is_empty()
+    expect run_command("", input: one_task) == from_file
+    expect run_command("-", input: one_task) == from_file
+  })
+}
+
+test "says what's wrong with the input" with scenarios {
+  with_tool(() => {
+    write_file("binary", [u8(0xff)])
+    expect run_command("binary") == refusal("the input isn't UTF-8")
+    expect run_command("missing") == refusal("\"missing\": no such file or folder")
+    expect run_command("", input: "") == refusal("the input has no tasks")
+    expect run_command("", input: "\ntask a period 5: run 2..1")
+      == refusal("line 2: a range has to start with its shorter end")
+  })
+}
+
+test "a reader that goes away ends the tool with 141" with scenarios {
+  with_tool(() => {
+    process = start_command("one")
+    process.close_output()
+    expect process.wait_for_exit(1m) == 141
+  })
+}

@@ -1,0 +1,146 @@
+// Reads a task file, which has lines such as these:
+//
+//   sleep_cost 2
+//   spin_limit 10
+//   task arm period 100 deadline 80: run 5, wait 2..9 camera, run 7
+import ./task_set { PositiveTicks, RunSpan, Span, Task, TaskSet, Ticks, Wait, max_ticks }
+
+pub table Problem  | message: Str {
+  unknown_line     | "expected `task`, `sleep_cost` or `spin_limit`"
+  bad_setting      | "expected one number after the setting's name"
+  repeated_setting | "this setting was already given"
+  bad_heading      | "expected `task NAME period TICKS [deadline TICKS]: SEGMENTS`"
+  bad_name         | "a name can't have control characters"
+  repeated_name    | "an earlier task has this name"
+  bad_number       | "expected a whole number of ticks, at most 1000000000000"
+  zero_time        | "a period, a deadline or a run has to be at least 1 tick"
+  backward_range   | "a range has to start with its shorter end"
+  expected_run     | "expected `run TICKS`, first and after each wait"
+  expected_wait    | "expected `wait TICKS [DEVICE]` between two runs"
+  job_too_long     | "a job and its sleep costs can take at most 1000000000000 ticks in all"
+}
+
+pub data InvalidLine { number: Int, problem: Problem }
+pub data NoTasks {}
+
+// What has been read so far.
+type Draft {
+  tasks: List<Task> = [],
+  line_of_task: Map<Text, Int> = Map(),
+  sleep_cost: Ticks? = none,
+  spin_limit: Ticks? = none,
+}
+
+pub fn parse(text: Str) -> TaskSet {
+  var draft = Draft {}
+  for index, line in text.trim_prefix("\u{feff}").lines() {
+    number = index + 1
+    draft.add_line(number, line.cut('#').0) catch problem { fail InvalidLine { number, problem } }
+  }
+
+  if draft.tasks.is_empty() { fail NoTasks {} }
+
+  // This waits until the end, since the sleep cost may come after the tasks.
+  sleep_cost = draft.sleep_cost else 0
+  for task in draft.tasks {
+    if longest_job(task, sleep_cost) > max_ticks {
+      fail InvalidLine { number: draft.line_of_task[task.name], problem: :job_too_long }
+    }
+  }
+
+  TaskSet { tasks: draft.tasks, sleep_cost, spin_limit: draft.spin_limit else max_ticks }
+}
+
+fn Draft.add_line(edit self, number: Int, line: Str) {
+  words = line.words().list()
+  match words {
+    [] => {}
+    ["sleep_cost", ..] => set_once(edit @sleep_cost, words[1..])
+    ["spin_limit", ..] => set_once(edit @spin_limit, words[1..])
+    ["task", ..] => {
+      task = parse_task(line)
+      if @line_of_task.has(task.name) { fail Problem.repeated_name }
+      @line_of_task[task.name] = number
+      @tasks.push(task)
+    }
+    else => fail Problem.unknown_line
+  }
+}
+
+fn set_once(edit setting: Ticks?, values: [Str]) {
+  [value] = values else fail Problem.bad_setting
+  if setting is not none { fail Problem.repeated_setting }
+  setting = parse_ticks(value)
+}
+
+fn parse_task(line: Str) -> Task {
+  (heading, some(segments)) = line.cut(':') else fail Problem.bad_heading
+  (name, period, deadline) = match heading.words().list() {
+    ["task", word, "period", every] => (word, every, every)
+    ["task", word, "period", every, "deadline", due] => (word, every, due)
+    else => fail Problem.bad_heading
+  }
+
+  var runs = List<RunSpan>(), waits = List<Wait>()
+  for segment in segments.split(',') {
+    words = segment.words().list()
+    if runs.size == waits.size {
+      runs.push(parse_run(words))
+    } else {
+      waits.push(parse_wait(words))
+    }
+  }
+
+  if runs.size == waits.size { fail Problem.expected_run }
+  Task {
+    name: parse_name(name),
+    period: parse_positive(period),
+    deadline: parse_positive(deadline),
+    runs,
+    waits,
+  }
+}
+
+fn parse_run(words: [Str]) -> RunSpan {
+  ["run", length] = words else fail Problem.expected_run
+  RunSpan.of(parse_span(length)) else fail Problem.zero_time
+}
+
+fn parse_wait(words: [Str]) -> Wait {
+  match words {
+    ["wait", length] => Wait { length: parse_span(length) }
+    ["wait", length, device] => Wait { length: parse_span(length), device: parse_name(device) }
+    else => fail Problem.expected_wait
+  }
+}
+
+// Names are printed, so they mustn't be able to steer the terminal.
+fn parse_name(word: Str) -> Text {
+  if word.chars.any(char => char.is_unsafe_to_print()) { fail Problem.bad_name }
+  word
+}
+
+// Reads "5" or "2..9".
+fn parse_span(word: Str) -> Span {
+  (first, second) = word.cut_text("..")
+  shortest = parse_ticks(first)
+  longest = parse_ticks(second else first)
+  if shortest > longest { fail Problem.backward_range }
+  Span { shortest, longest }
+}
+
+fn parse_positive(word: Str) -> PositiveTicks {
+  PositiveTicks.of(parse_ticks(word)) else fail Problem.zero_time
+}
+
+fn parse_ticks(word: Str) -> Ticks {
+  number = word.parse_digits(10) else fail Problem.bad_number
+  Ticks.of(number) else fail Problem.bad_number
+}
+
+fn longest_job(task: Task, sleep_cost: Ticks) -> i128 {
+  var total = i128(sleep_cost) * task.waits.size
+  for run in task.runs { total += run.longest }
+  for wait in task.waits { total += wait.length.longest }
+  total
+}

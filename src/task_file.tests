@@ -1,0 +1,95 @@
+const every_part = """
+  # A comment, and then a blank line.
+
+  task arm period 100 deadline 80: run 5, wait 2..9 camera, run 1..7  # another comment
+  task log period 500:run 3,wait 0,run 4
+  sleep_cost 2
+  spin_limit 10
+  """
+
+fn span(shortest: Ticks, longest: Ticks) -> Span { Span { shortest, longest } }
+
+test "reads every part of the format" {
+  arm = Task {
+    name: "arm",
+    period: 100,
+    deadline: 80,
+    runs: [span(5, 5), span(1, 7)],
+    waits: [Wait { length: span(2, 9), device: "camera" }],
+  }
+
+  log = Task {
+    name: "log",
+    period: 500,
+    deadline: 500,
+    runs: [span(3, 3), span(4, 4)],
+    waits: [Wait { length: span(0, 0) }],
+  }
+
+  expect parse(every_part) == TaskSet { tasks: [arm, log], sleep_cost: 2, spin_limit: 10 }
+}
+
+test "sleeping is free and any wait may spin, unless the file says otherwise" {
+  set = parse("task a period 5: run 1")
+  expect set.sleep_cost == 0 and set.spin_limit == max_ticks
+}
+
+test "reads a file that was saved on Windows" {
+  expect parse("\u{feff}" + every_part.replace("\n", "\r\n")) == parse(every_part)
+}
+
+// Returns what's wrong with a line that follows two good ones.
+fn problem_with(line: Str) -> Problem? {
+  _ = parse("task first period 9: run 1\nspin_limit 3\n{line}") catch error {
+    InvalidLine(invalid) = error else panic("the first line is a task")
+    expect invalid.number == 3
+    return invalid.problem
+  }
+
+  none
+}
+
+test problem_with {
+  "job a period 5: run 1"                            => :unknown_line
+  "sleep_cost"                                       => :bad_setting
+  "sleep_cost 1 2"                                   => :bad_setting
+  "spin_limit 3"                                     => :repeated_setting
+  "task a period 5 run 1"                            => :bad_heading
+  "task a deadline 5: run 1"                         => :bad_heading
+  "task a\u{1b}[2J period 5: run 1"                  => :bad_name
+  "task a period 5: run 1, wait 1 \u{7}, run 1"      => :bad_name
+  "task first period 5: run 1"                       => :repeated_name
+  "task a period -5: run 1"                          => :bad_number
+  "task a period 5: run 1.5"                         => :bad_number
+  "task a period 5: run 1.."                         => :bad_number
+  "task a period 1000000000001: run 1"               => :bad_number
+  "task a period 99999999999999999999999: run 1"     => :bad_number
+  "task a period 0: run 1"                           => :zero_time
+  "task a period 5 deadline 0: run 1"                => :zero_time
+  "task a period 5: run 0..2"                        => :zero_time
+  "task a period 5: run 3..2"                        => :backward_range
+  "task a period 5:"                                 => :expected_run
+  "task a period 5: wait 1, run 1"                   => :expected_run
+  "task a period 5: run 1, wait 1"                   => :expected_run
+  "task a period 5: run 1, run 1"                    => :expected_wait
+  "task a period 5: run 999999999998, wait 1, run 1" => none
+  "task a period 5: run 999999999998, wait 1..2, run 1" => :job_too_long
+  "task a period 1000000000000: run 1000000000000"   => none
+}
+
+test "a sleep cost that comes later counts toward a job's length" {
+  expect parse("task a period 5: run 1, wait 1, run 1\nsleep_cost 999999999998") fails InvalidLine {
+    number: 1,
+    problem: :job_too_long,
+  }
+}
+
+expect parse("# nothing\nsleep_cost 1") fails NoTasks {}
+
+test "a damaged file is read or refused, and never panics" (position: u16, new_byte: u8?) {
+  var input = copy every_part.bytes
+  index = Int(position) % input.size
+  if new_byte is some(byte) { input[index] = byte } else { input.truncate(index) }
+  set = parse(input.utf8_lossy()) catch _ { return }
+  expect 1 <= set.tasks.size <= 2
+}

@@ -1,0 +1,30 @@
+// The tasks that share the processor. Time is counted in ticks, of whatever size the user likes.
+
+// This is 16 minutes in nanoseconds. It leaves room in an Int for a timeline of millions of jobs.
+pub const max_ticks = 1_000_000_000_000
+
+pub type Ticks = Int where 0 <= it <= max_ticks
+pub type PositiveTicks = Int where 1 <= it <= max_ticks
+
+// How long a segment may take. Each job can take any length in the range.
+pub data Span { shortest: Ticks, longest: Ticks } where shortest <= longest
+
+pub type RunSpan = Span where it.shortest >= 1
+
+pub data Wait { length: Span, device: Text? = none }
+
+// Each job computes for runs[0], waits for waits[0], computes for runs[1], and so on. The period is
+// the least time between two releases, and the deadline counts from a job's release.
+pub data Task {
+  name: Text,
+  period: PositiveTicks,
+  deadline: PositiveTicks,
+  runs: List<RunSpan>,
+  waits: List<Wait>,
+} where runs.size == waits.size + 1
+
+pub data TaskSet {
+  tasks: List<Task>,              // The highest priority comes first.
+  sleep_cost: Ticks = 0,          // the processor time that a job pays for each sleep, as it wakes
+  spin_limit: Ticks = max_ticks,  // the longest wait that may spin
+}
