@@ -1,0 +1,66 @@
+import ./task_set { max_ticks }
+
+fn interference_of(sources: [Source]) -> Interference {
+  var interference = Interference.new()
+  for source in sources { interference.add(source) }
+  interference
+}
+
+fn punctual(execution: Ticks, period: PositiveTicks) -> Source {
+  Source { period, execution, jitter: 0 }
+}
+
+// Tries every window in turn, and counts the jobs in it one by one.
+fn plain_smallest_window(sources: [Source], own: Int, limit: Int) -> Int? {
+  for window in 1..=limit {
+    var needed = own
+    for source in sources {
+      var release = -source.jitter
+      while release < window {
+        needed += source.execution
+        release += source.period
+      }
+    }
+
+    if needed <= window { return window }
+  }
+
+  none
+}
+
+test "solves a textbook example" {
+  higher = interference_of([punctual(3, 7), punctual(3, 12)])
+  expect higher.smallest_window(5, 20) == 20
+  expect higher.smallest_window(5, 19) is none
+}
+
+test "jitter can let one more job into the window" {
+  expect interference_of([Source { period: 10, execution: 4, jitter: 0 }]).smallest_window(6, 99)
+    == 10
+  expect interference_of([Source { period: 10, execution: 4, jitter: 1 }]).smallest_window(6, 99)
+    == 14
+}
+
+test "a full processor is noticed at once, even if its shares were rounded down" {
+  expect interference_of([punctual(1, 1)]).smallest_window(1, max_ticks) is none
+  expect interference_of([punctual(1, 3), punctual(2, 3)]).smallest_window(1, max_ticks) is none
+}
+
+test "a processor that's nearly full doesn't take a step for each job" {
+  higher = interference_of([punctual(999_999, 1_000_000)])
+  expect higher.smallest_window(1_000_000, max_ticks) == max_ticks
+  expect higher.smallest_window(1_000_001, max_ticks) is none
+}
+
+type Few = Int where 1 <= it <= 6
+type Several = Int where 0 <= it <= 40
+type SmallSources = List<(Few, Several, Several)> where it.size <= 4
+
+test "agrees with trying every window" (drawn: SmallSources, own: Few, limit: u8) {
+  sources = drawn.map(((execution, idle, jitter)) => {
+    Source { period: execution + idle, execution, jitter }
+  })
+
+  expect interference_of(sources).smallest_window(own, Int(limit))
+    == plain_smallest_window(sources, own, Int(limit))
+}
