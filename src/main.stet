@@ -4,9 +4,12 @@
 import cli
 import io
 import system
+import ./analysis
+import ./report
 import ./task_file
 import ./task_set { TaskSet }
 
+const exit_not_safe = 1
 const exit_bad_input = 2
 const exit_output_lost = 3
 
@@ -43,9 +46,14 @@ fn main() -> u8 {
     return report_error(exit_bad_input, error.message)
   }
 
-  output = "{set.tasks.size.with_noun("task", "tasks")}\n"
+  bounds = analysis.analyze(set.tasks.map(task => analysis.load_of(task, set.sleep_cost)))
+  output = report.bounds_table(set, bounds)
   io.with_stdout(print => print(output)) catch error {
     return report_error(exit_output_lost, "the output is incomplete: {error.text()}")
+  }
+
+  for index, task in set.tasks {
+    if not bounds[index].meets(task.deadline) { return exit_not_safe }
   }
 
   0

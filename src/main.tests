@@ -38,3 +38,21 @@ test "a reader that goes away ends the tool with 141" with scenarios {
     expect process.wait_for_exit(1m) == 141
   })
 }
+
+test "prints the bounds, and exits with 1 if a task isn't safe" with scenarios {
+  input = """
+    task a period 10: run 2, wait 5, run 2
+    task b period 19 deadline 14: run 3, wait 1, run 3
+    task c period 40: run 4
+    """
+  stdout = """
+    task  deadline  as blocking  as jitter  bound  verdict
+    a           10            9          9      9  safe
+    b           14           19         15     15  may be late
+    c           40           37          -     37  safe
+
+    """
+  with_tool(() => {
+    expect run_command("", input: input) == CommandResult { exit_code: 1, stdout }
+  })
+}
