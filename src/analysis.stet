@@ -1,24 +1,27 @@
 // Bounds each task's response time in two ways. Both are from Chen, Nelissen and Huang, "A Unifying
 // Response Time Analysis Framework for Dynamic Self-Suspending Tasks" (2016).
 import ./interference { Interference, Source }
-import ./task_set { PositiveTicks, Task, Ticks }
+import ./task_set { Mode, PositiveTicks, Task, Ticks }
 
 // All that the analysis needs to know about a task: the most time that a job spends on the
 // processor, and the most that it spends asleep.
-pub data Load {
-  period: PositiveTicks,
-  deadline: PositiveTicks,
-  execution: PositiveTicks,
-  suspension: Ticks,
-}
+pub data Load { period: PositiveTicks, execution: PositiveTicks, suspension: Ticks }
 
-pub fn load_of(task: Task, sleep_cost: Ticks) -> Load {
-  Load {
-    period: task.period,
-    deadline: task.deadline,
-    execution: task.runs.sum(run => run.longest) + task.waits.size * sleep_cost,
-    suspension: task.waits.sum(wait => wait.length.longest),
+pub fn load_of(task: Task, modes: [Mode], sleep_cost: Ticks) -> Load {
+  require modes.size == task.waits.size
+
+  var execution = task.runs.sum(run => run.longest), suspension = 0
+  for index, wait in task.waits {
+    match modes[index] {
+      :spin => execution += wait.length.longest
+      :sleep => {
+        execution += sleep_cost
+        suspension += wait.length.longest
+      }
+    }
   }
+
+  Load { period: task.period, execution, suspension }
 }
 
 // Either method may find no bound. Each bound is safe by itself.

@@ -2,7 +2,7 @@ import ./task_file
 
 fn bounds_of(text: Str) -> List<(Int?, Int?)> {
   set = task_file.parse(text)
-  analyze(set.tasks.map(task => load_of(task, set.sleep_cost)))
+  analyze(set.tasks.map(task => load_of(task, task.waits.map(_ => Mode.sleep), set.sleep_cost)))
     .map(bounds => (bounds.as_blocking, bounds.as_jitter))
 }
 
@@ -31,6 +31,11 @@ test "each sleep costs processor time, which lower tasks feel too" {
     task b period 100: run 1
     """
   expect bounds_of(text) == [(15, 15), (16, 10)]
+}
+
+test "a wait that spins counts as execution, and has no sleep cost" {
+  task = task_file.parse("task a period 100: run 1..2, wait 3..10, run 1, wait 20, run 1").tasks[0]
+  expect load_of(task, [:spin, :sleep], 3) == Load { period: 100, execution: 17, suspension: 20 }
 }
 
 test "a task that misses its deadline but keeps to its period leaves the others their bounds" {

@@ -4,7 +4,7 @@
 import cli
 import io
 import system
-import ./analysis
+import ./plan { Plan }
 import ./report
 import ./task_file
 import ./task_set { TaskSet }
@@ -46,14 +46,14 @@ fn main() -> u8 {
     return report_error(exit_bad_input, error.message)
   }
 
-  bounds = analysis.analyze(set.tasks.map(task => analysis.load_of(task, set.sleep_cost)))
-  output = report.bounds_table(set, bounds)
+  plan = Plan.all_sleeping(set)
+  output = report.bounds_table(plan)
   io.with_stdout(print => print(output)) catch error {
     return report_error(exit_output_lost, "the output is incomplete: {error.text()}")
   }
 
-  for index, task in set.tasks {
-    if not bounds[index].meets(task.deadline) { return exit_not_safe }
+  for task in 0..plan.set.tasks.size {
+    if not plan.passes(task) { return exit_not_safe }
   }
 
   0

@@ -1,21 +1,20 @@
 // Lays out the results as text.
 import unicode
-import ./analysis { Bounds }
-import ./task_set { TaskSet }
+import ./plan { Plan }
 
-pub fn bounds_table(set: TaskSet, all_bounds: [Bounds]) -> Text {
+pub fn bounds_table(plan: Plan) -> Text {
   var rows: List<List<Text>> = [
     ["task", "deadline", "as blocking", "as jitter", "bound", "verdict"],
   ]
-  for index, task in set.tasks {
-    bounds = all_bounds[index]
+  for index, task in plan.set.tasks {
+    bounds = plan.bounds[index]
     rows.push([
       task.name,
       "{task.deadline}",
       bound_cell(bounds.as_blocking),
       bound_cell(bounds.as_jitter),
       bound_cell(bounds.best()),
-      if bounds.meets(task.deadline) { "safe" } else { "may be late" },
+      if plan.passes(index) { "safe" } else { "may be late" },
     ])
   }
 

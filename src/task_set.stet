@@ -13,6 +13,10 @@ pub type RunSpan = Span where it.shortest >= 1
 
 pub data Wait { length: Span, device: Text? = none }
 
+// A job that sleeps leaves the processor to lower tasks. One that spins keeps it from them, though
+// higher tasks still preempt it. The device takes the same time either way.
+pub type Mode = sleep | spin
+
 // Each job computes for runs[0], waits for waits[0], computes for runs[1], and so on. The period is
 // the least time between two releases, and the deadline counts from a job's release.
 pub data Task {

@@ -1,0 +1,54 @@
+// Which waits sleep and which spin, with the bounds that follow from that. The fields can only be
+// changed here, so whatever picks the changes can't make a task fail.
+import ./analysis { Bounds, Load, analyze, load_of }
+import ./task_set { Mode, TaskSet }
+
+pub type Plan {
+  pub readonly set: TaskSet,
+  pub readonly modes: List<List<Mode>>,  // by task, and then by wait
+  pub readonly bounds: List<Bounds>,
+  loads: List<Load>,
+}
+
+pub fn Plan.all_sleeping(take set: TaskSet) -> Plan {
+  modes = set.tasks.map(task => List.filled(task.waits.size, Mode.sleep))
+  loads = List.filled_by(set.tasks.size, at => load_of(set.tasks[at], modes[at], set.sleep_cost))
+  Plan { set, modes, bounds: analyze(loads), loads }
+}
+
+pub fn Plan.passes(self, task: Int) -> Bool { @bounds[task].meets(@set.tasks[task].deadline) }
+
+pub fn Plan.is_short(self, task: Int, wait: Int) -> Bool {
+  @set.tasks[task].waits[wait].length.longest <= @set.spin_limit
+}
+
+// Why a change wasn't made. `would_fail` names a task that passes now, and then wouldn't.
+pub type Refusal = too_long | would_fail(Int) | not_wanted
+
+// Gives one task's waits new modes, if that's safe and `is_wanted` likes the bounds that result.
+// Otherwise it changes nothing, and returns the reason.
+pub fn Plan.try_modes(
+  edit self,
+  task: Int,
+  take modes: List<Mode>,
+  is_wanted: fn([Bounds]) -> Bool,
+) -> Refusal? {
+  for wait, mode in modes {
+    if mode is :spin and not @is_short(task, wait) { return :too_long }
+  }
+
+  var loads = copy @loads
+  loads[task] = load_of(@set.tasks[task], modes, @set.sleep_cost)
+  bounds = analyze(loads)
+  for other in 0..bounds.size {
+    if @passes(other) and not bounds[other].meets(@set.tasks[other].deadline) {
+      return :would_fail(other)
+    }
+  }
+
+  if not is_wanted(bounds) { return :not_wanted }
+  @modes[task] = modes
+  @loads = loads
+  @bounds = bounds
+  none
+}

@@ -1,0 +1,40 @@
+import ./task_file
+
+// If a spins, it gains a tick, and b loses five.
+fn plan_with(b_deadline: Int, spin_limit: Int) -> Plan {
+  text = """
+    sleep_cost 1
+    spin_limit {spin_limit}
+    task a period 100: run 1, wait 2..6, run 1
+    task b period 100 deadline {b_deadline}: run 10
+    """
+  Plan.all_sleeping(task_file.parse(text))
+}
+
+fn best_bounds(plan: Plan) -> List<Int?> { plan.bounds.map(bounds => bounds.best()) }
+
+test "a wait that spins saves the sleep cost, and holds up lower tasks" {
+  var plan = plan_with(18, 6)
+  expect best_bounds(plan) == [9, 13]
+  expect plan.try_modes(0, [:spin], _ => true) is none
+  expect plan.modes == [[:spin], []]
+  expect best_bounds(plan) == [8, 18]
+}
+
+test "a task that already fails doesn't stand in the way" {
+  var plan = plan_with(12, 6)
+  expect plan.try_modes(0, [:spin], _ => true) is none
+}
+
+fn refusal_of(take plan: Plan, is_wanted: Bool) -> Refusal? {
+  before = copy plan
+  refusal = plan.try_modes(0, [:spin], _ => is_wanted)
+  expect plan == before
+  refusal
+}
+
+test "a change that's refused leaves the plan as it was" {
+  expect refusal_of(plan_with(17, 6), true) == :would_fail(1)
+  expect refusal_of(plan_with(18, 5), true) == :too_long
+  expect refusal_of(plan_with(18, 6), false) == :not_wanted
+}
