@@ -4,7 +4,7 @@
 import cli
 import io
 import system
-import ./plan { Plan }
+import ./chooser
 import ./report
 import ./task_file
 import ./task_set { TaskSet }
@@ -46,14 +46,14 @@ fn main() -> u8 {
     return report_error(exit_bad_input, error.message)
   }
 
-  plan = Plan.all_sleeping(set)
-  output = report.bounds_table(plan)
+  choice = chooser.choose(set)
+  output = report.render(choice)
   io.with_stdout(print => print(output)) catch error {
     return report_error(exit_output_lost, "the output is incomplete: {error.text()}")
   }
 
-  for task in 0..plan.set.tasks.size {
-    if not plan.passes(task) { return exit_not_safe }
+  for task in 0..choice.plan.set.tasks.size {
+    if not choice.plan.passes(task) { return exit_not_safe }
   }
 
   0

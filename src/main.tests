@@ -39,17 +39,25 @@ test "a reader that goes away ends the tool with 141" with scenarios {
   })
 }
 
-test "prints the bounds, and exits with 1 if a task isn't safe" with scenarios {
+test "prints the choices and the bounds, and exits with 1 if a task isn't safe" with scenarios {
   input = """
-    task a period 10: run 2, wait 5, run 2
+    sleep_cost 1
+    spin_limit 4
+    task a period 10: run 2, wait 3..5 camera, run 1
     task b period 19 deadline 14: run 3, wait 1, run 3
     task c period 40: run 4
     """
   stdout = """
-    task  deadline  as blocking  as jitter  bound  verdict
-    a           10            9          9      9  safe
-    b           14           19         15     15  may be late
-    c           40           37          -     37  safe
+    Waits
+    task  wait      length  choice  why
+    a     1 camera    3..5  sleep   it can outlast the spin limit
+    b     1              1  spin    it's no longer than a sleep costs
+
+    Response times
+    task  deadline  if all slept  as blocking  as jitter  bound  verdict
+    a           10             9            9          9      9  safe
+    b           14             -           19         15     15  may be late
+    c           40             -           38         34     34  safe
 
     """
   with_tool(() => {

@@ -1,16 +1,54 @@
 // Lays out the results as text.
 import unicode
+import ./chooser { Choice, Decision }
 import ./plan { Plan }
+import ./task_set { Span, TaskSet }
 
-pub fn bounds_table(plan: Plan) -> Text {
+pub fn render(choice: Choice) -> Text {
+  "Waits\n{waits_table(choice)}\nResponse times\n{bounds_table(choice.plan)}"
+}
+
+fn waits_table(choice: Choice) -> Text {
+  set = choice.plan.set
+  if set.tasks.all(task => task.waits.is_empty()) { return "No task waits.\n" }
+
+  var rows: List<List<Text>> = [["task", "wait", "length", "choice", "why"]]
+  for index, task in set.tasks {
+    for position, wait in task.waits {
+      rows.push([
+        task.name,
+        "{position + 1} {wait.device else ""}",
+        span_cell(wait.length),
+        choice.plan.modes[index][position].name,
+        reason(set, choice.decisions[index][position]),
+      ])
+    }
+  }
+
+  unicode.format_table(rows, [:left, :left, :right])
+}
+
+fn reason(set: TaskSet, decision: Decision) -> Text {
+  match decision {
+    :cheap => "it's no longer than a sleep costs"
+    :helps => "spinning improves the bounds"
+    :sleeps(:too_long) => "it can outlast the spin limit"
+    :sleeps(:would_fail(task)) => "spinning would make {set.tasks[task].name} fail"
+    :sleeps(:not_wanted) => "spinning wouldn't improve the bounds overall"
+  }
+}
+
+fn bounds_table(plan: Plan) -> Text {
+  asleep = Plan.all_sleeping(plan.set)
   var rows: List<List<Text>> = [
-    ["task", "deadline", "as blocking", "as jitter", "bound", "verdict"],
+    ["task", "deadline", "if all slept", "as blocking", "as jitter", "bound", "verdict"],
   ]
   for index, task in plan.set.tasks {
     bounds = plan.bounds[index]
     rows.push([
       task.name,
       "{task.deadline}",
+      bound_cell(asleep.bounds[index].best()),
       bound_cell(bounds.as_blocking),
       bound_cell(bounds.as_jitter),
       bound_cell(bounds.best()),
@@ -18,7 +56,11 @@ pub fn bounds_table(plan: Plan) -> Text {
     ])
   }
 
-  unicode.format_table(rows, [:left, :right, :right, :right, :right])
+  unicode.format_table(rows, [:left, :right, :right, :right, :right, :right])
+}
+
+fn span_cell(span: Span) -> Text {
+  if span.shortest == span.longest { "{span.longest}" } else { "{span.shortest}..{span.longest}" }
 }
 
 fn bound_cell(bound: Int?) -> Text {

@@ -1,0 +1,87 @@
+// Decides which waits spin. It makes one improvement at a time, until none is left, so it's quick
+// but may miss the best combination.
+import ./analysis { Bounds }
+import ./plan { Plan, Refusal }
+import ./task_set { Mode, PositiveTicks, Task, TaskSet }
+
+// A wait is `cheap` if it's no longer than a sleep costs.
+pub type Decision = cheap | helps | sleeps(Refusal)
+
+// The decisions go by task, and then by wait.
+pub data Choice { plan: Plan, decisions: List<List<Decision>> }
+
+pub fn choose(take set: TaskSet) -> Choice {
+  var plan = Plan.all_sleeping(set)
+
+  // Spinning through a cheap wait can't raise any bound. It's done even where it doesn't lower one
+  // yet, since it can take several changes before a task has a bound at all.
+  for task in 0..plan.set.tasks.size {
+    modes = modes_spinning_up_to(plan.set.tasks[task], longest_cheap_wait(plan.set))
+    if modes.has(:spin) { _ = plan.try_modes(task, modes, _ => true) }
+  }
+
+  // The last round changes nothing, so its reasons hold for the final plan.
+  loop {
+    before = copy plan.modes
+    var decisions = List<List<Decision>>()
+    for task in 0..plan.set.tasks.size { decisions.push(improve_task(edit plan, task)) }
+    if plan.modes == before { return Choice { plan, decisions } }
+  }
+}
+
+fn longest_cheap_wait(set: TaskSet) -> Int { min(set.sleep_cost, set.spin_limit) }
+
+fn modes_spinning_up_to(task: Task, limit: Int) -> List<Mode> {
+  task.waits.map(wait => if wait.length.longest <= limit { Mode.spin } else { Mode.sleep })
+}
+
+fn improve_task(edit plan: Plan, task: Int) -> List<Decision> {
+  var decisions = List<Decision>()
+  for wait in 0..plan.modes[task].size { decisions.push(improve_wait(edit plan, task, wait)) }
+
+  // A task's jitter only goes away with its last sleep, which single changes may never reach.
+  modes = modes_spinning_up_to(plan.set.tasks[task], plan.set.spin_limit)
+  if modes.count(mode => mode is :spin) >= plan.modes[task].count(mode => mode is :spin) + 2 {
+    _ = try_improving(edit plan, task, modes)
+  }
+
+  decisions
+}
+
+// Tries the wait's other mode. A spin is tried again as a sleep, as later changes may have made it
+// a bad bargain.
+fn improve_wait(edit plan: Plan, task: Int, wait: Int) -> Decision {
+  if plan.set.tasks[task].waits[wait].length.longest <= longest_cheap_wait(plan.set) {
+    return :cheap
+  }
+
+  var modes = copy plan.modes[task]
+  modes[wait] = if modes[wait] is :spin { :sleep } else { :spin }
+  refusal = try_improving(edit plan, task, modes)
+  if plan.modes[task][wait] is :spin { :helps } else { :sleeps(refusal else :not_wanted) }
+}
+
+fn try_improving(edit plan: Plan, task: Int, take modes: List<Mode>) -> Refusal? {
+  deadlines = plan.set.tasks.map(each => each.deadline)
+  current = Score.of(plan.bounds, deadlines)
+  plan.try_modes(task, modes, bounds => Score.of(bounds, deadlines) < current)
+}
+
+// Lower is better, and earlier fields come first. The pressure adds up the share of its deadline
+// that each bound takes, in enough bits that a single tick shows.
+type Score { failing: Int = 0, unbounded: Int = 0, pressure: i128 = 0 }
+
+Score is Ordered
+
+fn Score.of(all_bounds: [Bounds], deadlines: [PositiveTicks]) -> Score {
+  var score = Score {}
+  for task, bounds in all_bounds {
+    if not bounds.meets(deadlines[task]) { score.failing += 1 }
+    match bounds.best() {
+      some(bound) => score.pressure += (i128(bound) << 60) / deadlines[task]
+      none => score.unbounded += 1
+    }
+  }
+
+  score
+}

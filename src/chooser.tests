@@ -1,0 +1,92 @@
+import ./analysis { analyze, load_of }
+import ./samples { sample_set }
+import ./task_file
+
+fn decisions_for(text: Str) -> List<List<Decision>> { choose(task_file.parse(text)).decisions }
+
+test "gives the reason for each wait" {
+  text = """
+    sleep_cost 2
+    spin_limit 20
+    task a period 100: run 1, wait 2, run 1, wait 21, run 1, wait 20, run 1, wait 9, run 1
+    task b period 100 deadline 40: run 15, wait 3, run 1
+    """
+  expect decisions_for(text)
+    == [[:cheap, :sleeps(:too_long), :sleeps(:would_fail(1)), :sleeps(:not_wanted)], [:helps]]
+}
+
+test "a wait spins to save its own task, but not at the price of another" {
+  urgent = "sleep_cost 1\ntask a period 50 deadline 12: run 1, wait 10, run 1\n"
+  expect decisions_for(urgent + "task b period 50 deadline 13: run 1") == [[:helps], []]
+  expect decisions_for(urgent + "task b period 50 deadline 12: run 1")
+    == [[:sleeps(:would_fail(1))], []]
+}
+
+test "waits spin together if neither would help alone" {
+  expect decisions_for("sleep_cost 1\ntask a period 9: run 1, wait 3, run 1, wait 3, run 1")
+    == [[:helps, :helps]]
+}
+
+test "even a cheap wait keeps to the spin limit" {
+  expect decisions_for("sleep_cost 9\nspin_limit 2\ntask a period 50: run 1, wait 3, run 1")
+    == [[:sleeps(:too_long)]]
+}
+
+test "a wait sleeps if spinning gains nothing" {
+  expect decisions_for("task a period 50: run 1, wait 3, run 1") == [[:sleeps(:not_wanted)]]
+}
+
+fn passing_with(set: TaskSet, modes: [List<Mode>]) -> List<Bool> {
+  loads = List.filled_by(modes.size, at => load_of(set.tasks[at], modes[at], set.sleep_cost))
+  bounds = analyze(loads)
+  List.filled_by(modes.size, at => bounds[at].meets(set.tasks[at].deadline))
+}
+
+test "no task is lost, and each reason is true of the final plan" (seed: Int) {
+  set = sample_set(seed, 6, 8)
+  choice = choose(set)
+  asleep = passing_with(set, set.tasks.map(task => task.waits.map(_ => Mode.sleep)))
+  chosen = passing_with(set, choice.plan.modes)
+  for task, decisions in choice.decisions {
+    expect chosen[task] or not asleep[task]
+    for wait, decision in decisions {
+      longest = set.tasks[task].waits[wait].length.longest
+      expect (choice.plan.modes[task][wait] is :sleep) == (decision is :sleeps(_))
+      expect (decision is :sleeps(:too_long)) == (longest > set.spin_limit)
+      if decision is :cheap { expect longest <= set.sleep_cost }
+      if decision is :sleeps(:would_fail(victim)) {
+        var modes = copy choice.plan.modes
+        modes[task][wait] = :spin
+        expect chosen[victim] and not passing_with(set, modes)[victim]
+      }
+    }
+  }
+}
+
+// Tries every combination of the short waits.
+fn can_all_pass(set: TaskSet) -> Bool {
+  for combination in 0..(1 << set.tasks.sum(task => task.waits.size)) {
+    var bits = combination
+    modes = set.tasks.map(task => task.waits.map(wait => {
+      spins = bits % 2 == 1 and wait.length.longest <= set.spin_limit
+      bits /= 2
+      if spins { Mode.spin } else { Mode.sleep }
+    }))
+
+    if not passing_with(set, modes).has(false) { return true }
+  }
+
+  false
+}
+
+test "saves nine in ten of the task sets that spinning can save" {
+  var savable = 0, saved = 0
+  for seed in 0..1000 {
+    set = sample_set(seed, 5, 8)
+    if not passing_with(set, Plan.all_sleeping(set).modes).has(false) { continue }
+    if can_all_pass(set) { savable += 1 }
+    if not passing_with(set, choose(set).plan.modes).has(false) { saved += 1 }
+  }
+
+  expect savable >= 40 and 10 * saved >= 9 * savable
+}

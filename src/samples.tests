@@ -1,0 +1,34 @@
+// Makes up small task sets for tests. They're tight enough that some tasks pass and some don't.
+import random
+import ./task_file
+import ./task_set { TaskSet }
+
+// `scale` is the longest run. Waits are up to twice as long.
+pub fn sample_set(seed: Int, max_tasks: Int, scale: Int) -> TaskSet {
+  var rng = random.new(seed), higher_work = 0
+  sleep_cost = rng.between(0, scale / 2)
+  var text = "sleep_cost {sleep_cost}\nspin_limit {rng.between(0, 3 * scale)}\n"
+  for index in 0..rng.between(2, max_tasks) {
+    var work = rng.between(1, scale), waiting = 0
+    var segments = "run {span_text(edit rng, 1, work)}"
+    for _ in 0..rng.below(3) {
+      wait = rng.between(0, 2 * scale)
+      run = rng.between(1, scale)
+      segments.add(", wait {span_text(edit rng, 0, wait)}, run {span_text(edit rng, 1, run)}")
+      work += run + sleep_cost
+      waiting += wait
+    }
+
+    needed = work + waiting + higher_work
+    period = rng.between(needed, 5 * needed / 2)
+    deadline = if rng.below(2) == 0 { period } else { rng.between(needed, period) }
+    text.add("task t{index} period {period} deadline {deadline}: {segments}\n")
+    higher_work += 3 * work / 2
+  }
+
+  task_file.parse(text) catch _ { panic("a sample is always valid") }
+}
+
+fn span_text(edit rng: random.Rng, least: Int, longest: Int) -> Text {
+  if rng.below(2) == 0 { "{longest}" } else { "{rng.between(least, longest)}..{longest}" }
+}
