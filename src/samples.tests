@@ -1,7 +1,7 @@
 // Makes up small task sets for tests. They're tight enough that some tasks pass and some don't.
 import random
 import ./task_file
-import ./task_set { TaskSet }
+import ./task_set { Mode, TaskSet }
 
 // `scale` is the longest run. Waits are up to twice as long.
 pub fn sample_set(seed: Int, max_tasks: Int, scale: Int) -> TaskSet {
@@ -27,6 +27,11 @@ pub fn sample_set(seed: Int, max_tasks: Int, scale: Int) -> TaskSet {
   }
 
   task_file.parse(text) catch _ { panic("a sample is always valid") }
+}
+
+pub fn sample_modes(seed: Int, set: TaskSet) -> List<List<Mode>> {
+  var rng = random.stream(seed, 1)
+  set.tasks.map(task => task.waits.map(_ => if rng.below(3) == 0 { Mode.spin } else { Mode.sleep }))
 }
 
 fn span_text(edit rng: random.Rng, least: Int, longest: Int) -> Text {

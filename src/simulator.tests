@@ -1,4 +1,7 @@
+import ./samples { sample_modes, sample_set }
+import ./scenario { Lengths }
 import ./task_file
+import ./tick_model { ModelJob, play_by_ticks }
 
 fn play_with(text: Str, mode: Mode, scenario: Scenario, job_limit: JobLimit = 99) -> Outcome {
   set = task_file.parse(text)
@@ -69,4 +72,76 @@ test "the job limit stops the releases, but the target still gets its job" {
   outcome = play_with(text, :sleep, [Script { lead: 5 }, Script {}], job_limit: 2)
   expect stories(outcome) == ["0@0 R", "0@1 R", "1@5 R"]
   expect outcome.cut_off_at == 2
+}
+
+fn sample_scenario(edit rng: random.Rng, task_count: Int) -> Scenario {
+  size = rng.between(1, task_count)
+  List.filled_by(size, task => {
+    lengths: List<Lengths> = [:longest, :aimed, :drawn(rng.next())]
+    Script {
+      lead: if task == size - 1 { 0 } else { rng.between(-10, 30) },
+      hold: if rng.below(2) == 0 { none } else { rng.below(4) },
+      lengths: lengths[rng.below(3)],
+    }
+  })
+}
+
+fn expect_allowed_by_file(set: TaskSet, modes: [List<Mode>], jobs: [Job]) {
+  var last_release = Map<Int, Int>()
+  for job in jobs {
+    task = set.tasks[job.task]
+    if last_release.get(job.task) is some(last) {
+      expect job.account.released - last >= task.period
+    }
+
+    last_release[job.task] = job.account.released
+    expect job.lengths.size == task.runs.size + task.waits.size
+    for at, length in job.lengths {
+      span: Span = if at % 2 == 0 { task.runs[at / 2] } else { task.waits[at / 2].length }
+      follows_sleep = at > 0 and at % 2 == 0 and modes[job.task][at / 2 - 1] is :sleep
+      expect span.shortest
+        <= length - (if follows_sleep { set.sleep_cost } else { 0 })
+        <= span.longest
+    }
+  }
+}
+
+fn expect_same_as_model(modes: [List<Mode>], outcome: Outcome) {
+  var model = outcome.jobs.map(job => {
+    ModelJob { task: job.task, released: job.account.released, lengths: job.lengths }
+  })
+
+  play_by_ticks(edit model, modes)
+
+  var worst = List.filled(outcome.worst.size, 0)
+  for index, job in outcome.jobs {
+    ticks = model[index].ticks
+    expect job.intervals.flat_map(each => List.filled(each.to - each.from, each.activity)) == ticks
+    expect job.account.response() == ticks.size
+    expect [job.account.running, job.account.spinning, job.account.suspended, job.account.ready]
+      == Activity.all.map(activity => ticks.count(tick => tick == activity))
+    worst[job.task] = max(worst[job.task], ticks.size)
+  }
+
+  expect outcome.worst == worst and outcome.job_count == outcome.jobs.size
+}
+
+test "each timeline is allowed by the file, and agrees with a model that goes tick by tick" (
+  seed: Int,
+  is_overloaded: Bool,
+) {
+  var set = sample_set(seed, 5, 4), rng = random.stream(seed, 2)
+  if is_overloaded {
+    for edit task in set.tasks { task.period = rng.between(1, task.period) }
+  }
+
+  modes = sample_modes(seed, set)
+  var recorder = Simulator(set, modes, 30, is_recording: true), quick = Simulator(set, modes, 30)
+  for _ in 0..5 {
+    scenario = sample_scenario(edit rng, set.tasks.size)
+    outcome = recorder.play(scenario)
+    expect_allowed_by_file(set, modes, outcome.jobs)
+    expect_same_as_model(modes, outcome)
+    expect quick.play(scenario) == Outcome { ..outcome, jobs: [] }
+  }
 }

@@ -1,0 +1,55 @@
+// A slow, plain processor to check the simulator against. It takes one tick at a time.
+import ./account { Activity }
+import ./task_set { Mode }
+
+// The lengths alternate between runs and waits. `ticks` says what the job did in each tick.
+pub data ModelJob {
+  task: Int,
+  released: Int,
+  lengths: List<Int>,
+  position: Int = 0,
+  progress: Int = 0,
+  ticks: List<Activity> = [],
+}
+
+fn ModelJob.is_done(self) -> Bool { @position == @lengths.size }
+fn ModelJob.is_waiting(self) -> Bool { @position % 2 == 1 }
+
+pub fn play_by_ticks(edit jobs: List<ModelJob>, modes: [List<Mode>]) {
+  var now = 0
+  while jobs.any(job => not job.is_done()) {
+    var is_processor_taken = false
+    for task in 0..modes.size {
+      var is_task_busy = false
+      for edit job in jobs {
+        if job.task != task or job.released > now or job.is_done() { continue }
+        if is_task_busy {
+          job.ticks.push(:ready)
+        } else {
+          is_task_busy = true
+          spend_tick(edit job, modes[task], edit is_processor_taken)
+        }
+      }
+    }
+
+    now += 1
+  }
+}
+
+fn spend_tick(edit job: ModelJob, modes: [Mode], edit is_processor_taken: Bool) {
+  activity: Activity = if job.is_waiting() and modes[job.position / 2] is :sleep {
+    :suspended
+  } else if is_processor_taken {
+    :ready
+  } else {
+    is_processor_taken = true
+    if job.is_waiting() { :spinning } else { :running }
+  }
+
+  job.ticks.push(activity)
+  if job.is_waiting() or activity is :running { job.progress += 1 }
+  while not job.is_done() and job.progress == job.lengths[job.position] {
+    job.position += 1
+    job.progress = 0
+  }
+}
