@@ -1,4 +1,7 @@
+import ./exhaustive { true_worst_responses }
+import ./samples { sample_modes, sample_set }
 import ./task_file
+import ./task_set { TaskSet }
 
 fn bounds_of(text: Str) -> List<(Int?, Int?)> {
   set = task_file.parse(text)
@@ -58,4 +61,50 @@ test "the smaller bound decides, and may equal the deadline" {
   expect Bounds { as_jitter: 7 }.meets(7) and Bounds { as_blocking: 7 }.meets(7)
   expect not Bounds { as_blocking: 8, as_jitter: 9 }.meets(7)
   expect not Bounds {}.meets(7)
+}
+
+// Returns the true worst response of each task that has a bound.
+fn expect_bounds_hold(set: TaskSet, modes: [List<Mode>]) -> List<Int> {
+  all = analyze(List.filled_by(modes.size, at => load_of(set.tasks[at], modes[at], set.sleep_cost)))
+  worst = true_worst_responses(set, modes, all.count(bounds => bounds.best() is not none))
+    else panic("a task that has a bound overran its period")
+  for task, response in worst {
+    if all[task].as_blocking is some(bound) { expect response <= bound }
+    if all[task].as_jitter is some(bound) { expect response <= bound }
+  }
+
+  worst
+}
+
+test "no timeline at all exceeds a bound" (seed: Int) {
+  set_time_limit(120s)
+  set = sample_set(seed, 3, 2)
+  _ = expect_bounds_hold(set, sample_modes(seed, set))
+}
+
+fn true_worst_asleep(text: Str) -> List<Int> {
+  set = task_file.parse(text)
+  expect_bounds_hold(set, set.tasks.map(task => task.waits.map(_ => Mode.sleep)))
+}
+
+// Random sets seldom come this close to their bounds.
+test "the bounds hold when second halves bunch up as tightly as they can" {
+  wait = each(1..=4)
+  second_half = each(1..=4)
+  period = 1 + wait + second_half + each(0..=2)
+  text = """
+    task a period {period}: run 1, wait 0..{wait}, run {second_half}
+    task b period 60: run {each(1..=4)}
+    """
+  expect true_worst_asleep(text).size == 2
+}
+
+// With b's suspension as its jitter, which early papers used, c's bound would be 8.
+test "the jitter has to include the time that a sleeper is preempted" {
+  text = """
+    task a period 4: run 2
+    task b period 9: run 1, wait 0..1, run 2
+    task c period 60: run 1
+    """
+  expect true_worst_asleep(text) == [2, 8, 12]
 }
