@@ -6,6 +6,7 @@ import io
 import system
 import ./chooser
 import ./report
+import ./search
 import ./task_file
 import ./task_set { TaskSet }
 
@@ -13,8 +14,16 @@ const exit_not_safe = 1
 const exit_bad_input = 2
 const exit_output_lost = 3
 
-// Bounds the response times of the tasks in FILE, or on standard input.
-data Options { file: cli.FileOrDash? }
+// Chooses which waits spin, bounds each task's response time, and looks for the worst timeline.
+// It reads FILE or standard input, with a line like this for each task, highest priority first:
+//
+//   task arm period 100 deadline 80: run 5, wait 2..9 camera, run 7
+data Options {
+  file: cli.FileOrDash?,
+  // simulate about N jobs in the search for each task's worst case
+  jobs: search.Budget = search.default_budget,
+  seed: Int = 0,  // start the search's random choices from N
+}
 
 Options is cli.Cli { file as "FILE" }
 
@@ -47,7 +56,8 @@ fn main() -> u8 {
   }
 
   choice = chooser.choose(set)
-  output = report.render(choice)
+  findings = search.find_worst(choice.plan, options.jobs, options.seed)
+  output = report.render(choice, findings)
   io.with_stdout(print => print(output)) catch error {
     return report_error(exit_output_lost, "the output is incomplete: {error.text()}")
   }

@@ -54,10 +54,10 @@ test "prints the choices and the bounds, and exits with 1 if a task isn't safe" 
     b     1              1  spin    it's no longer than a sleep costs
 
     Response times
-    task  deadline  if all slept  as blocking  as jitter  bound  verdict
-    a           10             9            9          9      9  safe
-    b           14             -           19         15     15  may be late
-    c           40             -           38         34     34  safe
+    task  deadline  if all slept  as blocking  as jitter  bound  simulated  verdict
+    a           10             9            9          9      9          9  safe
+    b           14             -           19         15     15         13  may be late
+    c           40             -           38         34     34         32  safe
 
     """
   with_tool(() => {

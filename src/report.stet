@@ -2,10 +2,11 @@
 import unicode
 import ./chooser { Choice, Decision }
 import ./plan { Plan }
+import ./search { Finding }
 import ./task_set { Span, TaskSet }
 
-pub fn render(choice: Choice) -> Text {
-  "Waits\n{waits_table(choice)}\nResponse times\n{bounds_table(choice.plan)}"
+pub fn render(choice: Choice, findings: [Finding]) -> Text {
+  "Waits\n{waits_table(choice)}\nResponse times\n{bounds_table(choice.plan, findings)}"
 }
 
 fn waits_table(choice: Choice) -> Text {
@@ -38,10 +39,13 @@ fn reason(set: TaskSet, decision: Decision) -> Text {
   }
 }
 
-fn bounds_table(plan: Plan) -> Text {
+fn bounds_table(plan: Plan, findings: [Finding]) -> Text {
   asleep = Plan.all_sleeping(plan.set)
   var rows: List<List<Text>> = [
-    ["task", "deadline", "if all slept", "as blocking", "as jitter", "bound", "verdict"],
+    [
+      "task", "deadline", "if all slept", "as blocking", "as jitter", "bound", "simulated",
+      "verdict",
+    ],
   ]
   for index, task in plan.set.tasks {
     bounds = plan.bounds[index]
@@ -52,11 +56,17 @@ fn bounds_table(plan: Plan) -> Text {
       bound_cell(bounds.as_blocking),
       bound_cell(bounds.as_jitter),
       bound_cell(bounds.best()),
-      if plan.passes(index) { "safe" } else { "may be late" },
+      "{findings[index].response}",
+      verdict(plan.passes(index), findings[index].response, task.deadline),
     ])
   }
 
-  unicode.format_table(rows, [:left, :right, :right, :right, :right, :right])
+  unicode.format_table(rows, [:left, :right, :right, :right, :right, :right, :right])
+}
+
+// A simulation can show that a task is late, but only the analysis can show that it's safe.
+fn verdict(passes: Bool, simulated: Int, deadline: Int) -> Str {
+  if simulated > deadline { "late" } else if passes { "safe" } else { "may be late" }
 }
 
 fn span_cell(span: Span) -> Text {

@@ -9,11 +9,14 @@ pub type Lengths =
   | aimed       // Runs take longest, and waits end as near as they can to when the target is ready.
   | drawn(u64)  // Lengths are drawn at random, from this seed.
 
-// How one task behaves. Its jobs come a period apart, unless `hold` delays one.
+// An extra gap after one of a task's jobs, which are counted from 0.
+pub data Slip { after_job: Int = 0, ticks: Ticks = 0 }
+
+// How one task behaves. Its jobs come a period apart, unless a hold or the slip delays one.
 pub data Script {
-  lead: Int = 0,  // how long before the target's first job this task's is released
-  // While the target waits, put off a release until this long before it's over.
-  hold: Ticks? = none,
+  lead: Int = 0,        // how long before the target's first job this task's is released
+  hold: Ticks? = none,  // while the target waits, put off a release until this long before it wakes
+  slip: Slip = Slip {},
   lengths: Lengths = :longest,
 }
 

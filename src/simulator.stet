@@ -40,6 +40,7 @@ type Runner {
   segments: List<Segment>,
   script: Script = Script {},
   rng: random.Rng = random.new(0),
+  jobs_released: Int = 0,
   releases: Deque<Int> = Deque(),  // of the unfinished jobs
   position: Int = 0,
   remaining: Int = 0,  // of the current run
@@ -125,6 +126,7 @@ fn Simulator.start(edit self, scenario: Scenario) {
   @outcome = Outcome { worst: List.filled(scenario.size, 0) }
   for task, script in scenario {
     @runners[task].script = script
+    @runners[task].jobs_released = 0
     if script.lengths is :drawn(seed) { @runners[task].rng = random.new(seed) }
     time = @target_released_at - script.lead
     @timers.push(Timer { time, task: u32(task), is_release: true }, is_sooner)
@@ -183,9 +185,13 @@ fn Simulator.try_release(edit self, task: Int) -> Int? {
   }
 
   @outcome.job_count += 1
-  @runners[task].releases.push_back(@now)
-  if @runners[task].releases.size == 1 { @start_job(task) }
-  @now + @runners[task].period
+  edit runner = @runners[task]
+  slip = runner.script.slip
+  next = @now + runner.period + if runner.jobs_released == slip.after_job { slip.ticks } else { 0 }
+  runner.jobs_released += 1
+  runner.releases.push_back(@now)
+  if runner.releases.size == 1 { @start_job(task) }
+  next
 }
 
 fn Simulator.start_job(edit self, task: Int) {

@@ -1,5 +1,5 @@
 import ./samples { sample_modes, sample_set }
-import ./scenario { Lengths }
+import ./scenario { Lengths, Slip }
 import ./task_file
 import ./tick_model { ModelJob, play_by_ticks }
 
@@ -61,6 +61,13 @@ test "a release can be held until the target wakes" {
     == ["0@0 RR", "0@7 RR", "1@0 ..Rzzzz..R"]
 }
 
+test "a slip widens one gap between releases" {
+  slipping = Script { slip: Slip { after_job: 1, ticks: 2 } }
+  outcome =
+    play_with("task a period 3: run 1\ntask b period 99: run 9", :sleep, [slipping, Script {}])
+  expect stories(outcome) == ["0@0 R", "0@3 R", "0@8 R", "0@11 R", "1@0 .RR.RRRR.RR.R"]
+}
+
 test "a job queues behind an earlier one of its task, until the horizon stops the releases" {
   outcome = play_with("task a period 2: run 3", :sleep, [Script {}])
   expect stories(outcome) == ["0@0 RRR", "0@2 .RRR"]
@@ -81,6 +88,7 @@ fn sample_scenario(edit rng: random.Rng, task_count: Int) -> Scenario {
     Script {
       lead: if task == size - 1 { 0 } else { rng.between(-10, 30) },
       hold: if rng.below(2) == 0 { none } else { rng.below(4) },
+      slip: Slip { after_job: rng.below(3), ticks: rng.below(3) },
       lengths: lengths[rng.below(3)],
     }
   })

@@ -1,0 +1,62 @@
+import ./chooser
+import ./exhaustive { true_worst_responses }
+import ./samples { sample_set }
+import ./task_file
+
+fn worst_found(text: Str, budget: Budget = 5000) -> List<Int> {
+  find_worst(Plan.all_sleeping(task_file.parse(text)), budget, 0).map(finding => finding.response)
+}
+
+test "finds second halves that bunch up, even on the smallest budget" {
+  text = "task a period 12: run 1, wait 0..8, run 3\ntask b period 99: run 2"
+  expect worst_found(text, budget: 3) == [12, 9]
+}
+
+test "finds a worst case that needs a sleeper to be preempted first" {
+  text = """
+    task a period 4: run 2
+    task b period 9: run 1, wait 0..1, run 2
+    task c period 60: run 1
+    """
+  expect worst_found(text) == [2, 8, 12]
+}
+
+test "finds the true worst responses where the bounds are loose" {
+  text = """
+    sleep_cost 1
+    spin_limit 4
+    task a period 10: run 2, wait 3..5, run 1
+    task b period 19: run 3, wait 1, run 3
+    task c period 40: run 4
+    """
+  plan = chooser.choose(task_file.parse(text)).plan
+  found = find_worst(plan, 5000, 0).map(finding => finding.response)
+  expect found == [9, 13, 32] and true_worst_responses(plan.set, plan.modes, 3) == found
+}
+
+test "ends on a processor that's overloaded" {
+  text = "task a period 1: run 2\ntask b period 1000000000000: run 1"
+  expect worst_found(text, budget: 100)[1] > 100
+}
+
+test "no response exceeds a bound, and each finding can be played again" (seed: Int) {
+  plan = chooser.choose(sample_set(seed, 6, 20)).plan
+  for task, finding in find_worst(plan, 500, seed) {
+    if plan.bounds[task].best() is some(bound) { expect finding.response <= bound }
+    expect replay(plan, 500, finding).worst[task] == finding.response
+  }
+}
+
+test "the default budget finds the true worst responses of a hundred tiny sets" {
+  set_time_limit(120s)
+  for seed in 0..100 {
+    plan = Plan.all_sleeping(sample_set(seed, 3, 3))
+    count = plan.bounds.count(bounds => bounds.best() is not none)
+    truth = true_worst_responses(plan.set, plan.modes, count)
+
+    // A smaller budget makes the same first tries, and is nearly always enough.
+    expect [2000, default_budget].any(budget => {
+      truth == find_worst(plan, budget, 0)[..count].map(finding => finding.response)
+    })
+  }
+}
