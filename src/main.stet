@@ -9,6 +9,7 @@ import ./report
 import ./search
 import ./task_file
 import ./task_set { TaskSet }
+import ./timeline
 
 const exit_not_safe = 1
 const exit_bad_input = 2
@@ -20,12 +21,13 @@ const exit_output_lost = 3
 //   task arm period 100 deadline 80: run 5, wait 2..9 camera, run 7
 data Options {
   file: cli.FileOrDash?,
-  // simulate about N jobs in the search for each task's worst case
-  jobs: search.Budget = search.default_budget,
+  task: Text?,  // show this task's worst timeline, and not that of the one most pressed for time
+  full: Bool,  // list every job of the timeline, with its lengths and exact intervals
+  jobs: search.Budget = search.default_budget,  // simulate about N jobs for each task
   seed: Int = 0,  // start the search's random choices from N
 }
 
-Options is cli.Cli { file as "FILE" }
+Options is cli.Cli { file as "FILE", task as "--task NAME" }
 
 type BadInput { message: Text }
 
@@ -45,26 +47,41 @@ fn read_task_set(file: cli.FileOrDash?) -> TaskSet {
   }
 }
 
+fn find_task(set: TaskSet, name: Str) -> Int {
+  set.tasks.find_where(task => task.name == name)
+    else fail BadInput { message: "there's no task named {name}" }
+}
+
+data Answer { text: Text, is_all_safe: Bool }
+
+fn answer(set: TaskSet, options: Options) -> Answer {
+  var requested: Int? = none
+  if options.task is some(name) { requested = find_task(set, name) }
+
+  choice = chooser.choose(set)
+  findings = search.find_worst(choice.plan, options.jobs, options.seed)
+  shown = requested else timeline.most_pressed(set.tasks, findings)
+  outcome = search.replay(choice.plan, options.jobs, findings[shown])
+  tables = report.render(choice, findings)
+  Answer {
+    text: "{tables}\n{timeline.render(set.tasks, shown, outcome, options.full)}",
+    is_all_safe: choice.plan.all_pass(),
+  }
+}
+
 fn report_error(exit_code: u8, message: Str) -> u8 {
   io.report(exit_code, "midway: {system.unquoted_line(message)}")
 }
 
 fn main() -> u8 {
   options = cli.read<Options>("midway") catch error { return cli.report(error) }
-  set = read_task_set(options.file) catch error {
+  found = answer(read_task_set(options.file), options) catch error {
     return report_error(exit_bad_input, error.message)
   }
 
-  choice = chooser.choose(set)
-  findings = search.find_worst(choice.plan, options.jobs, options.seed)
-  output = report.render(choice, findings)
-  io.with_stdout(print => print(output)) catch error {
+  io.with_stdout(print => print(found.text)) catch error {
     return report_error(exit_output_lost, "the output is incomplete: {error.text()}")
   }
 
-  for task in 0..choice.plan.set.tasks.size {
-    if not choice.plan.passes(task) { return exit_not_safe }
-  }
-
-  0
+  if found.is_all_safe { 0 } else { exit_not_safe }
 }

@@ -1,6 +1,9 @@
 // These tests run the real main on a simulated machine.
 import server/scenarios { CommandResult, run_command, start_command, write_file }
+import ./samples { sample_text }
 
+const milking: [u8] = embed "../examples/milking.tasks"
+const milking_output: [u8] = embed "../examples/milking.out"
 const one_task = "task a period 10: run 2\n"
 
 fn with_tool(scene: fn()) {
@@ -25,6 +28,8 @@ test "says what's wrong with the input" with scenarios {
     write_file("binary", [u8(0xff)])
     expect run_command("binary") == refusal("the input isn't UTF-8")
     expect run_command("missing") == refusal("\"missing\": no such file or folder")
+    expect run_command("one --task b") == refusal("there's no task named b")
+    expect run_command("one --jobs 0") == refusal("--jobs must be at least 1 (see --help)")
     expect run_command("", input: "") == refusal("the input has no tasks")
     expect run_command("", input: "\ntask a period 5: run 2..1")
       == refusal("line 2: a range has to start with its shorter end")
@@ -61,6 +66,77 @@ test "prints the choices and the bounds, and exits with 1 if a task isn't safe" 
 
     """
   with_tool(() => {
-    expect run_command("", input: input) == CommandResult { exit_code: 1, stdout }
+    run = run_command("--jobs 5000", input: input)
+    expect run.exit_code == 1 and run.stderr.is_empty()
+    expect run.stdout.cut_text("\nWorst timeline").0 == stdout
+  })
+}
+
+test "the milking robot's example" with scenarios {
+  with_tool(() => {
+    write_file("milking", milking)
+    expect run_command("milking") == CommandResult { stdout: milking_output.utf8_lossy() }
+  })
+}
+
+test "--task picks the timeline, and --full gives its exact intervals" with scenarios {
+  input = "task a period 9: run 1, wait 2, run 1\ntask b period 2: run 1"
+  timeline = """
+    a takes 4 ticks, and its deadline is 9
+    tick  0
+    a     #--#
+          ^^^^
+    # running   ~ spinning   - suspended   . ready   ^ the worst job
+
+    job    released  finished  response  = running  + spinning  + suspended  + ready  lengths  intervals
+    a 1 ^         0         4         4          2           0            2        0  1,2,1    running 0..1, suspended 1..3, running 3..4
+
+    """
+  with_tool(() => {
+    expect run_command("--jobs 99", input: input).stdout.contains("found: b takes")
+    expect run_command("--jobs 99 --task a --full", input: input).stdout.ends_with(timeline)
+  })
+}
+
+test "an overloaded task is late, and its long list of jobs is shortened" with scenarios {
+  input = "task a period 2: run 2\ntask b period 50: run 1"
+  with_tool(() => {
+    brief = run_command("--jobs 99", input: input)
+    expect brief.exit_code == 1 and brief.stdout.contains("101  late\n")
+    expect brief.stdout.contains("reached its limit at tick 100,")
+    expect brief.stdout.ends_with("Add --full to see 22 more jobs.\n")
+    expect run_command("--jobs 99 --full", input: input).stdout.contains("\na 50 ")
+  })
+}
+
+// Returns the words of each row of the table whose header ends as given.
+fn rows_of(output: Str, header_end: Str) -> List<List<Str>> {
+  rest = output.cut_text("{header_end}\n").1 else panic("there's no such table")
+  rest.cut_text("\n\n").0.lines().map(line => line.words().filter(word => word != "^"))
+}
+
+// A dash means that there's no bound.
+fn number_in(cell: Str) -> Int {
+  if cell == "-" { Int.max_value() } else { cell.to_int() else panic("it's not a number") }
+}
+
+test "the printed numbers keep the spec's three promises" (seed: Int) with scenarios {
+  with_tool(() => {
+    run = run_command("--jobs 200 --seed {seed}", input: sample_text(seed, 5, 9))
+    tasks = rows_of(run.stdout, "verdict")
+    expect run.exit_code == if tasks.all(row => row[7] == "safe") { 0 } else { 1 }
+    for row in tasks {
+      [deadline, asleep, _, _, bound, simulated] =
+        row[1..7].map(cell => number_in(cell)) else panic("a row has six numbers")
+      expect simulated <= bound
+      expect (row[7] == "safe") == (bound <= deadline)
+      expect (row[7] == "late") == (simulated > deadline)
+      if asleep <= deadline { expect row[7] == "safe" }
+    }
+
+    for row in rows_of(run.stdout, "+ ready").filter(words => words[0] != "Add") {
+      times = row[2..].map(cell => number_in(cell))
+      expect times[2] == times[1] - times[0] and times[2] == times[3..].sum()
+    }
   })
 }

@@ -18,6 +18,14 @@ pub fn Plan.all_sleeping(take set: TaskSet) -> Plan {
 
 pub fn Plan.passes(self, task: Int) -> Bool { @bounds[task].meets(@set.tasks[task].deadline) }
 
+pub fn Plan.all_pass(self) -> Bool {
+  for task in 0..@set.tasks.size {
+    if not @passes(task) { return false }
+  }
+
+  true
+}
+
 pub fn Plan.is_short(self, task: Int, wait: Int) -> Bool {
   @set.tasks[task].waits[wait].length.longest <= @set.spin_limit
 }

@@ -4,7 +4,7 @@ import ./task_file
 import ./task_set { Mode, TaskSet }
 
 // `scale` is the longest run. Waits are up to twice as long.
-pub fn sample_set(seed: Int, max_tasks: Int, scale: Int) -> TaskSet {
+pub fn sample_text(seed: Int, max_tasks: Int, scale: Int) -> Text {
   var rng = random.new(seed), higher_work = 0
   sleep_cost = rng.between(0, scale / 2)
   var text = "sleep_cost {sleep_cost}\nspin_limit {rng.between(0, 3 * scale)}\n"
@@ -26,7 +26,11 @@ pub fn sample_set(seed: Int, max_tasks: Int, scale: Int) -> TaskSet {
     higher_work += 3 * work / 2
   }
 
-  task_file.parse(text) catch _ { panic("a sample is always valid") }
+  text
+}
+
+pub fn sample_set(seed: Int, max_tasks: Int, scale: Int) -> TaskSet {
+  task_file.parse(sample_text(seed, max_tasks, scale)) catch _ { panic("a sample is always valid") }
 }
 
 pub fn sample_modes(seed: Int, set: TaskSet) -> List<List<Mode>> {
