@@ -13,7 +13,7 @@ arm           30            30           25         25     25         25  safe
 pulse         45            46           57         44     44         42  safe
 meter         90            81          106         85     85         65  safe
 
-Worst timeline found: pulse takes 42 ticks, and its deadline is 45
+Worst timeline found: pulse responds in 42, against a deadline of 45
 tick    0         10        20        30        40        50
 vacuum               #~~##                    #~~##
 arm     ##----------#.....#####                 ...##--######

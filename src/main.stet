@@ -23,7 +23,7 @@ data Options {
   file: cli.FileOrDash?,
   task: Text?,  // show this task's worst timeline, and not that of the one most pressed for time
   full: Bool,  // list every job of the timeline, with its lengths and exact intervals
-  jobs: search.Budget = search.default_budget,  // simulate about N jobs for each task
+  segments: search.Budget = search.default_budget,  // simulate about N segments for each task
   seed: Int = 0,  // start the search's random choices from N
 }
 
@@ -59,9 +59,9 @@ fn answer(set: TaskSet, options: Options) -> Answer {
   if options.task is some(name) { requested = find_task(set, name) }
 
   choice = chooser.choose(set)
-  findings = search.find_worst(choice.plan, options.jobs, options.seed)
+  findings = search.find_worst(choice.plan, options.segments, options.seed)
   shown = requested else timeline.most_pressed(set.tasks, findings)
-  outcome = search.replay(choice.plan, options.jobs, findings[shown])
+  outcome = search.replay(choice.plan, options.segments, findings[shown])
   tables = report.render(choice, findings)
   Answer {
     text: "{tables}\n{timeline.render(set.tasks, shown, outcome, options.full)}",

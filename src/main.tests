@@ -29,7 +29,7 @@ test "says what's wrong with the input" with scenarios {
     expect run_command("binary") == refusal("the input isn't UTF-8")
     expect run_command("missing") == refusal("\"missing\": no such file or folder")
     expect run_command("one --task b") == refusal("there's no task named b")
-    expect run_command("one --jobs 0") == refusal("--jobs must be at least 1 (see --help)")
+    expect run_command("one --segments 0") == refusal("--segments must be at least 1 (see --help)")
     expect run_command("", input: "") == refusal("the input has no tasks")
     expect run_command("", input: "\ntask a period 5: run 2..1")
       == refusal("line 2: a range has to start with its shorter end")
@@ -66,7 +66,7 @@ test "prints the choices and the bounds, and exits with 1 if a task isn't safe" 
 
     """
   with_tool(() => {
-    run = run_command("--jobs 5000", input: input)
+    run = run_command("--segments 15000", input: input)
     expect run.exit_code == 1 and run.stderr.is_empty()
     expect run.stdout.cut_text("\nWorst timeline").0 == stdout
   })
@@ -82,7 +82,7 @@ test "the milking robot's example" with scenarios {
 test "--task picks the timeline, and --full gives its exact intervals" with scenarios {
   input = "task a period 9: run 1, wait 2, run 1\ntask b period 2: run 1"
   timeline = """
-    a takes 4 ticks, and its deadline is 9
+    a responds in 4, against a deadline of 9
     tick  0
     a     #--#
           ^^^^
@@ -93,19 +93,19 @@ test "--task picks the timeline, and --full gives its exact intervals" with scen
 
     """
   with_tool(() => {
-    expect run_command("--jobs 99", input: input).stdout.contains("found: b takes")
-    expect run_command("--jobs 99 --task a --full", input: input).stdout.ends_with(timeline)
+    expect run_command("--segments 99", input: input).stdout.contains("found: b responds")
+    expect run_command("--segments 99 --task a --full", input: input).stdout.ends_with(timeline)
   })
 }
 
 test "an overloaded task is late, and its long list of jobs is shortened" with scenarios {
   input = "task a period 2: run 2\ntask b period 50: run 1"
   with_tool(() => {
-    brief = run_command("--jobs 99", input: input)
+    brief = run_command("--segments 99", input: input)
     expect brief.exit_code == 1 and brief.stdout.contains("101  late\n")
     expect brief.stdout.contains("reached its limit at tick 100,")
     expect brief.stdout.ends_with("Add --full to see 22 more jobs.\n")
-    expect run_command("--jobs 99 --full", input: input).stdout.contains("\na 50 ")
+    expect run_command("--segments 99 --full", input: input).stdout.contains("\na 50 ")
   })
 }
 
@@ -122,7 +122,7 @@ fn number_in(cell: Str) -> Int {
 
 test "the printed numbers keep the spec's three promises" (seed: Int) with scenarios {
   with_tool(() => {
-    run = run_command("--jobs 200 --seed {seed}", input: sample_text(seed, 5, 9))
+    run = run_command("--segments 600 --seed {seed}", input: sample_text(seed, 5, 9))
     tasks = rows_of(run.stdout, "verdict")
     expect run.exit_code == if tasks.all(row => row[7] == "safe") { 0 } else { 1 }
     for row in tasks {

@@ -3,29 +3,34 @@
 import random { Rng }
 import ./plan { Plan }
 import ./scenario { Lengths, Scenario, Script, Slip }
-import ./simulator { JobLimit, Outcome, Simulator, max_jobs_per_run }
+import ./simulator { SegmentLimit, Outcome, Simulator, max_segments_per_run }
 import ./task_set { PositiveTicks, Task, Ticks, max_ticks }
 
-// How many jobs to simulate for each task. The run that uses it up is still finished.
+// How many segments to simulate for each task. The run that uses it up is still finished.
 pub type Budget = Int where it >= 1
 
-pub const default_budget = 100_000
+pub const default_budget = 300_000
 
 pub data Finding { response: Int, scenario: Frozen<Scenario> }
 
-type Search { plan: read Plan, simulator: Simulator, findings: List<Finding>, jobs_left: Int = 0 }
+type Search {
+  plan: read Plan,
+  simulator: Simulator,
+  findings: List<Finding>,
+  segments_left: Int = 0,
+}
 
 // Returns the worst response that each task had in any run.
 pub fn find_worst(plan: Plan, budget: Budget, seed: Int) -> List<Finding> {
   nothing_yet = Finding { response: 0, scenario: Frozen.of([Script {}]) }
   var search = Search {
     plan,
-    simulator: Simulator(plan.set, plan.modes, job_limit(budget)),
+    simulator: Simulator(plan.set, plan.modes, segment_limit(budget)),
     findings: List.filled(plan.set.tasks.size, nothing_yet),
   }
 
   for target in 0..plan.set.tasks.size {
-    search.jobs_left = budget
+    search.segments_left = budget
     search.climb(target, seed)
   }
 
@@ -34,11 +39,11 @@ pub fn find_worst(plan: Plan, budget: Budget, seed: Int) -> List<Finding> {
 
 // Plays a finding again, and records its jobs.
 pub fn replay(plan: Plan, budget: Budget, finding: Finding) -> Outcome {
-  var simulator = Simulator(plan.set, plan.modes, job_limit(budget), is_recording: true)
+  var simulator = Simulator(plan.set, plan.modes, segment_limit(budget), is_recording: true)
   simulator.play(finding.scenario)
 }
 
-fn job_limit(budget: Budget) -> JobLimit { min(budget, max_jobs_per_run) }
+fn segment_limit(budget: Budget) -> SegmentLimit { min(budget, max_segments_per_run) }
 
 // After this many tries in a row for each task without a gain, the climb starts again.
 const patience = 50
@@ -65,13 +70,13 @@ fn Search.climb(edit self, target: Int, seed: Int) {
 }
 
 fn Search.is_worth_searching(self, target: Int) -> Bool {
-  @jobs_left > 0 and @plan.bounds[target].best() != @findings[target].response
+  @segments_left > 0 and @plan.bounds[target].best() != @findings[target].response
 }
 
 // Returns the target's longest response. Every simulated job is checked against its bound here.
 fn Search.play(edit self, scenario: Scenario) -> Int {
   outcome = @simulator.play(scenario)
-  @jobs_left -= outcome.job_count
+  @segments_left -= outcome.segment_count
 
   var shared: Frozen<Scenario>? = none
   for task, response in outcome.worst {

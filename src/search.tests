@@ -3,13 +3,13 @@ import ./exhaustive { true_worst_responses }
 import ./samples { sample_set }
 import ./task_file
 
-fn worst_found(text: Str, budget: Budget = 5000) -> List<Int> {
+fn worst_found(text: Str, budget: Budget = 15_000) -> List<Int> {
   find_worst(Plan.all_sleeping(task_file.parse(text)), budget, 0).map(finding => finding.response)
 }
 
-test "finds second halves that bunch up, even on the smallest budget" {
+test "finds second halves that bunch up, with no random search" {
   text = "task a period 12: run 1, wait 0..8, run 3\ntask b period 99: run 2"
-  expect worst_found(text, budget: 3) == [12, 9]
+  expect worst_found(text, budget: 5) == [12, 9]
 }
 
 test "finds a worst case that needs a sleeper to be preempted first" {
@@ -30,7 +30,7 @@ test "finds the true worst responses where the bounds are loose" {
     task c period 40: run 4
     """
   plan = chooser.choose(task_file.parse(text)).plan
-  found = find_worst(plan, 5000, 0).map(finding => finding.response)
+  found = find_worst(plan, 15_000, 0).map(finding => finding.response)
   expect found == [9, 13, 32] and true_worst_responses(plan.set, plan.modes, 3) == found
 }
 
@@ -41,9 +41,9 @@ test "ends on a processor that's overloaded" {
 
 test "no response exceeds a bound, and each finding can be played again" (seed: Int) {
   plan = chooser.choose(sample_set(seed, 6, 20)).plan
-  for task, finding in find_worst(plan, 500, seed) {
+  for task, finding in find_worst(plan, 1500, seed) {
     if plan.bounds[task].best() is some(bound) { expect finding.response <= bound }
-    expect replay(plan, 500, finding).worst[task] == finding.response
+    expect replay(plan, 1500, finding).worst[task] == finding.response
   }
 }
 
@@ -55,7 +55,7 @@ test "the default budget finds the true worst responses of a hundred tiny sets" 
     truth = true_worst_responses(plan.set, plan.modes, count)
 
     // A smaller budget makes the same first tries, and is nearly always enough.
-    expect [2000, default_budget].any(budget => {
+    expect [6000, default_budget].any(budget => {
       truth == find_worst(plan, budget, 0)[..count].map(finding => finding.response)
     })
   }

@@ -9,10 +9,11 @@ import ./account { Account, Activity }
 import ./scenario { Scenario, Script }
 import ./task_set { Mode, Span, Task, TaskSet }
 
-// Each job takes at most max_ticks, so this many can't overflow the clock.
-pub const max_jobs_per_run = 1_000_000
+// This bounds the size of a timeline. Each job takes at most max_ticks, so it also keeps the clock
+// from overflowing.
+pub const max_segments_per_run = 1_000_000
 
-pub type JobLimit = Int where 1 <= it <= max_jobs_per_run
+pub type SegmentLimit = Int where 1 <= it <= max_segments_per_run
 
 pub data Interval { activity: Activity, from: Int, to: Int }
 
@@ -25,7 +26,7 @@ pub data Job {
 
 pub data Outcome {
   worst: List<Int>,  // each task's longest response, or 0 if it had no job
-  job_count: Int = 0,
+  segment_count: Int = 0,
   cut_off_at: Int? = none,  // when a limit stopped the releases, if one did
   jobs: List<Job> = [],     // in the order that they finished, if they were recorded
 }
@@ -56,7 +57,7 @@ fn is_sooner(a: Timer, b: Timer) -> Bool { a.time < b.time }
 // One simulator plays many scenarios, and keeps its buffers between them.
 pub type Simulator {
   runners: List<Runner>,
-  job_limit: JobLimit,
+  segment_limit: SegmentLimit,
   is_recording: Bool,
   timers: Heap<Timer> = Heap(),
   runnable: BitSet = BitSet(),
@@ -71,7 +72,7 @@ pub type Simulator {
 pub fn Simulator.new(
   set: TaskSet,
   modes: [List<Mode>],
-  job_limit: JobLimit,
+  segment_limit: SegmentLimit,
   is_recording: Bool = false,
 ) -> Simulator {
   runners = List.filled_by(set.tasks.size, index => {
@@ -83,7 +84,7 @@ pub fn Simulator.new(
     }
   })
 
-  Simulator { runners, job_limit, is_recording }
+  Simulator { runners, segment_limit, is_recording }
 }
 
 fn segments_of(task: Task, modes: [Mode], sleep_cost: Int) -> List<Segment> {
@@ -169,8 +170,8 @@ fn Simulator.fire(edit self, timer: Timer) {
 
 // Releases a job if the scenario calls for one now. Returns when to try again.
 fn Simulator.try_release(edit self, task: Int) -> Int? {
-  is_past_limit =
-    @outcome.job_count >= @job_limit or @now - @target_released_at >= @runners[@target].horizon
+  is_past_limit = @outcome.segment_count >= @segment_limit
+    or @now - @target_released_at >= @runners[@target].horizon
   if @is_releasing and is_past_limit {
     @is_releasing = false
     @outcome.cut_off_at = @now
@@ -184,8 +185,8 @@ fn Simulator.try_release(edit self, task: Int) -> Int? {
     return @target_ready_at - hold
   }
 
-  @outcome.job_count += 1
   edit runner = @runners[task]
+  @outcome.segment_count += runner.segments.size
   slip = runner.script.slip
   next = @now + runner.period + if runner.jobs_released == slip.after_job { slip.ticks } else { 0 }
   runner.jobs_released += 1

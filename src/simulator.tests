@@ -3,10 +3,15 @@ import ./scenario { Lengths, Slip }
 import ./task_file
 import ./tick_model { ModelJob, play_by_ticks }
 
-fn play_with(text: Str, mode: Mode, scenario: Scenario, job_limit: JobLimit = 99) -> Outcome {
+fn play_with(
+  text: Str,
+  mode: Mode,
+  scenario: Scenario,
+  segment_limit: SegmentLimit = 99,
+) -> Outcome {
   set = task_file.parse(text)
   modes = set.tasks.map(task => task.waits.map(_ => mode))
-  var simulator = Simulator(set, modes, job_limit, is_recording: true)
+  var simulator = Simulator(set, modes, segment_limit, is_recording: true)
   simulator.play(scenario)
 }
 
@@ -74,9 +79,9 @@ test "a job queues behind an earlier one of its task, until the horizon stops th
   expect outcome.cut_off_at == 4
 }
 
-test "the job limit stops the releases, but the target still gets its job" {
+test "the segment limit stops the releases, but the target still gets its job" {
   text = "task a period 1: run 1\ntask b period 99: run 1"
-  outcome = play_with(text, :sleep, [Script { lead: 5 }, Script {}], job_limit: 2)
+  outcome = play_with(text, :sleep, [Script { lead: 5 }, Script {}], segment_limit: 2)
   expect stories(outcome) == ["0@0 R", "0@1 R", "1@5 R"]
   expect outcome.cut_off_at == 2
 }
@@ -131,7 +136,8 @@ fn expect_same_as_model(modes: [List<Mode>], outcome: Outcome) {
     worst[job.task] = max(worst[job.task], ticks.size)
   }
 
-  expect outcome.worst == worst and outcome.job_count == outcome.jobs.size
+  expect outcome.worst == worst
+    and outcome.segment_count == outcome.jobs.sum(job => job.lengths.size)
 }
 
 test "each timeline is allowed by the file, and agrees with a model that goes tick by tick" (
@@ -144,7 +150,7 @@ test "each timeline is allowed by the file, and agrees with a model that goes ti
   }
 
   modes = sample_modes(seed, set)
-  var recorder = Simulator(set, modes, 30, is_recording: true), quick = Simulator(set, modes, 30)
+  var recorder = Simulator(set, modes, 100, is_recording: true), quick = Simulator(set, modes, 100)
   for _ in 0..5 {
     scenario = sample_scenario(edit rng, set.tasks.size)
     outcome = recorder.play(scenario)

@@ -29,9 +29,8 @@ pub fn render(tasks: [Task], shown: Int, outcome: Outcome, is_full: Bool) -> Tex
   ) else panic("the task's worst job was recorded")
 
   names = tasks[..=shown].map(task => task.name)
-  response = worst.account.response().with_noun("tick", "ticks")
-  var text = "Worst timeline found: {names[shown]} takes {response}"
-  text.add(", and its deadline is {tasks[shown].deadline}\n")
+  var text = "Worst timeline found: {names[shown]} responds in {worst.account.response()}"
+  text.add(", against a deadline of {tasks[shown].deadline}\n")
   if outcome.cut_off_at is some(time) {
     text.add("The simulation reached its limit at tick {time}, and stopped releasing jobs.\n")
   }
