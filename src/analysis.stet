@@ -36,6 +36,8 @@ pub fn Bounds.meets(self, deadline: Ticks) -> Bool { @best() is some(bound) and 
 
 // Takes the loads with the highest priority first, and returns the bounds of each.
 pub fn analyze(loads: [Load]) -> List<Bounds> {
+  claim result.size == loads.size
+
   var all = List.filled(loads.size, Bounds {})
   var punctual = Interference.new(), jittery = Interference.new(), blocking = 0
   for index, load in loads {

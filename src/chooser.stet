@@ -11,6 +11,8 @@ pub type Decision = cheap | helps | sleeps(Refusal)
 pub data Choice { plan: Plan, decisions: List<List<Decision>> }
 
 pub fn choose(take set: TaskSet) -> Choice {
+  claim result.plan.keeps_safe(Plan.all_sleeping(old set))
+
   var plan = Plan.all_sleeping(set)
 
   // Spinning through a cheap wait can't raise any bound. It's done even where it doesn't lower one

@@ -10,6 +10,14 @@ const whole = 1 << 62
 // A task of higher priority. Each of its jobs may turn up as much as `jitter` late.
 pub data Source { period: PositiveTicks, execution: Ticks, jitter: Ticks }
 
+pub spec fn work_of(source: Source, window: Int) -> Int {
+  (window + source.jitter).ceil_div(source.period) * source.execution
+}
+
+pub spec fn total_work(sources: [Source], window: Int) -> Int {
+  sources.sum(source => work_of(source, window))
+}
+
 // The sources' work in a window is never less than carry_in + utilization * window. That straight
 // line tells the iteration where to start, so both numbers are rounded down.
 pub type Interference {
@@ -17,18 +25,62 @@ pub type Interference {
   utilization: i128 = 0,
   carry_in: i128 = 0,
 }
+  claim @utilization >= 0, @carry_in >= 0
+  claim every window: Int {
+    if window >= 0 {
+      @carry_in * whole + @utilization * window <= total_work(@sources, window) * whole
+    }
+  }
 
 pub fn Interference.new() -> Interference { Interference {} }
 
 pub fn Interference.add(edit self, source: Source) {
+  claim @sources == old @sources + [source]
+
+  utilization = i128(source.execution) * whole / source.period
+  carry_in = i128(source.execution) * source.jitter / source.period
+  prove every window: Int {
+    if window >= 0 {
+      carry_in * whole + utilization * window <= work_of(source, window) * whole
+    }
+  } by {
+    line_is_below_work(source, utilization, carry_in, window)
+  }
+
   @sources.push(source)
-  @utilization += i128(source.execution) * whole / source.period
-  @carry_in += i128(source.execution) * source.jitter / source.period
+  @utilization += utilization
+  @carry_in += carry_in
+}
+
+proof fn line_is_below_work(source: Source, utilization: Int, carry_in: Int, window: Int) {
+  require utilization * source.period <= source.execution * whole
+  require carry_in * source.period <= source.execution * source.jitter
+  claim if window >= 0 {
+    carry_in * whole + utilization * window <= work_of(source, window) * whole
+  }
+
+  if window >= 0 {
+    jobs = (window + source.jitter).ceil_div(source.period)
+    prove window + source.jitter <= jobs * source.period
+    prove utilization * source.period * window <= source.execution * whole * window
+    prove source.execution * (window + source.jitter) <= source.execution * jobs * source.period
+    prove (carry_in * whole + utilization * window) * source.period
+      <= jobs * source.execution * whole * source.period
+  }
 }
 
 // Returns the smallest window that has room, or none if that's longer than the limit.
 pub fn Interference.smallest_window(self, own: Int, limit: Ticks) -> Ticks? {
   require own >= 1
+  claim if result is some(found) {
+    found <= limit and own + total_work(@sources, found) <= found
+  }
+
+  claim every shorter in 0..(result else (limit + 1)) {
+    own + total_work(@sources, shorter) > shorter
+  }
+
+  claim terminates
 
   // Starting from `own` would give the same answer, but on a processor that's nearly full it could
   // take one step for every tick up to the limit.
@@ -38,6 +90,10 @@ pub fn Interference.smallest_window(self, own: Int, limit: Ticks) -> Ticks? {
 
   var window: Ticks = Int(start)
   loop {
+    invariant window <= limit
+    invariant every shorter in 0..window { own + total_work(@sources, shorter) > shorter }
+    decreases limit - window
+
     needed = own + work_within(@sources, window)
     if needed <= window { return window }
     if needed > limit { return none }
@@ -46,6 +102,8 @@ pub fn Interference.smallest_window(self, own: Int, limit: Ticks) -> Ticks? {
 }
 
 fn work_within(sources: [Source], window: Ticks) -> Int {
+  claim result == total_work(sources, window)
+
   var total = 0
   for source in sources {
     total += (window + source.jitter + source.period - 1) / source.period * source.execution

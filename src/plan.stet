@@ -9,16 +9,56 @@ pub type Plan {
   pub readonly bounds: List<Bounds>,
   loads: List<Load>,
 }
+  claim @modes.size == @set.tasks.size, @loads.size == @set.tasks.size
+  claim every task, modes in @modes { modes.size == @set.tasks[task].waits.size }
+  // The bounds are never out of date.
+  claim every task, load in @loads {
+    load == load_of(@set.tasks[task], @modes[task], @set.sleep_cost)
+  }
+  claim @bounds == analyze(@loads)
+  // Only short waits spin.
+  claim every task, modes in @modes {
+    every wait, mode in modes {
+      mode is :sleep or @set.tasks[task].waits[wait].length.longest <= @set.spin_limit
+    }
+  }
+
+// The spec's word for a task that has a bound within its deadline.
+pub spec fn Plan.is_safe(self, task: Int) -> Bool {
+  0 <= task < @set.tasks.size
+    and task < @bounds.size
+    and (is_within(@bounds[task].as_blocking, @set.tasks[task].deadline)
+      or is_within(@bounds[task].as_jitter, @set.tasks[task].deadline))
+}
+
+spec fn is_within(bound: Int?, deadline: Int) -> Bool { bound is some(ticks) and ticks <= deadline }
+
+pub spec fn Plan.keeps_safe(self, earlier: Plan) -> Bool {
+  @set == earlier.set and every task in 0..@set.tasks.size {
+    if earlier.is_safe(task) { @is_safe(task) }
+  }
+}
 
 pub fn Plan.all_sleeping(take set: TaskSet) -> Plan {
+  claim result.set == old set
+  claim every modes in result.modes {
+    every mode in modes { mode is :sleep }
+  }
+
   modes = set.tasks.map(task => List.filled(task.waits.size, Mode.sleep))
   loads = List.filled_by(set.tasks.size, at => load_of(set.tasks[at], modes[at], set.sleep_cost))
   Plan { set, modes, bounds: analyze(loads), loads }
 }
 
-pub fn Plan.passes(self, task: Int) -> Bool { @bounds[task].meets(@set.tasks[task].deadline) }
+pub fn Plan.passes(self, task: Int) -> Bool {
+  claim result == @is_safe(task)
+
+  @bounds[task].meets(@set.tasks[task].deadline)
+}
 
 pub fn Plan.all_pass(self) -> Bool {
+  claim result == every task in 0..@set.tasks.size { @is_safe(task) }
+
   for task in 0..@set.tasks.size {
     if not @passes(task) { return false }
   }
@@ -41,6 +81,9 @@ pub fn Plan.try_modes(
   take modes: List<Mode>,
   is_wanted: fn([Bounds]) -> Bool,
 ) -> Refusal? {
+  claim @keeps_safe(old self)
+  claim if result is none { @modes[task] == old modes } else { self == old self }
+
   for wait, mode in modes {
     if mode is :spin and not @is_short(task, wait) { return :too_long }
   }
