@@ -1,6 +1,6 @@
 // Bounds each task's response time in two ways. Both are from Chen, Nelissen and Huang, "A Unifying
 // Response Time Analysis Framework for Dynamic Self-Suspending Tasks" (2016).
-import ./interference { Interference, Source }
+import ./interference { Interference, Source, is_smallest_window }
 import ./task_set { Mode, PositiveTicks, Task, Ticks }
 
 // All that the analysis needs to know about a task: the most time that a job spends on the
@@ -9,6 +9,12 @@ pub data Load { period: PositiveTicks, execution: PositiveTicks, suspension: Tic
 
 pub fn load_of(task: Task, modes: [Mode], sleep_cost: Ticks) -> Load {
   require modes.size == task.waits.size
+
+  // None of a job's time is left out.
+  claim result.execution + result.suspension
+    == task.runs.sum(run => run.longest)
+      + task.waits.sum(wait => wait.length.longest)
+      + modes.count(mode => mode is :sleep) * sleep_cost
 
   var execution = task.runs.sum(run => run.longest), suspension = 0
   for index, wait in task.waits {
@@ -37,19 +43,36 @@ pub fn Bounds.meets(self, deadline: Ticks) -> Bool { @best() is some(bound) and 
 // Takes the loads with the highest priority first, and returns the bounds of each.
 pub fn analyze(loads: [Load]) -> List<Bounds> {
   claim result.size == loads.size
+  claim every task in 0..loads.size {
+    if are_bounded(result[..task]) {
+      follows_formulas(result[task], loads[task], loads[..task], result[..task])
+    } else {
+      result[task] == Bounds {}
+    }
+  }
 
-  var all = List.filled(loads.size, Bounds {})
+  var all = List<Bounds>()
   var punctual = Interference.new(), jittery = Interference.new(), blocking = 0
   for index, load in loads {
+    invariant all.size == index and are_bounded(all)
+    invariant blocking == total_blocking(loads[..index])
+    invariant punctual.sources == punctual_sources(loads[..index])
+    invariant jittery.sources == jittery_sources(loads[..index], all)
+    invariant every task in 0..index {
+      follows_formulas(all[task], loads[task], loads[..task], all[..task])
+    }
+
     own = load.execution + load.suspension
-    all[index] = Bounds {
+    bounds = Bounds {
       as_blocking: punctual.smallest_window(own + blocking, load.period),
       as_jitter: jittery.smallest_window(own, load.period),
     }
 
+    all.push(bounds)
+
     // Both methods assume that each job of this task and the higher ones is done before its next
     // release. If this one's may not be, nothing can be said of the tasks below it either.
-    response = all[index].best() else break
+    response = bounds.best() else break
 
     blocking += min(load.execution, load.suspension)
     source = Source { period: load.period, execution: load.execution, jitter: 0 }
@@ -57,6 +80,7 @@ pub fn analyze(loads: [Load]) -> List<Bounds> {
     jittery.add(Source { ..source, jitter: jitter_of(load, response) })
   }
 
+  all.grow_to(loads.size, Bounds {})
   all
 }
 
@@ -64,4 +88,37 @@ pub fn analyze(loads: [Load]) -> List<Bounds> {
 // and if it then sleeps, lower tasks see that delay too.
 fn jitter_of(load: Load, response: Ticks) -> Ticks {
   if load.suspension == 0 { 0 } else { response - load.execution }
+}
+
+// The two formulas, as the paper gives them. As blocking, each higher task's suspension delays a
+// job once, by no more than that task's execution. As jitter, a higher task that suspends may do
+// its work as late as its own bound allows.
+spec fn follows_formulas(bounds: Bounds, load: Load, higher: [Load], theirs: [Bounds]) -> Bool {
+  own = load.execution + load.suspension
+  blocked = own + total_blocking(higher)
+  is_smallest_window(bounds.as_blocking, blocked, punctual_sources(higher), load.period)
+    and is_smallest_window(bounds.as_jitter, own, jittery_sources(higher, theirs), load.period)
+}
+
+spec fn are_bounded(all: [Bounds]) -> Bool {
+  every bounds in all {
+    bounds.as_blocking is not none or bounds.as_jitter is not none
+  }
+}
+
+spec fn total_blocking(higher: [Load]) -> Int {
+  higher.sum(load => min(load.execution, load.suspension))
+}
+
+spec fn punctual_sources(higher: [Load]) -> [Source] {
+  higher.map(load => Source { period: load.period, execution: load.execution, jitter: 0 })
+}
+
+spec fn jittery_sources(higher: [Load], theirs: [Bounds]) -> [Source] {
+  load = higher.last() else return []
+  bounds = theirs.last() else return []
+  response = min(bounds.as_blocking else load.period, bounds.as_jitter else load.period)
+  jitter = if load.suspension > 0 { max(response - load.execution, 0) } else { 0 }
+  jittery_sources(higher[..higher.size - 1], theirs[..theirs.size - 1])
+    + [Source { period: load.period, execution: load.execution, jitter }]
 }

@@ -18,6 +18,20 @@ pub spec fn total_work(sources: [Source], window: Int) -> Int {
   sources.sum(source => work_of(source, window))
 }
 
+// A window that was found has room, and no shorter one does. If none was, none up to the limit has.
+pub spec fn is_smallest_window(found: Ticks?, own: Int, sources: [Source], limit: Int) -> Bool {
+  match found {
+    some(window) => window <= limit
+      and own + total_work(sources, window) <= window
+      and has_no_room_below(window, own, sources)
+    none => has_no_room_below(limit + 1, own, sources)
+  }
+}
+
+spec fn has_no_room_below(end: Int, own: Int, sources: [Source]) -> Bool {
+  every window in 0..end { own + total_work(sources, window) > window }
+}
+
 // The sources' work in a window is never less than carry_in + utilization * window. That straight
 // line tells the iteration where to start, so both numbers are rounded down.
 pub type Interference {
@@ -32,7 +46,11 @@ pub type Interference {
     }
   }
 
-pub fn Interference.new() -> Interference { Interference {} }
+pub fn Interference.new() -> Interference {
+  claim result.sources.is_empty()
+
+  Interference {}
+}
 
 pub fn Interference.add(edit self, source: Source) {
   claim @sources == old @sources + [source]
@@ -72,14 +90,7 @@ proof fn line_is_below_work(source: Source, utilization: Int, carry_in: Int, win
 // Returns the smallest window that has room, or none if that's longer than the limit.
 pub fn Interference.smallest_window(self, own: Int, limit: Ticks) -> Ticks? {
   require own >= 1
-  claim if result is some(found) {
-    found <= limit and own + total_work(@sources, found) <= found
-  }
-
-  claim every shorter in 0..(result else (limit + 1)) {
-    own + total_work(@sources, shorter) > shorter
-  }
-
+  claim is_smallest_window(result, own, @sources, limit)
   claim terminates
 
   // Starting from `own` would give the same answer, but on a processor that's nearly full it could
@@ -91,7 +102,7 @@ pub fn Interference.smallest_window(self, own: Int, limit: Ticks) -> Ticks? {
   var window: Ticks = Int(start)
   loop {
     invariant window <= limit
-    invariant every shorter in 0..window { own + total_work(@sources, shorter) > shorter }
+    invariant has_no_room_below(window, own, @sources)
     decreases limit - window
 
     needed = own + work_within(@sources, window)
