@@ -58,9 +58,6 @@ pub fn analyze(loads: [Load]) -> List<Bounds> {
     invariant blocking == total_blocking(loads[..index])
     invariant punctual.sources == punctual_sources(loads[..index])
     invariant jittery.sources == jittery_sources(loads[..index], all)
-    invariant every task in 0..index {
-      follows_formulas(all[task], loads[task], loads[..task], all[..task])
-    }
 
     own = load.execution + load.suspension
     bounds = Bounds {

@@ -79,9 +79,7 @@ proof fn line_is_below_work(source: Source, utilization: Int, carry_in: Int, win
 
   if window >= 0 {
     jobs = (window + source.jitter).ceil_div(source.period)
-    prove window + source.jitter <= jobs * source.period
     prove utilization * source.period * window <= source.execution * whole * window
-    prove source.execution * (window + source.jitter) <= source.execution * jobs * source.period
     prove (carry_in * whole + utilization * window) * source.period
       <= jobs * source.execution * whole * source.period
   }
