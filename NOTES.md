@@ -18,3 +18,22 @@
 4. A bound is the smallest that its formula allows, so no task fails because of how it's calculated.
 5. A printed timeline could really happen: it keeps to the periods, the lengths and the priorities.
 6. A wait that's longer than the spin limit never spins.
+
+## Other rules
+- A wait that's no longer than the sleep cost always spins, if the spin limit lets it.
+- Any other change has to improve, in this order: how many tasks pass, how many have a bound, and
+  the sum of each bound divided by its deadline. So a task that passes may lose some of its margin.
+- A task that may overrun its period gets no bound, even if its deadline is later than that, and
+  neither does any task below it.
+- The sleep cost counts as running time, in the run after the sleep. A sleep of 0 ticks pays it too.
+  Other context switches are free, so their cost belongs in the runs.
+- A preempted spin counts as ready time, and so does the time behind an earlier job of the same task.
+- A late job is never dropped.
+- A simulated run stops releasing jobs when the task that it's aimed at has none left, at twice that
+  task's period or deadline, whichever is longer, or at the budget or a million segments. Then it
+  finishes the jobs that are under way. If a limit stopped the printed timeline, the output says so.
+- The task that's most pressed for time is the one whose simulated response is the largest share of
+  its deadline, or the lowest of those that tie. Its timeline leaves out the tasks below it.
+- Without `--full`, the list of jobs has the first 30 and the worst one.
+- A run takes at least 1 tick, and a wait may take 0. A job, with a sleep cost for each of its waits,
+  can take at most 10^12 ticks.

@@ -1,3 +1,111 @@
 # midway
 
-Bounds and simulates real-time tasks that pause midway to wait for a device.
+Bounds and simulates real-time tasks that pause midway to wait for a device. It decides whether each
+short wait should sleep or spin, bounds each task's response time, and prints the worst timeline
+that it can find. The tasks share one processor, with preemptive fixed priorities.
+
+    stet build
+    tmp/main examples/milking.tasks
+
+That file has a line for each task:
+
+```text
+# A milking robot's controller. A tick is 100 microseconds.
+sleep_cost 2
+spin_limit 8
+
+# The highest priority comes first.
+task vacuum period 25:              run 1, wait 1..2 gauge, run 2
+task arm    period 40 deadline 30:  run 2, wait 2..12 camera, run 4
+task pulse  period 60 deadline 45:  run 2, wait 3..4 valve, run 1, wait 5..8 valve, run 1
+task meter  period 120 deadline 90: run 4, wait 10 sensor, run 5
+```
+
+```text
+Waits
+task    wait      length  choice  why
+vacuum  1 gauge     1..2  spin    it's no longer than a sleep costs
+arm     1 camera   2..12  sleep   it can outlast the spin limit
+pulse   1 valve     3..4  spin    spinning improves the bounds
+pulse   2 valve     5..8  sleep   spinning would make meter fail
+meter   1 sensor      10  sleep   it can outlast the spin limit
+
+Response times
+task    deadline  if all slept  as blocking  as jitter  bound  simulated  verdict
+vacuum        25             7            5          5      5          5  safe
+arm           30            30           25         25     25         25  safe
+pulse         45            46           57         44     44         42  safe
+meter         90            81          106         85     85         65  safe
+
+Worst timeline found: pulse responds in 42, against a deadline of 45
+tick    0         10        20        30        40        50
+vacuum               #~~##                    #~~##
+arm     ##----------#.....#####                 ...##--######
+pulse               ...........##~~~~#--------.......##......#
+                    ^^^^^^^^^^^^^^^^^^^^^^^^^^^^^^^^^^^^^^^^^^
+# running   ~ spinning   - suspended   . ready   ^ the worst job
+
+job        released  finished  response  = running  + spinning  + suspended  + ready
+arm 1             0        23        23          8           0           10        5
+pulse 1 ^        12        54        42          6           4            8       24
+vacuum 1         13        18         5          3           2            0        0
+vacuum 2         38        43         5          3           2            0        0
+arm 2            40        53        13          8           0            2        3
+```
+
+Here pulse only passes because its first wait spins. The timeline shows why it's still close: arm's
+late second half, and then its next job, both land inside one job of pulse.
+
+## The task file
+Times are whole ticks, of any size that you like, up to 10^12. A `#` starts a comment.
+
+| Write | To say |
+|-|-|
+| `task NAME period P [deadline D]: SEGMENTS` | Jobs are released at least P apart, and each is due D after its release. D is P if it's left out. |
+| `run 5` or `run 2..5` | The job computes for exactly 5 ticks, or for anything from 2 to 5. |
+| `wait 2..9 [DEVICE]` | The job waits for a device. Runs and waits alternate, with a run at each end. |
+| `sleep_cost N` | A job needs N more ticks of the processor each time that it wakes. It's 0 if it's left out. |
+| `spin_limit N` | Only a wait that lasts at most N may spin. Any may if it's left out. |
+
+## Options and results
+It reads the named file, or standard input.
+
+| Option | What it does |
+|-|-|
+| `--task NAME` | Shows this task's worst timeline, and not that of the one most pressed for time. |
+| `--full` | Lists every job in the timeline, with its segments' lengths and its exact intervals. |
+| `--segments N` | Simulates about N segments in the search for each task. The default is 300000. |
+| `--seed N` | Makes other random choices in the search. The same seed gives the same output. |
+
+A task is **safe** if its bound is within its deadline, **late** if it missed its deadline in a
+simulation, and otherwise it **may be late**. A dash means that there's no bound within the task's
+period. The exit code is 0 if all are safe, 1 if any isn't, 2 for bad input and 3 for lost output.
+
+## How it works
+For a job that's on the processor for C ticks and asleep for S, each bound is the smallest R that
+meets one of these. The sums are over the higher tasks, whose periods are T. A task's bound is the
+smaller of the two.
+
+    as blocking:  R = C + S + sum(min(Ci, Si)) + sum(ceil(R / Ti) * Ci)
+    as jitter:    R = C + S + sum(ceil((R + Ji) / Ti) * Ci), where Ji = Ri - Ci, or 0 if Si = 0
+
+Every wait starts out asleep. Short ones are changed for as long as that improves the bounds, which
+may miss the best combination. The search varies the releases and the lengths, and may miss the
+worst case, so only a bound is a guarantee. 100 tasks take about half a second. The choice grows
+with the cube of their number, and 1,000 take a minute and a half.
+
+## What's proved
+- A wait is changed to spinning only if every task that passed still passes. That holds for each
+  change, and from the start to the final choice.
+- A wait that can outlast the spin limit never spins.
+- Each bound is the smallest that its formula allows for the chosen waits, and none is missed.
+- A job's running, spinning, suspended and ready time add up exactly to its response time. That each
+  tick goes under the right heading, and that the job ends when it should, is only tested.
+
+## What's checked or tested
+- **No simulated response exceeds a bound.** This is checked for every simulated job in every run,
+  and the program would stop with a panic. That the formulas are safe isn't proved. It's tested
+  against every possible timeline of tiny task sets.
+- The simulator is tested against a model that goes tick by tick, and the choice of waits and the
+  search are compared with trying everything. Reading the file, dividing a job's time between C and
+  S, and printing are only tested.

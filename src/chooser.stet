@@ -19,7 +19,9 @@ pub fn choose(take set: TaskSet) -> Choice {
   // yet, since it can take several changes before a task has a bound at all.
   for task in 0..plan.set.tasks.size {
     modes = modes_spinning_up_to(plan.set.tasks[task], longest_cheap_wait(plan.set))
-    if modes.has(:spin) { _ = plan.try_modes(task, modes, _ => true) }
+    if modes.has(:spin) and plan.try_modes(task, modes, _ => true) is not none {
+      panic("a cheap wait can always spin")
+    }
   }
 
   // The last round changes nothing, so its reasons hold for the final plan.
