@@ -98,7 +98,8 @@ with the cube of their number, and 1,000 take a minute and a half.
 - A wait is changed to spinning only if every task that passed still passes. That holds for each
   change, and from the start to the final choice.
 - A wait that can outlast the spin limit never spins.
-- Each bound is the smallest that its formula allows for the chosen waits, and none is missed.
+- Each bound is the smallest that its formula allows for the chosen waits. A bound is only left out
+  if its formula has no answer within the period, or a higher task has no bound.
 - A job's running, spinning, suspended and ready time add up exactly to its response time. That each
   tick goes under the right heading, and that the job ends when it should, is only tested.
 

@@ -20,6 +20,16 @@ expect_text() {
 
 echo 'task a period 10: run 2' > one
 expect_exit 0 "$PROGRAM" one
+expect_text out safe
+
+echo 'task a period 10 deadline 1: run 2' > late
+expect_exit 1 "$PROGRAM" late
+expect_text out late
+
+if [ -w /dev/full ]; then
+  expect_exit 3 sh -c '"$PROGRAM" one > /dev/full'
+  expect_text err 'the output is incomplete'
+fi
 
 expect_exit 2 "$PROGRAM" missing
 expect_text err 'no such file or folder'
