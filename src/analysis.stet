@@ -15,6 +15,7 @@ pub fn load_of(task: Task, modes: [Mode], sleep_cost: Ticks) -> Load {
     == task.runs.sum(run => run.longest)
       + task.waits.sum(wait => wait.length.longest)
       + modes.count(mode => mode is :sleep) * sleep_cost
+  claim is_load_of(result, task, modes, sleep_cost)
 
   var execution = task.runs.sum(run => run.longest), suspension = 0
   for index, wait in task.waits {
@@ -28,6 +29,21 @@ pub fn load_of(task: Task, modes: [Mode], sleep_cost: Ticks) -> Load {
   }
 
   Load { period: task.period, execution, suspension }
+}
+
+// Only the length of a sleep is suspension. Lower tasks can't run during a spin or a sleep's cost,
+// so those are execution.
+pub spec fn is_load_of(load: Load, task: Task, modes: [Mode], sleep_cost: Int) -> Bool {
+  if modes.size != task.waits.size { return false }
+  waits = range_list(0, modes.size)
+  spinning =
+    waits.sum(wait => if modes[wait] is :spin { task.waits[wait].length.longest } else { 0 })
+  sleeping =
+    waits.sum(wait => if modes[wait] is :sleep { task.waits[wait].length.longest } else { 0 })
+  waking = modes.count(mode => mode is :sleep) * sleep_cost
+  load.period == task.period
+    and load.execution == task.runs.sum(run => run.longest) + spinning + waking
+    and load.suspension == sleeping
 }
 
 // Either method may find no bound. Each bound is safe by itself.
