@@ -1,7 +1,8 @@
 import ./samples { sample_modes, sample_set }
 import ./scenario { Lengths, Slip }
+import ./schedule { is_possible }
 import ./task_file
-import ./tick_model { ModelJob, play_by_ticks }
+import ./tick_model { ModelJob, play_by_ticks, schedule_of }
 
 fn play_with(
   text: Str,
@@ -119,13 +120,17 @@ fn expect_allowed_by_file(set: TaskSet, modes: [List<Mode>], jobs: [Job]) {
   }
 }
 
-fn expect_same_as_model(modes: [List<Mode>], outcome: Outcome) {
-  var model = outcome.jobs.map(job => {
+fn played_by_ticks(modes: [List<Mode>], jobs: [Job]) -> List<ModelJob> {
+  var model = jobs.map(job => {
     ModelJob { task: job.task, released: job.account.released, lengths: job.lengths }
   })
 
   play_by_ticks(edit model, modes)
+  model
+}
 
+fn expect_same_as_model(modes: [List<Mode>], outcome: Outcome) {
+  model = played_by_ticks(modes, outcome.jobs)
   var worst = List.filled(outcome.worst.size, 0)
   for index, job in outcome.jobs {
     ticks = model[index].ticks
@@ -158,4 +163,18 @@ test "each timeline is allowed by the file, and agrees with a model that goes ti
     expect_same_as_model(modes, outcome)
     expect quick.play(scenario) == Outcome { ..outcome, jobs: [] }
   }
+}
+
+// A proof about all possible schedules would say little if `is_possible` left real ones out.
+test "each timeline is a possible schedule" (seed: Int, is_overloaded: Bool) {
+  var set = sample_set(seed, 4, 4), rng = random.stream(seed, 2)
+  if is_overloaded {
+    for edit task in set.tasks { task.period = rng.between(1, task.period) }
+  }
+
+  modes = sample_modes(seed, set)
+  var simulator = Simulator(set, modes, 60, is_recording: true)
+  jobs = simulator.play(sample_scenario(edit rng, set.tasks.size)).jobs
+  schedule = schedule_of(played_by_ticks(modes, jobs), set.tasks)
+  claim is_possible(schedule, set, modes)
 }

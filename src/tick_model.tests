@@ -1,8 +1,10 @@
 // A slow, plain processor to check the simulator against. It takes one tick at a time.
 import ./account { Activity }
-import ./task_set { Mode }
+import ./schedule { State }
+import ./task_set { Mode, Task }
 
-// The lengths alternate between runs and waits. `ticks` says what the job did in each tick.
+// The lengths alternate between runs and waits. `ticks` says what the job did in each tick, and
+// `states` how far it had got.
 pub data ModelJob {
   task: Int,
   released: Int,
@@ -10,6 +12,7 @@ pub data ModelJob {
   position: Int = 0,
   progress: Int = 0,
   ticks: List<Activity> = [],
+  states: List<State> = [],
 }
 
 fn ModelJob.is_done(self) -> Bool { @position == @lengths.size }
@@ -23,6 +26,8 @@ pub fn play_by_ticks(edit jobs: List<ModelJob>, modes: [List<Mode>]) {
       var is_task_busy = false
       for edit job in jobs {
         if job.task != task or job.released > now or job.is_done() { continue }
+        age = now - job.released
+        job.states.push(State { age, segment: job.position, progress: job.progress })
         if is_task_busy {
           job.ticks.push(:ready)
         } else {
@@ -52,4 +57,19 @@ fn spend_tick(edit job: ModelJob, modes: [Mode], edit is_processor_taken: Bool) 
     job.position += 1
     job.progress = 0
   }
+}
+
+// Lists each task's state in each tick, for jobs that have been played.
+pub fn schedule_of(jobs: [ModelJob], tasks: [Task]) -> List<List<State>> {
+  end = jobs.map(job => job.released + job.ticks.size).max() else 0
+  List.filled_by(end, tick => List.filled_by(tasks.size, task => {
+    var state = State { age: tasks[task].period + tick }
+    for job in jobs {
+      if job.task != task or job.released > tick { continue }
+      if job.states.get(tick - job.released) is some(unfinished) { return unfinished }
+      state = State { age: tick - job.released }
+    }
+
+    state
+  }))
 }
