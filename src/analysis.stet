@@ -58,14 +58,7 @@ pub fn Bounds.meets(self, deadline: Ticks) -> Bool { @best() is some(bound) and 
 
 // Takes the loads with the highest priority first, and returns the bounds of each.
 pub fn analyze(loads: [Load]) -> List<Bounds> {
-  claim result.size == loads.size
-  claim every task in 0..loads.size {
-    if are_bounded(result[..task]) {
-      follows_formulas(result[task], loads[task], loads[..task], result[..task])
-    } else {
-      result[task] == Bounds {}
-    }
-  }
+  claim is_analysis_of(result, loads)
 
   var all = List<Bounds>()
   var punctual = Interference.new(), jittery = Interference.new(), blocking = 0
@@ -103,35 +96,51 @@ fn jitter_of(load: Load, response: Ticks) -> Ticks {
   if load.suspension == 0 { 0 } else { response - load.execution }
 }
 
+pub spec fn is_analysis_of(all: [Bounds], loads: [Load]) -> Bool {
+  all.size == loads.size and every task in 0..loads.size {
+    if are_bounded(all[..task]) {
+      follows_formulas(all[task], loads[task], loads[..task], all[..task])
+    } else {
+      all[task] == Bounds {}
+    }
+  }
+}
+
 // The two formulas, as the paper gives them. As blocking, each higher task's suspension delays a
 // job once, by no more than that task's execution. As jitter, a higher task that suspends may do
 // its work as late as its own bound allows.
-spec fn follows_formulas(bounds: Bounds, load: Load, higher: [Load], theirs: [Bounds]) -> Bool {
+pub spec fn follows_formulas(bounds: Bounds, load: Load, higher: [Load], theirs: [Bounds]) -> Bool {
   own = load.execution + load.suspension
   blocked = own + total_blocking(higher)
   is_smallest_window(bounds.as_blocking, blocked, punctual_sources(higher), load.period)
     and is_smallest_window(bounds.as_jitter, own, jittery_sources(higher, theirs), load.period)
 }
 
-spec fn are_bounded(all: [Bounds]) -> Bool {
-  every bounds in all {
-    bounds.as_blocking is not none or bounds.as_jitter is not none
-  }
+pub spec fn are_bounded(all: [Bounds]) -> Bool {
+  every bounds in all { has_bound(bounds) }
 }
 
-spec fn total_blocking(higher: [Load]) -> Int {
+pub spec fn has_bound(bounds: Bounds) -> Bool {
+  bounds.as_blocking is not none or bounds.as_jitter is not none
+}
+
+// The smaller bound, for a task that has one.
+pub spec fn response_of(bounds: Bounds, load: Load) -> Int {
+  min(bounds.as_blocking else load.period, bounds.as_jitter else load.period)
+}
+
+pub spec fn total_blocking(higher: [Load]) -> Int {
   higher.sum(load => min(load.execution, load.suspension))
 }
 
-spec fn punctual_sources(higher: [Load]) -> [Source] {
+pub spec fn punctual_sources(higher: [Load]) -> [Source] {
   higher.map(load => Source { period: load.period, execution: load.execution, jitter: 0 })
 }
 
-spec fn jittery_sources(higher: [Load], theirs: [Bounds]) -> [Source] {
+pub spec fn jittery_sources(higher: [Load], theirs: [Bounds]) -> [Source] {
   load = higher.last() else return []
   bounds = theirs.last() else return []
-  response = min(bounds.as_blocking else load.period, bounds.as_jitter else load.period)
-  jitter = if load.suspension > 0 { max(response - load.execution, 0) } else { 0 }
+  jitter = if load.suspension > 0 { max(response_of(bounds, load) - load.execution, 0) } else { 0 }
   jittery_sources(higher[..higher.size - 1], theirs[..theirs.size - 1])
     + [Source { period: load.period, execution: load.execution, jitter }]
 }
