@@ -1,6 +1,8 @@
 // Which waits sleep and which spin, with the bounds that follow from that. The fields can only be
 // changed here, so whatever picks the changes can't make a task fail.
-import ./analysis { Bounds, Load, analyze, load_of }
+import ./analysis { Bounds, Load, analyze, has_bound, is_analysis_of, is_load_of, load_of }
+import ./proofs/segments { jobs_are_within_bounds }
+import ./schedule { State, is_done_within, is_possible }
 import ./task_set { Mode, TaskSet }
 
 pub type Plan {
@@ -16,6 +18,11 @@ pub type Plan {
     load == load_of(@set.tasks[task], @modes[task], @set.sleep_cost)
   }
   claim @bounds == analyze(@loads)
+  // The same in terms of the specs, which is all that a lemma can use.
+  claim every task, load in @loads {
+    is_load_of(load, @set.tasks[task], @modes[task], @set.sleep_cost)
+  }
+  claim is_analysis_of(@bounds, @loads)
   // Only short waits spin.
   claim every task, modes in @modes {
     every wait, mode in modes {
@@ -36,6 +43,21 @@ spec fn is_within(bound: Int?, deadline: Int) -> Bool { bound is some(ticks) and
 pub spec fn Plan.keeps_safe(self, earlier: Plan) -> Bool {
   @set == earlier.set and every task in 0..@set.tasks.size {
     if earlier.is_safe(task) { @is_safe(task) }
+  }
+}
+
+// In any schedule at all, a job is done by the time that it's as old as either of its task's
+// bounds. So a task that's safe meets every deadline.
+pub proof fn no_job_outlasts_its_bound(plan: Plan, schedule: [List<State>], task: Int) {
+  require is_possible(schedule, plan.set, plan.modes), 0 <= task < plan.set.tasks.size
+  claim if plan.bounds[task].as_blocking is some(bound) { is_done_within(schedule, task, bound) }
+  claim if plan.bounds[task].as_jitter is some(bound) { is_done_within(schedule, task, bound) }
+  claim if plan.is_safe(task) {
+    is_done_within(schedule, task, plan.set.tasks[task].deadline)
+  }
+
+  if has_bound(plan.bounds[task]) {
+    jobs_are_within_bounds(schedule, plan.set, plan.modes, plan.loads, plan.bounds, task)
   }
 }
 

@@ -32,6 +32,13 @@ pub spec fn is_possible(schedule: [List<State>], set: TaskSet, modes: [List<Mode
     }
 }
 
+// Whether each of a task's jobs has a response time of at most `limit`.
+pub spec fn is_done_within(schedule: [List<State>], task: Int, limit: Int) -> Bool {
+  require every states in schedule { 0 <= task < states.size }
+
+  every states in schedule { states[task].segment is none or states[task].age < limit }
+}
+
 // No segment outlasts its longest length.
 pub spec fn is_allowed(state: State, task: Task, modes: [Mode], sleep_cost: Int) -> Bool {
   state.age >= 0

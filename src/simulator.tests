@@ -1,6 +1,6 @@
 import ./samples { sample_modes, sample_set }
 import ./scenario { Lengths, Slip }
-import ./schedule { is_possible }
+import ./schedule { is_done_within, is_possible }
 import ./task_file
 import ./tick_model { ModelJob, play_by_ticks, schedule_of }
 
@@ -166,7 +166,10 @@ test "each timeline is allowed by the file, and agrees with a model that goes ti
 }
 
 // A proof about all possible schedules would say little if `is_possible` left real ones out.
-test "each timeline is a possible schedule" (seed: Int, is_overloaded: Bool) {
+test "each timeline is a possible schedule, with the same worst responses" (
+  seed: Int,
+  is_overloaded: Bool,
+) {
   var set = sample_set(seed, 4, 4), rng = random.stream(seed, 2)
   if is_overloaded {
     for edit task in set.tasks { task.period = rng.between(1, task.period) }
@@ -174,7 +177,11 @@ test "each timeline is a possible schedule" (seed: Int, is_overloaded: Bool) {
 
   modes = sample_modes(seed, set)
   var simulator = Simulator(set, modes, 60, is_recording: true)
-  jobs = simulator.play(sample_scenario(edit rng, set.tasks.size)).jobs
-  schedule = schedule_of(played_by_ticks(modes, jobs), set.tasks)
+  outcome = simulator.play(sample_scenario(edit rng, set.tasks.size))
+  schedule = schedule_of(played_by_ticks(modes, outcome.jobs), set.tasks)
   claim is_possible(schedule, set, modes)
+  claim every task, worst in outcome.worst {
+    is_done_within(schedule, task, worst)
+      and (worst == 0 or not is_done_within(schedule, task, worst - 1))
+  }
 }
