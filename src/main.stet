@@ -7,9 +7,13 @@ import system
 import ./chooser
 import ./report
 import ./search
+import ./simulator
 import ./task_file
 import ./task_set { TaskSet }
 import ./timeline
+
+// No simulated run goes unchecked.
+claim never uses simulator.Simulator.play except [search.play_checked]
 
 const exit_not_safe = 1
 const exit_bad_input = 2

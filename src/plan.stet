@@ -40,6 +40,12 @@ pub spec fn Plan.is_safe(self, task: Int) -> Bool {
 
 spec fn is_within(bound: Int?, deadline: Int) -> Bool { bound is some(ticks) and ticks <= deadline }
 
+// Whether a response exceeds neither of a task's bounds.
+pub spec fn Plan.allows(self, task: Int, response: Int) -> Bool {
+  bounds = @bounds.get(task) else return false
+  response <= (bounds.as_blocking else response) and response <= (bounds.as_jitter else response)
+}
+
 pub spec fn Plan.keeps_safe(self, earlier: Plan) -> Bool {
   @set == earlier.set and every task in 0..@set.tasks.size {
     if earlier.is_safe(task) { @is_safe(task) }

@@ -19,9 +19,13 @@ type Search {
   findings: List<Finding>,
   segments_left: Int = 0,
 }
+  claim every task, finding in @findings { @plan.allows(task, finding.response) }
+  claim every method { identical(@plan.bounds, old @plan.bounds) }
 
 // Returns the worst response that each task had in any run.
 pub fn find_worst(plan: Plan, budget: Budget, seed: Int) -> List<Finding> {
+  claim every task, finding in result { plan.allows(task, finding.response) }
+
   nothing_yet = Finding { response: 0, scenario: Frozen.of([Script {}]) }
   var search = Search {
     plan,
@@ -30,6 +34,8 @@ pub fn find_worst(plan: Plan, budget: Budget, seed: Int) -> List<Finding> {
   }
 
   for target in 0..plan.set.tasks.size {
+    invariant identical(search.plan.bounds, plan.bounds)
+
     search.segments_left = budget
     search.climb(target, seed)
   }
@@ -39,8 +45,24 @@ pub fn find_worst(plan: Plan, budget: Budget, seed: Int) -> List<Finding> {
 
 // Plays a finding again, and records its jobs.
 pub fn replay(plan: Plan, budget: Budget, finding: Finding) -> Outcome {
+  claim every task, response in result.worst { plan.allows(task, response) }
+
   var simulator = Simulator(plan.set, plan.modes, segment_limit(budget), is_recording: true)
-  simulator.play(finding.scenario)
+  play_checked(edit simulator, finding.scenario, plan)
+}
+
+// The bounds are proved safe, but the simulator isn't proved right, so every run is checked here.
+fn play_checked(edit simulator: Simulator, scenario: Scenario, plan: Plan) -> Outcome {
+  claim every task, response in result.worst { plan.allows(task, response) }
+
+  outcome = simulator.play(scenario)
+  for task, response in outcome.worst {
+    if plan.bounds[task].best() is some(bound) and response > bound {
+      panic("a simulated response exceeds its bound, so the analysis can't be trusted")
+    }
+  }
+
+  outcome
 }
 
 fn segment_limit(budget: Budget) -> SegmentLimit { min(budget, max_segments_per_run) }
@@ -73,18 +95,14 @@ fn Search.is_worth_searching(self, target: Int) -> Bool {
   @segments_left > 0 and @plan.bounds[target].best() != @findings[target].response
 }
 
-// Returns the target's longest response. Every simulated job is checked against its bound here.
+// Returns the target's longest response.
 fn Search.play(edit self, scenario: Scenario) -> Int {
-  outcome = @simulator.play(scenario)
+  outcome = play_checked(edit @simulator, scenario, @plan)
   @segments_left -= outcome.segment_count
 
   var shared: Frozen<Scenario>? = none
   for task, response in outcome.worst {
     if response <= @findings[task].response { continue }
-    if @plan.bounds[task].best() is some(bound) and response > bound {
-      panic("a simulated response exceeds its bound, so the analysis can't be trusted")
-    }
-
     kept = shared else Frozen.of(scenario)
     @findings[task] = Finding { response, scenario: kept }
     shared = kept

@@ -1,3 +1,6 @@
+import runtime
+import sim
+import tasks
 import ./chooser
 import ./exhaustive { true_worst_responses }
 import ./samples { sample_set }
@@ -59,4 +62,26 @@ test "the default budget finds the true worst responses of a hundred tiny sets" 
       truth == find_worst(plan, budget, 0)[..count].map(finding => finding.response)
     })
   }
+}
+
+// Plays slower tasks than the plan was made for, whose bounds are 3 and 7. Returns the panic.
+fn panic_with_runs(a_run: Int, b_run: Int) -> Text? {
+  plan = Plan.all_sleeping(task_file.parse("task a period 99: run 3\ntask b period 99: run 4"))
+  played = task_file.parse("task a period 99: run {a_run}\ntask b period 99: run {b_run}")
+  sim.allow_panics(1)
+  _ = tasks.isolated(() => {
+    var simulator = Simulator(played, plan.modes, 99)
+    play_checked(edit simulator, [Script {}, Script {}], plan)
+  }) catch _ {
+    return runtime.last_stop()?.message
+  }
+
+  none
+}
+
+test "a response that's one tick over its bound stops the program, whichever task has it" {
+  message = "a simulated response exceeds its bound, so the analysis can't be trusted"
+  expect panic_with_runs(3, 4) is none
+  expect panic_with_runs(3, 5) == message
+  expect panic_with_runs(4, 1) == message
 }
