@@ -68,14 +68,17 @@ fn improve_wait(edit plan: Plan, task: Int, wait: Int) -> Decision {
 fn try_improving(edit plan: Plan, task: Int, take modes: List<Mode>) -> Refusal? {
   deadlines = plan.set.tasks.map(each => each.deadline)
   current = Score.of(plan.bounds, deadlines)
-  plan.try_modes(task, modes, bounds => Score.of(bounds, deadlines) < current)
+  plan.try_modes(task, modes, bounds => Score.of(bounds, deadlines).beats(current, deadlines.size))
 }
 
 // Lower is better, and earlier fields come first. The pressure adds up the share of its deadline
 // that each bound takes, in enough bits that a single tick shows.
 type Score { failing: Int = 0, unbounded: Int = 0, pressure: i128 = 0 }
 
-Score is Ordered
+// Each task's share was rounded down, so a gain of less than one for each may really be a tie.
+fn Score.beats(self, other: Score, task_count: Int) -> Bool {
+  (@failing, @unbounded, @pressure + task_count) <= (other.failing, other.unbounded, other.pressure)
+}
 
 fn Score.of(all_bounds: [Bounds], deadlines: [PositiveTicks]) -> Score {
   var score = Score {}

@@ -1,6 +1,7 @@
 import ./analysis { analyze, load_of }
 import ./samples { sample_set }
 import ./task_file
+import ./task_set { Ticks }
 
 fn decisions_for(text: Str) -> List<List<Decision>> { choose(task_file.parse(text)).decisions }
 
@@ -36,9 +37,52 @@ test "a wait sleeps if spinning gains nothing" {
   expect decisions_for("task a period 50: run 1, wait 3, run 1") == [[:sleeps(:not_wanted)]]
 }
 
+test "a wait sleeps if its task would gain exactly the share that another would lose" {
+  period = each(20..40)
+  text = "sleep_cost 1\ntask a period {period}: run 1, wait 2, run 1\ntask b period {period}: run 3"
+  expect decisions_for(text) == [[:sleeps(:not_wanted)], []]
+}
+
+test "a single tick counts, even against the longest deadline" {
+  expect decisions_for("sleep_cost 1\ntask a period 1000000000000: run 1, wait 3, run 1")
+    == [[:helps]]
+}
+
+// The order of improvement, in exact fractions. Higher is better.
+fn merit(bounds: [Bounds], deadlines: [PositiveTicks]) -> (Int, Int, i128) {
+  var denominator: i128 = 1, passing = 0, bounded = 0, shares: i128 = 0
+  for deadline in deadlines { denominator *= deadline }
+  for task, deadline in deadlines {
+    bound = bounds[task].best() else continue
+    if bound <= deadline { passing += 1 }
+    bounded += 1
+    shares += denominator / deadline * bound
+  }
+
+  (passing, bounded, -shares)
+}
+
+test "scores put passing first, then having a bound, and then the shares of the deadlines" {
+  deadlines: List<PositiveTicks> = [3, each(3, 6)]
+  options: List<Ticks?> = [none, 1, 2, 3, 4, 7]
+  pairs = options.flat_map(first => options.map(second => {
+    [Bounds { as_blocking: first }, Bounds { as_jitter: second }]
+  }))
+
+  for new in pairs {
+    for current in pairs {
+      expect Score.of(new, deadlines).beats(Score.of(current, deadlines), 2)
+        == (merit(new, deadlines) > merit(current, deadlines))
+    }
+  }
+}
+
+fn bounds_with(set: TaskSet, modes: [List<Mode>]) -> List<Bounds> {
+  analyze(List.filled_by(modes.size, at => load_of(set.tasks[at], modes[at], set.sleep_cost)))
+}
+
 fn passing_with(set: TaskSet, modes: [List<Mode>]) -> List<Bool> {
-  loads = List.filled_by(modes.size, at => load_of(set.tasks[at], modes[at], set.sleep_cost))
-  bounds = analyze(loads)
+  bounds = bounds_with(set, modes)
   List.filled_by(modes.size, at => bounds[at].meets(set.tasks[at].deadline))
 }
 
