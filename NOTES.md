@@ -24,6 +24,8 @@
 - Any other change has to improve, in this order: how many tasks pass, how many have a bound, and
   the sum of each bound divided by its deadline. So a task that passes may lose some of its margin.
   A tie is no improvement. The sum is rounded, so a gain below 2^-59 per task may be missed.
+- A wait's reason compares the final choice with changing just that wait. A spin whose gain was lost
+  to later changes stays, if sleeping would be no better or would make a task fail, and says which.
 - A task that may overrun its period gets no bound, even if its deadline is later than that, and
   neither does any task below it.
 - The sleep cost counts as running time, in the run after the sleep. A sleep of 0 ticks pays it too.

@@ -4,8 +4,9 @@ import ./analysis { Bounds }
 import ./plan { Plan, Refusal }
 import ./task_set { Mode, PositiveTicks, Task, TaskSet }
 
-// A wait is `cheap` if it's no longer than a sleep costs.
-pub type Decision = cheap | helps | sleeps(Refusal)
+// A wait is `cheap` if it's no longer than a sleep costs. It `still_spins` if later changes took
+// away its gain, but it can't be changed back.
+pub type Decision = cheap | helps | still_spins(Refusal) | sleeps(Refusal)
 
 // The decisions go by task, and then by wait.
 pub data Choice { plan: Plan, decisions: List<List<Decision>> }
@@ -61,14 +62,25 @@ fn improve_wait(edit plan: Plan, task: Int, wait: Int) -> Decision {
 
   var modes = copy plan.modes[task]
   modes[wait] = if modes[wait] is :spin { :sleep } else { :spin }
-  refusal = try_improving(edit plan, task, modes)
-  if plan.modes[task][wait] is :spin { :helps } else { :sleeps(refusal else :not_wanted) }
+  attempt = try_improving(edit plan, task, modes)
+  reason = attempt.refusal else :not_wanted
+  if plan.modes[task][wait] is :sleep { return :sleeps(reason) }
+  if attempt.refusal is none or attempt.is_worse { :helps } else { :still_spins(reason) }
 }
 
-fn try_improving(edit plan: Plan, task: Int, take modes: List<Mode>) -> Refusal? {
+type Attempt { refusal: Refusal?, is_worse: Bool }
+
+fn try_improving(edit plan: Plan, task: Int, take modes: List<Mode>) -> Attempt {
   deadlines = plan.set.tasks.map(each => each.deadline)
   current = Score.of(plan.bounds, deadlines)
-  plan.try_modes(task, modes, bounds => Score.of(bounds, deadlines).beats(current, deadlines.size))
+  var is_worse = false
+  refusal = plan.try_modes(task, modes, bounds => {
+    score = Score.of(bounds, deadlines)
+    is_worse = current.beats(score, deadlines.size)
+    score.beats(current, deadlines.size)
+  })
+
+  Attempt { refusal, is_worse }
 }
 
 // Lower is better, and earlier fields come first. The pressure adds up the share of its deadline

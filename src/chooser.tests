@@ -86,25 +86,93 @@ fn passing_with(set: TaskSet, modes: [List<Mode>]) -> List<Bool> {
   List.filled_by(modes.size, at => bounds[at].meets(set.tasks[at].deadline))
 }
 
-test "no task is lost, and each reason is true of the final plan" (seed: Int) {
-  set = sample_set(seed, 6, 8)
+fn merit_with(set: TaskSet, modes: [List<Mode>]) -> (Int, Int, i128) {
+  merit(bounds_with(set, modes), set.tasks.map(task => task.deadline))
+}
+
+// Compares the final plan with one in which just this wait has its other mode.
+fn expect_true_reason(choice: Choice, task: Int, wait: Int) {
+  set = choice.plan.set
+  chosen = choice.plan.modes
+  var other = copy chosen
+  other[task][wait] = if chosen[task][wait] is :spin { :sleep } else { :spin }
+  (passing, other_passing) = (passing_with(set, chosen), passing_with(set, other))
+  victims = List.filled_by(chosen.size, at => passing[at] and not other_passing[at])
+  longest = set.tasks[task].waits[wait].length.longest
+  decision = choice.decisions[task][wait]
+
+  expect (chosen[task][wait] is :sleep) == (decision is :sleeps(_))
+  expect (decision is :sleeps(:too_long)) == (longest > set.spin_limit)
+  expect (decision is :cheap) == (longest <= set.sleep_cost and longest <= set.spin_limit)
+  if decision is :helps | :still_spins(_) {
+    expect (decision is :helps) == (merit_with(set, chosen) > merit_with(set, other))
+  }
+
+  if decision is :sleeps(refusal) | :still_spins(refusal) {
+    match refusal {
+      :too_long => expect decision is :sleeps(_)
+      :would_fail(victim) => expect victims[victim]
+      :not_wanted =>
+        expect not victims.has(true) and merit_with(set, other) <= merit_with(set, chosen)
+    }
+  }
+}
+
+fn expect_sound_choice(set: TaskSet) -> Choice {
   choice = choose(set)
   asleep = passing_with(set, set.tasks.map(task => task.waits.map(_ => Mode.sleep)))
   chosen = passing_with(set, choice.plan.modes)
-  for task, decisions in choice.decisions {
-    expect chosen[task] or not asleep[task]
-    for wait, decision in decisions {
-      longest = set.tasks[task].waits[wait].length.longest
-      expect (choice.plan.modes[task][wait] is :sleep) == (decision is :sleeps(_))
-      expect (decision is :sleeps(:too_long)) == (longest > set.spin_limit)
-      if decision is :cheap { expect longest <= set.sleep_cost }
-      if decision is :sleeps(:would_fail(victim)) {
-        var modes = copy choice.plan.modes
-        modes[task][wait] = :spin
-        expect chosen[victim] and not passing_with(set, modes)[victim]
-      }
+  for index, task in set.tasks {
+    expect chosen[index] or not asleep[index]
+    for wait in 0..task.waits.size { expect_true_reason(choice, index, wait) }
+  }
+
+  // Any change beyond the cheap waits is an improvement.
+  var only_cheap = copy choice.plan.modes
+  for task, edit modes in only_cheap {
+    modes = choice.decisions[task].map(each => if each is :cheap { Mode.spin } else { Mode.sleep })
+  }
+
+  expect choice.plan.modes == only_cheap
+    or merit_with(set, choice.plan.modes) > merit_with(set, only_cheap)
+  choice
+}
+
+// Equal deadlines make ties, and tight ones make a task pass only at another's expense.
+type Deadlines = as_drawn | equal | tight
+
+test "no task is lost, and each reason is true of the final plan" (seed: Int, kind: Deadlines) {
+  var set = sample_set(seed, 6, 8)
+  shared = 3 * set.tasks[0].period
+  for edit task in set.tasks {
+    task.deadline = match kind {
+      :as_drawn => task.deadline
+      :equal => shared
+      :tight => task.deadline.ceil_div(2)
     }
   }
+
+  _ = expect_sound_choice(set)
+}
+
+test "a spin isn't said to help once later changes have made it a tie" {
+  text = """
+    sleep_cost 1
+    task a period 14 deadline 42: run 2, wait 2, run 1
+    task b period 22 deadline 42: run 1, wait 4, run 3
+    """
+  expect expect_sound_choice(task_file.parse(text)).decisions
+    == [[:still_spins(:not_wanted)], [:helps]]
+}
+
+test "nor if sleeping would be better overall, but would make a task fail" {
+  text = """
+    sleep_cost 1
+    task a period 23 deadline 11: run 1, wait 8, run 2
+    task b period 39 deadline 18: run 1, wait 4, run 6
+    """
+  expect expect_sound_choice(task_file.parse(text)).decisions
+    == [[:still_spins(:would_fail(0))], [:helps]]
 }
 
 // Tries every combination of the short waits.

@@ -102,7 +102,7 @@ pub fn Plan.is_short(self, task: Int, wait: Int) -> Bool {
 pub type Refusal = too_long | would_fail(Int) | not_wanted
 
 // Gives one task's waits new modes, if that's safe and `is_wanted` likes the bounds that result.
-// Otherwise it changes nothing, and returns the reason.
+// Otherwise it changes nothing, and returns the reason. `is_wanted` sees unsafe bounds too.
 pub fn Plan.try_modes(
   edit self,
   task: Int,
@@ -119,13 +119,14 @@ pub fn Plan.try_modes(
   var loads = copy @loads
   loads[task] = load_of(@set.tasks[task], modes, @set.sleep_cost)
   bounds = analyze(loads)
+  is_liked = is_wanted(bounds)
   for other in 0..bounds.size {
     if @passes(other) and not bounds[other].meets(@set.tasks[other].deadline) {
       return :would_fail(other)
     }
   }
 
-  if not is_wanted(bounds) { return :not_wanted }
+  if not is_liked { return :not_wanted }
   @modes[task] = modes
   @loads = loads
   @bounds = bounds

@@ -33,6 +33,9 @@ fn reason(set: TaskSet, decision: Decision) -> Text {
   match decision {
     :cheap => "it's no longer than a sleep costs"
     :helps => "spinning improves the bounds"
+    :still_spins(:would_fail(task)) => "sleeping would make {set.tasks[task].name} fail"
+    :still_spins(:not_wanted) => "sleeping wouldn't improve the bounds overall"
+    :still_spins(:too_long) => panic("the spin limit can't refuse a sleep")
     :sleeps(:too_long) => "it can outlast the spin limit"
     :sleeps(:would_fail(task)) => "spinning would make {set.tasks[task].name} fail"
     :sleeps(:not_wanted) => "spinning wouldn't improve the bounds overall"
