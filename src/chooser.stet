@@ -13,6 +13,7 @@ pub data Choice { plan: Plan, decisions: List<List<Decision>> }
 
 pub fn choose(take set: TaskSet) -> Choice {
   claim result.plan.keeps_safe(Plan.all_sleeping(old set))
+  claim terminates
 
   var plan = Plan.all_sleeping(set)
 
@@ -27,9 +28,17 @@ pub fn choose(take set: TaskSet) -> Choice {
 
   // The last round changes nothing, so its reasons hold for the final plan.
   loop {
+    decreases (rank(plan).failing, rank(plan).unbounded, rank(plan).pressure)
+
+    spec earlier = plan
     before = copy plan.modes
     var decisions = List<List<Decision>>()
-    for task in 0..plan.set.tasks.size { decisions.push(improve_task(edit plan, task)) }
+    for task in 0..plan.set.tasks.size {
+      invariant is_same_or_better(plan, earlier)
+
+      decisions.push(improve_task(edit plan, task))
+    }
+
     if plan.modes == before { return Choice { plan, decisions } }
   }
 }
@@ -41,6 +50,8 @@ fn modes_spinning_up_to(task: Task, limit: Int) -> List<Mode> {
 }
 
 fn improve_task(edit plan: Plan, task: Int) -> List<Decision> {
+  claim is_same_or_better(plan, old plan)
+
   var decisions = List<Decision>()
   for wait in 0..plan.modes[task].size { decisions.push(improve_wait(edit plan, task, wait)) }
 
@@ -56,6 +67,8 @@ fn improve_task(edit plan: Plan, task: Int) -> List<Decision> {
 // Tries the wait's other mode. A spin is tried again as a sleep, as later changes may have made it
 // a bad bargain.
 fn improve_wait(edit plan: Plan, task: Int, wait: Int) -> Decision {
+  claim is_same_or_better(plan, old plan)
+
   if plan.set.tasks[task].waits[wait].length.longest <= longest_cheap_wait(plan.set) {
     return :cheap
   }
@@ -71,6 +84,8 @@ fn improve_wait(edit plan: Plan, task: Int, wait: Int) -> Decision {
 type Attempt { refusal: Refusal?, is_worse: Bool }
 
 fn try_improving(edit plan: Plan, task: Int, take modes: List<Mode>) -> Attempt {
+  claim is_same_or_better(plan, old plan)
+
   deadlines = plan.set.tasks.map(each => each.deadline)
   current = Score.of(plan.bounds, deadlines)
   var is_worse = false
@@ -93,8 +108,12 @@ fn Score.beats(self, other: Score, task_count: Int) -> Bool {
 }
 
 fn Score.of(all_bounds: [Bounds], deadlines: [PositiveTicks]) -> Score {
+  claim result.is_at(rank_of(all_bounds, deadlines))
+
   var score = Score {}
   for task, bounds in all_bounds {
+    invariant score.is_at(rank_of(all_bounds[..task], deadlines))
+
     if not bounds.meets(deadlines[task]) { score.failing += 1 }
     match bounds.best() {
       some(bound) => score.pressure += (i128(bound) << 60) / deadlines[task]
@@ -103,4 +122,36 @@ fn Score.of(all_bounds: [Bounds], deadlines: [PositiveTicks]) -> Score {
   }
 
   score
+}
+
+// A score for claims to use. Each change lowers it, which is why the choice ends.
+spec data Rank { failing: Int = 0, unbounded: Int = 0, pressure: Int = 0 }
+
+spec fn Score.is_at(self, rank: Rank) -> Bool {
+  @failing == rank.failing and @unbounded == rank.unbounded and @pressure == rank.pressure
+}
+
+spec fn rank_of(all_bounds: [Bounds], deadlines: [PositiveTicks]) -> Rank {
+  claim result.failing >= 0, result.unbounded >= 0, result.pressure >= 0
+
+  bounds = all_bounds.last() else return Rank {}
+  deadline = deadlines.get(all_bounds.size - 1) else return Rank {}
+  higher = rank_of(all_bounds[..all_bounds.size - 1], deadlines)
+  bound = bounds.best()
+    else return Rank { ..higher, failing: higher.failing + 1, unbounded: higher.unbounded + 1 }
+  Rank {
+    ..higher,
+    failing: higher.failing + Int(bound > deadline),
+    pressure: higher.pressure + bound * (1 << 60) / deadline,
+  }
+}
+
+spec fn rank(plan: Plan) -> Rank {
+  rank_of(plan.bounds, plan.set.tasks.map(task => task.deadline))
+}
+
+spec fn is_same_or_better(plan: Plan, earlier: Plan) -> Bool {
+  (now, then) = (rank(plan), rank(earlier))
+  plan == earlier
+    or (now.failing, now.unbounded, now.pressure) < (then.failing, then.unbounded, then.pressure)
 }
