@@ -140,7 +140,11 @@ pub spec fn punctual_sources(higher: [Load]) -> [Source] {
 pub spec fn jittery_sources(higher: [Load], theirs: [Bounds]) -> [Source] {
   load = higher.last() else return []
   bounds = theirs.last() else return []
-  jitter = if load.suspension > 0 { max(response_of(bounds, load) - load.execution, 0) } else { 0 }
   jittery_sources(higher[..higher.size - 1], theirs[..theirs.size - 1])
-    + [Source { period: load.period, execution: load.execution, jitter }]
+    + [jittery_source(load, bounds)]
+}
+
+pub spec fn jittery_source(load: Load, bounds: Bounds) -> Source {
+  jitter = if load.suspension > 0 { max(response_of(bounds, load) - load.execution, 0) } else { 0 }
+  Source { period: load.period, execution: load.execution, jitter }
 }

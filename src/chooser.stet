@@ -2,6 +2,7 @@
 // but may miss the best combination.
 import ./analysis { Bounds }
 import ./plan { Plan, Refusal }
+import ./proofs/lighter { adds_cheap_spins }
 import ./task_set { Mode, PositiveTicks, Task, TaskSet }
 
 // A wait is `cheap` if it's no longer than a sleep costs. It `still_spins` if later changes took
@@ -13,18 +14,10 @@ pub data Choice { plan: Plan, decisions: List<List<Decision>> }
 
 pub fn choose(take set: TaskSet) -> Choice {
   claim result.plan.keeps_safe(Plan.all_sleeping(old set))
+  claim spins_cheap_waits(result.plan)
   claim terminates
 
-  var plan = Plan.all_sleeping(set)
-
-  // Spinning through a cheap wait can't raise any bound. It's done even where it doesn't lower one
-  // yet, since it can take several changes before a task has a bound at all.
-  for task in 0..plan.set.tasks.size {
-    modes = modes_spinning_up_to(plan.set.tasks[task], longest_cheap_wait(plan.set))
-    if modes.has(:spin) and plan.try_modes(task, modes, _ => true) is not none {
-      panic("a cheap wait can always spin")
-    }
-  }
+  var plan = with_cheap_spins(set)
 
   // The last round changes nothing, so its reasons hold for the final plan.
   loop {
@@ -40,6 +33,43 @@ pub fn choose(take set: TaskSet) -> Choice {
     }
 
     if plan.modes == before { return Choice { plan, decisions } }
+  }
+}
+
+// Spinning through a cheap wait can't raise any bound, so it's never refused. It's done even where
+// it doesn't lower one yet, since it can take several changes before a task has a bound at all.
+fn with_cheap_spins(take set: TaskSet) -> Plan {
+  claim result.keeps_safe(Plan.all_sleeping(old set))
+  claim spins_cheap_waits(result)
+
+  var plan = Plan.all_sleeping(set)
+  for task in 0..plan.set.tasks.size {
+    invariant every done in 0..task { spins_cheap_waits_of(plan, done) }
+    invariant every later in task..plan.modes.size {
+      every mode in plan.modes[later] { mode is :sleep }
+    }
+
+    modes = modes_spinning_up_to(plan.set.tasks[task], longest_cheap_wait(plan.set))
+    spec earlier = plan
+    prove adds_cheap_spins(modes, plan.modes[task], plan.set.tasks[task], plan.set.sleep_cost)
+    if modes.has(:spin) { _ = plan.try_modes(task, modes, _ => true) }
+    prove spins_cheap_waits_of(plan, task)
+    prove every done in 0..task { plan.modes[done] == earlier.modes[done] }
+  }
+
+  plan
+}
+
+spec fn spins_cheap_waits(plan: Plan) -> Bool {
+  every task in 0..plan.modes.size { spins_cheap_waits_of(plan, task) }
+}
+
+spec fn spins_cheap_waits_of(plan: Plan, task: Int) -> Bool {
+  require 0 <= task < plan.modes.size
+
+  every wait, mode in plan.modes[task] {
+    longest = plan.set.tasks[task].waits[wait].length.longest
+    if longest <= plan.set.sleep_cost and longest <= plan.set.spin_limit { mode is :spin }
   }
 }
 

@@ -1,6 +1,7 @@
 // Which waits sleep and which spin, with the bounds that follow from that. The fields can only be
 // changed here, so whatever picks the changes can't make a task fail.
 import ./analysis { Bounds, Load, analyze, has_bound, is_analysis_of, is_load_of, load_of }
+import ./proofs/lighter { Analysis, adds_cheap_spins, bounds_are_no_worse, cheap_spins_are_lighter }
 import ./proofs/segments { jobs_are_within_bounds }
 import ./schedule { State, is_done_within, is_possible }
 import ./task_set { Mode, TaskSet }
@@ -111,6 +112,10 @@ pub fn Plan.try_modes(
 ) -> Refusal? {
   claim @keeps_safe(old self)
   claim if result is none { @modes[task] == old modes } else { self == old self }
+  claim if result is none { @modes == (old @modes).with_item_at(task, old modes) }
+  spec is_cheap =
+    adds_cheap_spins(old modes, (old @modes)[task], (old @set).tasks[task], old @set.sleep_cost)
+  claim if is_cheap { result is not :would_fail(_) }
 
   for wait, mode in modes {
     if mode is :spin and not @is_short(task, wait) { return :too_long }
@@ -119,6 +124,10 @@ pub fn Plan.try_modes(
   var loads = copy @loads
   loads[task] = load_of(@set.tasks[task], modes, @set.sleep_cost)
   bounds = analyze(loads)
+  proof if is_cheap {
+    cheap_spins_fail_nobody(self, task, modes, loads[task], bounds)
+  }
+
   is_liked = is_wanted(bounds)
   for other in 0..bounds.size {
     if @passes(other) and not bounds[other].meets(@set.tasks[other].deadline) {
@@ -131,4 +140,29 @@ pub fn Plan.try_modes(
   @loads = loads
   @bounds = bounds
   none
+}
+
+proof fn cheap_spins_fail_nobody(plan: Plan, task: Int, modes: [Mode], load: Load, all: [Bounds]) {
+  require 0 <= task < plan.loads.size
+
+  spec loads = plan.loads.with_item_at(task, load)
+  spec cost = plan.set.sleep_cost
+
+  require adds_cheap_spins(modes, plan.modes[task], plan.set.tasks[task], cost)
+  require is_load_of(load, plan.set.tasks[task], modes, cost), is_analysis_of(all, loads)
+
+  claim every other, bounds in all {
+    if plan.is_safe(other) { bounds.meets(plan.set.tasks[other].deadline) }
+  } by {
+    cheap_spins_are_lighter(
+      load,
+      plan.loads[task],
+      modes,
+      plan.modes[task],
+      plan.set.tasks[task],
+      cost,
+    )
+    heavy = Analysis { loads: plan.loads, all: plan.bounds }
+    bounds_are_no_worse(Analysis { loads, all }, heavy, other)
+  }
 }
