@@ -1,5 +1,6 @@
 // These tests run the real main on a simulated machine.
 import server/scenarios { CommandResult, run_command, start_command, write_file }
+import ./printout { expect_shortened, expect_true_timeline, number_in, rows_of }
 import ./samples { sample_text }
 
 const milking: [u8] = embed "../examples/milking.tasks"
@@ -109,17 +110,6 @@ test "an overloaded task is late, and its long list of jobs is shortened" with s
   })
 }
 
-// Returns the words of each row of the table whose header ends as given.
-fn rows_of(output: Str, header_end: Str) -> List<List<Str>> {
-  rest = output.cut_text("{header_end}\n").1 else panic("there's no such table")
-  rest.cut_text("\n\n").0.lines().map(line => line.words().filter(word => word != "^"))
-}
-
-// A dash means that there's no bound.
-fn number_in(cell: Str) -> Int {
-  if cell == "-" { Int.max_value() } else { cell.to_int() else panic("it's not a number") }
-}
-
 test "the printed numbers keep the spec's three promises" (seed: Int) with scenarios {
   with_tool(() => {
     run = run_command("--segments 600 --seed {seed}", input: sample_text(seed, 5, 9))
@@ -138,5 +128,26 @@ test "the printed numbers keep the spec's three promises" (seed: Int) with scena
       times = row[2..].map(cell => number_in(cell))
       expect times[2] == times[1] - times[0] and times[2] == times[3..].sum()
     }
+  })
+}
+
+// Runs this long give charts of one tick to a column, and of many.
+type RunLength = Int where 1 <= it <= 12
+type Crowding = Int where 1 <= it <= 4
+
+test "the printed timeline could really happen, and its chart shows the same jobs" (
+  seed: Int,
+  scale: RunLength,
+  crowding: Crowding,
+  task: u8?,
+) with scenarios {
+  input = sample_text(seed, 5, scale, crowding)
+  set = task_file.parse(input)
+  requested = task.map(number => Int(number) % set.tasks.size)
+  arguments = "--segments 200 --seed {seed}{requested.map(index => " --task t{index}") else ""}"
+  with_tool(() => {
+    full = run_command("{arguments} --full", input: input).stdout
+    expect_true_timeline(full, set, requested)
+    expect_shortened(run_command(arguments, input: input).stdout, full)
   })
 }

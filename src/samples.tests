@@ -3,8 +3,9 @@ import random
 import ./task_file
 import ./task_set { Mode, TaskSet }
 
-// `scale` is the longest run. Waits are up to twice as long.
-pub fn sample_text(seed: Int, max_tasks: Int, scale: Int) -> Text {
+// `scale` is the longest run. Waits are up to twice as long. `crowding` divides the periods, to
+// overload the processor.
+pub fn sample_text(seed: Int, max_tasks: Int, scale: Int, crowding: Int = 1) -> Text {
   var rng = random.new(seed), higher_work = 0
   sleep_cost = rng.between(0, scale / 2)
   var text = "sleep_cost {sleep_cost}\nspin_limit {rng.between(0, 3 * scale)}\n"
@@ -22,7 +23,7 @@ pub fn sample_text(seed: Int, max_tasks: Int, scale: Int) -> Text {
     needed = work + waiting + higher_work
     period = rng.between(needed, 5 * needed / 2)
     deadline = if rng.below(2) == 0 { period } else { rng.between(needed, period) }
-    text.add("task t{index} period {period} deadline {deadline}: {segments}\n")
+    text.add("task t{index} period {period.ceil_div(crowding)} deadline {deadline}: {segments}\n")
     higher_work += 3 * work / 2
   }
 

@@ -2,7 +2,7 @@ import ./samples { sample_modes, sample_set }
 import ./scenario { Lengths, Slip }
 import ./schedule { is_done_within, is_possible }
 import ./task_file
-import ./tick_model { ModelJob, play_by_ticks, schedule_of }
+import ./tick_model { ModelJob, expect_allowed_by_file, play_by_ticks, schedule_of }
 
 fn play_with(
   text: Str,
@@ -100,26 +100,6 @@ fn sample_scenario(edit rng: random.Rng, task_count: Int) -> Scenario {
   })
 }
 
-fn expect_allowed_by_file(set: TaskSet, modes: [List<Mode>], jobs: [Job]) {
-  var last_release = Map<Int, Int>()
-  for job in jobs {
-    task = set.tasks[job.task]
-    if last_release.get(job.task) is some(last) {
-      expect job.account.released - last >= task.period
-    }
-
-    last_release[job.task] = job.account.released
-    expect job.lengths.size == task.runs.size + task.waits.size
-    for at, length in job.lengths {
-      span: Span = if at % 2 == 0 { task.runs[at / 2] } else { task.waits[at / 2].length }
-      follows_sleep = at > 0 and at % 2 == 0 and modes[job.task][at / 2 - 1] is :sleep
-      expect span.shortest
-        <= length - (if follows_sleep { set.sleep_cost } else { 0 })
-        <= span.longest
-    }
-  }
-}
-
 fn played_by_ticks(modes: [List<Mode>], jobs: [Job]) -> List<ModelJob> {
   var model = jobs.map(job => {
     ModelJob { task: job.task, released: job.account.released, lengths: job.lengths }
@@ -129,8 +109,7 @@ fn played_by_ticks(modes: [List<Mode>], jobs: [Job]) -> List<ModelJob> {
   model
 }
 
-fn expect_same_as_model(modes: [List<Mode>], outcome: Outcome) {
-  model = played_by_ticks(modes, outcome.jobs)
+fn expect_same_as_model(model: [ModelJob], outcome: Outcome) {
   var worst = List.filled(outcome.worst.size, 0)
   for index, job in outcome.jobs {
     ticks = model[index].ticks
@@ -159,8 +138,9 @@ test "each timeline is allowed by the file, and agrees with a model that goes ti
   for _ in 0..5 {
     scenario = sample_scenario(edit rng, set.tasks.size)
     outcome = recorder.play(scenario)
-    expect_allowed_by_file(set, modes, outcome.jobs)
-    expect_same_as_model(modes, outcome)
+    model = played_by_ticks(modes, outcome.jobs)
+    expect_allowed_by_file(set, modes, model)
+    expect_same_as_model(model, outcome)
     expect quick.play(scenario) == Outcome { ..outcome, jobs: [] }
   }
 }

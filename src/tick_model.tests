@@ -1,7 +1,7 @@
 // A slow, plain processor to check the simulator against. It takes one tick at a time.
 import ./account { Activity }
 import ./schedule { State }
-import ./task_set { Mode, Task }
+import ./task_set { Mode, Span, Task, TaskSet }
 
 // The lengths alternate between runs and waits. `ticks` says what the job did in each tick, and
 // `states` how far it had got.
@@ -72,4 +72,23 @@ pub fn schedule_of(jobs: [ModelJob], tasks: [Task]) -> List<List<State>> {
 
     state
   }))
+}
+
+// Checks the periods and the lengths. Each task's jobs have to be in order.
+pub fn expect_allowed_by_file(set: TaskSet, modes: [List<Mode>], jobs: [ModelJob]) {
+  var last_release = Map<Int, Int>()
+  for job in jobs {
+    task = set.tasks[job.task]
+    if last_release.get(job.task) is some(last) { expect job.released - last >= task.period }
+
+    last_release[job.task] = job.released
+    expect job.lengths.size == task.runs.size + task.waits.size
+    for at, length in job.lengths {
+      span: Span = if at % 2 == 0 { task.runs[at / 2] } else { task.waits[at / 2].length }
+      follows_sleep = at > 0 and at % 2 == 0 and modes[job.task][at / 2 - 1] is :sleep
+      expect span.shortest
+        <= length - (if follows_sleep { set.sleep_cost } else { 0 })
+        <= span.longest
+    }
+  }
 }
