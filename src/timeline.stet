@@ -10,6 +10,12 @@ const max_brief_jobs = 30
 // Returns the task whose worst response took the largest share of its deadline, or the lowest of
 // those if there's a tie.
 pub fn most_pressed(tasks: [Task], findings: [Finding]) -> Int {
+  claim every index, task in tasks {
+    share = findings[index].response * tasks[result].deadline
+    largest = findings[result].response * task.deadline
+    if index <= result { share <= largest } else { share < largest }
+  }
+
   var worst = 0
   for index, task in tasks {
     this_share = i128(findings[index].response) * tasks[worst].deadline
