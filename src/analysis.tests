@@ -76,9 +76,16 @@ fn expect_bounds_hold(set: TaskSet, modes: [List<Mode>]) -> List<Int> {
   worst
 }
 
+// This checks the proof from outside, since it doesn't use the same definition of a schedule.
 test "no timeline at all exceeds a bound" (seed: Int) {
   set_time_limit(120s)
   set = sample_set(seed, 3, 2)
+  _ = expect_bounds_hold(set, sample_modes(seed, set))
+}
+
+test "nor does one with longer runs, or with a fourth task" (seed: Int, has_long_runs: Bool) {
+  set_time_limit(120s)
+  set = if has_long_runs { sample_set(seed, 2, 8) } else { sample_set(seed, 4, 1) }
   _ = expect_bounds_hold(set, sample_modes(seed, set))
 }
 
