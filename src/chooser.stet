@@ -44,17 +44,16 @@ fn with_cheap_spins(take set: TaskSet) -> Plan {
 
   var plan = Plan.all_sleeping(set)
   for task in 0..plan.set.tasks.size {
+    // The higher tasks' cheap waits spin already, and the rest haven't been touched.
     invariant every done in 0..task { spins_cheap_waits_of(plan, done) }
     invariant every later in task..plan.modes.size {
       every mode in plan.modes[later] { mode is :sleep }
     }
 
     modes = modes_spinning_up_to(plan.set.tasks[task], longest_cheap_wait(plan.set))
-    spec earlier = plan
     prove adds_cheap_spins(modes, plan.modes[task], plan.set.tasks[task], plan.set.sleep_cost)
     if modes.has(:spin) { _ = plan.try_modes(task, modes, _ => true) }
     prove spins_cheap_waits_of(plan, task)
-    prove every done in 0..task { plan.modes[done] == earlier.modes[done] }
   }
 
   plan
@@ -142,8 +141,6 @@ fn Score.of(all_bounds: [Bounds], deadlines: [PositiveTicks]) -> Score {
 
   var score = Score {}
   for task, bounds in all_bounds {
-    invariant score.is_at(rank_of(all_bounds[..task], deadlines))
-
     if not bounds.meets(deadlines[task]) { score.failing += 1 }
     match bounds.best() {
       some(bound) => score.pressure += (i128(bound) << 60) / deadlines[task]

@@ -90,10 +90,7 @@ pub proof fn bounds_are_no_worse(light: Analysis, heavy: Analysis, task: Int) {
   bound = response_of(heavy.all[task], heavy.loads[task])
   window = bound - heavy.loads[task].execution + light.loads[task].execution
   work_is_not_negative(punctual_sources(heavy.loads[..task]), bound)
-  work_is_not_negative(jittery_sources(heavy.loads[..task], heavy.all[..task]), bound)
-  prove 1 <= window <= bound
   delays_are_no_longer(light, heavy, task, window, bound)
-  prove light.is_no_worse(heavy, task)
 }
 
 proof fn delays_are_no_longer(
@@ -128,9 +125,6 @@ proof fn work_grows(source: Source, heavier: Source, window: Int, longer: Int) {
   require source.period == heavier.period, source.execution <= heavier.execution
   require source.jitter <= heavier.jitter, 0 <= window <= longer
   claim work_of(source, window) <= work_of(heavier, longer)
-
-  prove (window + source.jitter).ceil_div(source.period)
-    <= (longer + heavier.jitter).ceil_div(source.period)
 }
 
 proof fn adds_one_task(loads: [Load], all: [Bounds], task: Int, window: Int) {

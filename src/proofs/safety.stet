@@ -2,8 +2,8 @@
 // in any window, which is shown by adding those tasks one at a time. A job that's pending uses each
 // spare tick to execute or to sleep, so it's done once there have been enough for its whole load.
 import ../analysis {
-  Bounds, Load, are_bounded, has_bound, is_analysis_of, jittery_sources, punctual_sources,
-  response_of, total_blocking,
+  Bounds, Load, has_bound, is_analysis_of, jittery_sources, punctual_sources, response_of,
+  total_blocking,
 }
 import ../interference { Source, total_work, work_of }
 import ./trace { Trace, spare_adds_up, takes_its_work }
@@ -20,17 +20,13 @@ pub proof fn bounds_are_safe(trace: Trace, loads: [Load], all: [Bounds], task: I
   bound = response_of(all[task], load)
   own = load.execution + load.suspension
   if task > 0 { bounds_are_safe(trace, loads, all, task - 1) }
-  prove keep_bounds(trace, higher, theirs)
   work_is_not_negative(punctual_sources(higher), bound)
-  work_is_not_negative(jittery_sources(higher, theirs), bound)
-  prove own <= bound <= load.period
   prove every from in 0..=trace.length - bound { trace.spare(task, from, from + bound) >= own } by {
     spare_as_blocking(trace, higher, theirs, from, bound)
     spare_as_jitter(trace, higher, theirs, from, bound)
   }
 
   finishes_in_time(trace, task, load, bound, trace.length)
-  prove trace.is_bounded(task, load, bound)
 }
 
 pub spec fn keep_bounds(trace: Trace, loads: [Load], all: [Bounds]) -> Bool {
@@ -59,10 +55,6 @@ proof fn spare_as_blocking(trace: Trace, higher: [Load], theirs: [Bounds], from:
   load = higher[last]
   bound = response_of(theirs[last], load)
   source = Source { period: load.period, execution: load.execution, jitter: 0 }
-  prove total_work(punctual_sources(higher), window)
-    == total_work(punctual_sources(higher[..last]), window) + work_of(source, window)
-  prove total_blocking(higher)
-    == total_blocking(higher[..last]) + min(load.execution, load.suspension)
   if load.suspension <= load.execution {
     moves_back(trace, last, load, bound, from, window, source)
     spare_as_blocking(trace, higher[..last], theirs[..last], busy_since(trace, last, from), window)
@@ -88,8 +80,6 @@ proof fn spare_as_jitter(trace: Trace, higher: [Load], theirs: [Bounds], from: I
   bound = response_of(theirs[last], load)
   jitter = if load.suspension > 0 { bound - load.execution } else { 0 }
   source = Source { period: load.period, execution: load.execution, jitter }
-  prove total_work(jittery_sources(higher, theirs), window)
-    == total_work(jittery_sources(higher[..last], theirs[..last]), window) + work_of(source, window)
   if load.suspension == 0 {
     moves_back(trace, last, load, bound, from, window, source)
     spare_as_jitter(trace, higher[..last], theirs[..last], busy_since(trace, last, from), window)
@@ -157,13 +147,7 @@ proof fn uses_spare_ticks(trace: Trace, task: Int, load: Load, tick: Int) {
       and trace.spare(task + 1, release, tick) <= job.slept
   }
 
-  unfold trace.keeps_to_at(task, load, tick)
-  if job.is_pending and job.age > 0 {
-    unfold trace.keeps_to_at(task, load, tick - 1)
-    uses_spare_ticks(trace, task, load, tick - 1)
-    spare_adds_up(trace, task, release, tick - 1, tick)
-    spare_adds_up(trace, task + 1, release, tick - 1, tick)
-  }
+  if job.is_pending and job.age > 0 { uses_spare_ticks(trace, task, load, tick - 1) }
 }
 
 proof fn finishes_in_time(trace: Trace, task: Int, load: Load, bound: Int, end: Int) {
@@ -179,10 +163,11 @@ proof fn finishes_in_time(trace: Trace, task: Int, load: Load, bound: Int, end: 
 
   if end > 0 {
     tick = end - 1
-    job = trace.job(task, tick)
     finishes_in_time(trace, task, load, bound, tick)
-    unfold trace.keeps_to_at(task, load, tick)
     uses_spare_ticks(trace, task, load, tick)
+
+    // A job as old as the bound would have had enough spare ticks to use up its whole load.
+    job = trace.job(task, tick)
     if job.is_pending and job.age >= bound {
       release = tick - job.age
       spare_adds_up(trace, task, release, release + bound, tick)

@@ -31,7 +31,7 @@ pub proof fn jobs_are_within_bounds(
     })),
   }
 
-  prove is_trace_of(trace, schedule, set, modes) by { unfold Trace.job }
+  prove is_trace_of(trace, schedule, set, modes)
   prove every each in 0..loads.size { trace.keeps_to(each, loads[each]) } by {
     prove every tick in 0..trace.length { trace.keeps_to_at(each, loads[each], tick) } by {
       keeps_to_load(trace, schedule, set, modes, each, loads[each], tick)
@@ -39,7 +39,6 @@ pub proof fn jobs_are_within_bounds(
   }
 
   bounds_are_safe(trace, loads, all, task)
-  prove trace.responds_within(task, response_of(all[task], loads[task]))
 }
 
 spec fn is_trace_of(
@@ -109,7 +108,6 @@ proof fn time_adds_up(task: Task, modes: [Mode], sleep_cost: Int, count: Int) {
     == waits.sum(wait => if modes[wait] is :sleep { task.waits[wait].length.longest } else { 0 })
 
   unfold time_before(task, modes, sleep_cost, 2 * count + 1, false) 2
-  unfold time_before(task, modes, sleep_cost, 2 * count + 1, true) 2
   if count > 0 { time_adds_up(task, modes, sleep_cost, count - 1) }
 }
 
@@ -120,10 +118,7 @@ proof fn job_fits(state: State, task: Task, modes: [Mode], sleep_cost: Int, load
 
   time_adds_up(task, modes, sleep_cost, modes.size)
   if state.segment is some(segment) {
-    time_grows(task, modes, sleep_cost, 0, segment)
     time_grows(task, modes, sleep_cost, segment + 1, 2 * modes.size + 1)
-    unfold time_before(task, modes, sleep_cost, segment + 1, false)
-    unfold time_before(task, modes, sleep_cost, segment + 1, true)
   }
 }
 
@@ -139,12 +134,6 @@ proof fn job_follows(
   require is_allowed(state, task, modes, sleep_cost), is_allowed(before, task, modes, sleep_cost)
   claim job_of(state, task, modes, sleep_cost)
     .follows(job_of(before, task, modes, sleep_cost), task.period, not was_preempted)
-
-  if state.segment is some(segment) and before.segment is some(earlier) and earlier < segment {
-    time_grows(task, modes, sleep_cost, earlier + 1, segment)
-    unfold time_before(task, modes, sleep_cost, earlier + 1, false)
-    unfold time_before(task, modes, sleep_cost, earlier + 1, true)
-  }
 }
 
 proof fn spare_unless_preempted(
@@ -180,7 +169,6 @@ proof fn keeps_to_load(
   require is_load_of(load, set.tasks[task], modes[task], set.sleep_cost)
   claim trace.keeps_to_at(task, load, tick)
 
-  unfold trace.keeps_to_at(task, load, tick)
   state = schedule[tick][task]
   job_fits(state, set.tasks[task], modes[task], set.sleep_cost, load)
   if tick > 0 {

@@ -120,9 +120,7 @@ pub proof fn takes_at_most(
   spec later_release = from + max(load.period - job.age, 1) + jobs * load.period
   claim trace.taken(task, from, to) <= left + jobs * load.execution + max(to - later_release, 0)
 
-  unfold trace.keeps_to_at(task, load, from)
   if from + 1 < to {
-    unfold trace.keeps_to_at(task, load, from + 1)
     if trace.job(task, from + 1).age == job.age + 1 {
       takes_at_most(trace, task, load, bound, from + 1, to, jobs)
     } else {
@@ -155,8 +153,6 @@ pub proof fn takes_its_work(
   }
 
   jobs = (window + source.jitter).ceil_div(source.period)
-  prove jobs >= 1 and jobs * load.period >= window + source.jitter
-  unfold trace.keeps_to_at(task, load, from)
   takes_at_most(trace, task, load, bound, from, from + window, jobs)
   takes_at_most(trace, task, load, bound, from, from + window, jobs - 1)
 }
