@@ -95,18 +95,38 @@ worst case, so only a bound is a guarantee. 100 tasks take about half a second. 
 with the cube of their number, and 1,000 take a minute and a half.
 
 ## What's proved
+- **The bounds are safe.** With the chosen waits, no job takes longer than either of its task's
+  bounds, whenever jobs are released and however long their segments take within the file's limits.
+  So a task that passes the analysis never misses a deadline. This is proved for every schedule that
+  src/schedule.stet allows: whole ticks, one processor, preemptive fixed priorities, spins that can
+  be preempted, no locks, and no overhead but the sleep cost. Whether your hardware is like that is
+  for you to judge.
+- Each bound is the smallest that its formula allows for the chosen waits. A bound is only left out
+  if its formula has no answer within the period, or a higher task has no bound. S is the longest
+  lengths of the waits that sleep, and C is the rest: the runs, the spins and the sleep costs.
 - A wait is changed to spinning only if every task that passed still passes. That holds for each
   change, and from the start to the final choice.
-- A wait that can outlast the spin limit never spins.
-- Each bound is the smallest that its formula allows for the chosen waits. A bound is only left out
-  if its formula has no answer within the period, or a higher task has no bound.
+- A wait that can outlast the spin limit never spins. Any other that's no longer than the sleep cost
+  always does.
+- The choice of waits comes to an end. How long it takes isn't proved.
 - A job's running, spinning, suspended and ready time add up exactly to its response time. That each
   tick goes under the right heading, and that the job ends when it should, is only tested.
+- The task that's picked as most pressed for time has the largest simulated share of its deadline.
 
-## What's checked or tested
-- **No simulated response exceeds a bound.** This is checked for every simulated job in every run,
-  and the program would stop with a panic. That the formulas are safe isn't proved. It's tested
-  against every possible timeline of tiny task sets.
-- The simulator is tested against a model that goes tick by tick, and the choice of waits and the
-  search are compared with trying everything. Reading the file, dividing a job's time between C and
-  S, and printing are only tested.
+The proofs start once the file has been read, and stop before anything is printed. They're about
+runs that don't panic, and it isn't proved that none does.
+
+## What's checked at run time
+- **No simulated response exceeds a bound.** The simulator isn't proved, so each task's worst
+  response in every run is checked, and the program would stop with a panic. It's proved that no run
+  gets past that check, and a test shows that one tick too many sets it off.
+
+## What's only tested
+- The simulator agrees with a model that goes tick by tick, and its timelines are among the
+  schedules that the proof covers. The bounds and the search are also compared with every possible
+  timeline of tiny task sets.
+- The printed timeline could really happen. Tests read it back, check it against the task file, play
+  it tick by tick, and compare each job and each column of the chart.
+- Each wait's reason is true, and changes follow the order of improvement in NOTES.md. Both are
+  compared with exact fractions. The choice is also compared with trying every combination.
+- Reading the file, printing the tables and the exit codes.
