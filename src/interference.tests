@@ -52,6 +52,12 @@ test "a processor that's nearly full doesn't take a step for each job" {
   expect higher.smallest_window(1_000_001, max_ticks) is none
 }
 
+test "nor does it when a rare task's job takes far more than its share of the window" {
+  periods: List<PositiveTicks> = [2, 3, 7, 43, 1807, 3_263_500, max_ticks]
+  higher = interference_of(periods.map(period => punctual(1, period)))
+  expect higher.smallest_window(1, max_ticks) == 367_251_445_470
+}
+
 type Few = Int where 1 <= it <= 6
 type Several = Int where 0 <= it <= 40
 type SmallSources = List<(Few, Several, Several)> where it.size <= 4

@@ -39,6 +39,8 @@ for period in 2 3 7 43 1807 3263500 1000000000000; do
   echo "task t$period period $period: run 1"
 done > in
 expect_run 0 '^t1000000000000 .* 183627354456 +[0-9]+  safe$'
+echo "task last period 1000000000000: run 1" >> in
+expect_run 0 '^last .* 367251445470 +[0-9]+  safe$'
 
 # The longest timeline that the limits allow.
 cat > in <<END
