@@ -70,3 +70,28 @@ test "agrees with trying every window" (drawn: SmallSources, own: Few, limit: u8
   expect interference_of(sources).smallest_window(own, Int(limit))
     == plain_smallest_window(sources, own, Int(limit))
 }
+
+type Executions = List<Few> where it.size <= 6
+
+// Each frequent source takes all but one of the ticks that those before it leave in a cycle, so
+// only a cycle's last tick is idle. A rare source has one job in any window.
+test "finds the answer in good time, however full the processor is" (
+  frequent: Executions,
+  rare: List<u8>,
+  jitter: Several,
+  own: Few,
+) {
+  var sources = List<Source>(), cycle = 1
+  for execution in frequent {
+    period = execution * cycle + 1
+    if period > max_ticks / cycle { break }
+    sources.push(Source { period, execution, jitter })
+    cycle *= period
+  }
+
+  for execution in rare { sources.push(punctual(Int(execution), max_ticks)) }
+
+  idle_ticks_needed = own + rare.sum(execution => Int(execution)) + jitter
+  expect interference_of(sources).smallest_window(own, max_ticks)
+    == Ticks.of(idle_ticks_needed * cycle - jitter)
+}
