@@ -92,7 +92,9 @@ smaller of the two.
 Every wait starts out asleep. Short ones are changed for as long as that improves the bounds, which
 may miss the best combination. The search varies the releases and the lengths, and may miss the
 worst case, so only a bound is a guarantee. 100 tasks take about half a second. The choice grows
-with the cube of their number, and 1,000 take a minute and a half.
+with the cube of their number, and 1,000 take a minute and a half. On a processor that's nearly
+full, the iteration leaps over windows that can't have room. That has been quick on every set tried,
+but no exact method is known to be quick on all.
 
 ## What's proved
 - **The bounds are safe.** With the chosen waits, no job takes longer than either of its task's

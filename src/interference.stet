@@ -7,6 +7,9 @@ import ./task_set { PositiveTicks, Ticks }
 // Utilization is a fixed-point number, in which this is the whole processor.
 const whole = 1 << 62
 
+// Most iterations are over within this many steps. The rest go on by leaps, which cost more.
+const plain_steps = 32
+
 // A task of higher priority. Each of its jobs may turn up as much as `jitter` late.
 pub data Source { period: PositiveTicks, execution: Ticks, jitter: Ticks }
 
@@ -97,7 +100,7 @@ pub fn Interference.smallest_window(self, own: Int, limit: Ticks) -> Ticks? {
   start = (own + @carry_in) * whole / (whole - @utilization)
   if start > limit { return none }
 
-  var window: Ticks = Int(start)
+  var window: Ticks = Int(start), steps_left = plain_steps
   loop {
     invariant window <= limit
     invariant has_no_room_below(window, own, @sources)
@@ -106,8 +109,87 @@ pub fn Interference.smallest_window(self, own: Int, limit: Ticks) -> Ticks? {
     needed = own + work_within(@sources, window)
     if needed <= window { return window }
     if needed > limit { return none }
-    window = needed
+    if steps_left > 0 {
+      steps_left -= 1
+      window = needed
+    } else {
+      window = try leap(@sources, own, window, needed, limit)
+    }
   }
+}
+
+// Skips past `needed`, for as long as straight lines show that there's still no room. Returns none
+// if that goes past the limit.
+fn leap(sources: [Source], own: Int, window: Ticks, needed: Ticks, limit: Ticks) -> Ticks? {
+  require own >= 1, window < needed <= limit
+  proved require has_no_room_below(needed, own, sources)
+  claim match result {
+    some(end) => needed <= end <= limit and has_no_room_below(end, own, sources)
+    none => has_no_room_below(limit + 1, own, sources)
+  }
+
+  claim terminates
+
+  var end = needed
+  loop {
+    invariant needed <= end <= limit
+    invariant has_no_room_below(end, own, sources)
+    decreases limit - end
+
+    line = line_below_work(sources, window, end)
+    if line.slope >= whole { return none }
+    further = (i128(own) * whole + line.base) / (whole - line.slope)
+    if further <= end { return end }
+    if further > limit { return none }
+    end = Int(further)
+  }
+}
+
+// Both numbers are fixed-point.
+data Line { base: i128 = 0, slope: i128 = 0 }
+
+spec fn Line.is_below(self, sources: [Source], from: Int) -> Bool {
+  @base >= 0 and @slope >= 0 and every window: Int {
+    if window >= from {
+      @base + @slope * window <= total_work(sources, window) * whole
+    }
+  }
+}
+
+// Returns a line that the work never falls below, in windows of at least `from`. It's closest to
+// the work at `to`: a source that has no new job by then counts in full, and any other by its
+// utilization.
+fn line_below_work(sources: [Source], from: Ticks, to: Ticks) -> Line {
+  claim result.is_below(sources, from)
+
+  var total = Line {}
+  for index, source in sources {
+    invariant total.is_below(sources[..index], from)
+
+    line = line_below_source(source, from, to)
+    total = Line { base: total.base + line.base, slope: total.slope + line.slope }
+  }
+
+  total
+}
+
+fn line_below_source(source: Source, from: Ticks, to: Ticks) -> Line {
+  claim result.base >= 0, result.slope >= 0
+  claim every window: Int {
+    if window >= from {
+      result.base + result.slope * window <= work_of(source, window) * whole
+    }
+  } by {
+    line_is_below_work(Source { ..source, jitter: 0 }, result.slope, 0, window + source.jitter)
+  }
+
+  jobs = (from + source.jitter).ceil_div(source.period)
+  if jobs * source.period >= to + source.jitter {
+    return Line { base: i128(jobs) * source.execution * whole }
+  }
+
+  utilization = i128(source.execution) * whole / source.period
+  Line { base: utilization * source.jitter, slope: utilization }
 }
 
 fn work_within(sources: [Source], window: Ticks) -> Int {
