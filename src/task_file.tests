@@ -84,6 +84,11 @@ test "a sleep cost that comes later counts toward a job's length" {
   }
 }
 
+test "the rest of a wait's length isn't taken for its device" {
+  length = each("2 ..90", "10 000", "2 90", "2 -90", "2 \u{2026}90")
+  expect problem_with("task a period 99: run 1, wait {length}, run 1") is not none
+}
+
 expect parse("# nothing\nsleep_cost 1") fails NoTasks {}
 
 test "a damaged file is read or refused, and never panics" (position: u16, new_byte: u8?) {
