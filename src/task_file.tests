@@ -1,3 +1,5 @@
+import ./samples { sample_text }
+
 const every_part = """
   # A comment, and then a blank line.
 
@@ -97,4 +99,13 @@ test "a damaged file is read or refused, and never panics" (position: u16, new_b
   if new_byte is some(byte) { input[index] = byte } else { input.truncate(index) }
   set = parse(input.utf8_lossy()) catch _ { return }
   expect 1 <= set.tasks.size <= 2
+}
+
+test "a stray space is refused or ignored, and never changes a time" (seed: Int) {
+  text = sample_text(seed, 3, 200)
+  meant = parse(text)
+  for at in 0..=text.size {
+    set = parse("{text[..at]} {text[at..]}") catch _ { continue }
+    expect set == meant
+  }
 }
