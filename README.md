@@ -63,7 +63,7 @@ Times are whole ticks, of any size that you like, up to 10^12. A `#` starts a co
 |-|-|
 | `task NAME period P [deadline D]: SEGMENTS` | Jobs are released at least P apart, and each is due D after its release. D is P if it's left out. |
 | `run 5` or `run 2..5` | The job computes for exactly 5 ticks, or for anything from 2 to 5. |
-| `wait 2..9 [DEVICE]` | The job waits for a device. Runs and waits alternate, with a run at each end. |
+| `wait 2..9 [DEVICE]` | The job waits for a device, whose name needs a letter. Runs and waits alternate, with a run at each end. |
 | `sleep_cost N` | A job needs N more ticks of the processor each time that it wakes. It's 0 if it's left out. |
 | `spin_limit N` | Only a wait that lasts at most N may spin. Any may if it's left out. |
 

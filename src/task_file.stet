@@ -3,6 +3,7 @@
 //   sleep_cost 2
 //   spin_limit 10
 //   task arm period 100 deadline 80: run 5, wait 2..9 camera, run 7
+import unicode
 import ./task_set { PositiveTicks, RunSpan, Span, Task, TaskSet, Ticks, Wait, max_ticks }
 
 pub table Problem  | message: Str {
@@ -11,6 +12,7 @@ pub table Problem  | message: Str {
   repeated_setting | "this setting was already given"
   bad_heading      | "expected `task NAME period TICKS [deadline TICKS]: SEGMENTS`"
   bad_name         | "a name can't have control characters"
+  bad_device       | "a wait's length can't have a space, and a device's name needs a letter"
   repeated_name    | "an earlier task has this name"
   bad_number       | "expected a whole number of ticks, at most 1000000000000"
   zero_time        | "a period, a deadline or a run has to be at least 1 tick"
@@ -109,9 +111,16 @@ fn parse_run(words: [Str]) -> RunSpan {
 fn parse_wait(words: [Str]) -> Wait {
   match words {
     ["wait", length] => Wait { length: parse_span(length) }
-    ["wait", length, device] => Wait { length: parse_span(length), device: parse_name(device) }
+    ["wait", length, device] => Wait { length: parse_span(length), device: parse_device(device) }
     else => fail Problem.expected_wait
   }
+}
+
+// A word with no letter may be the rest of the length, as in `wait 2 ..90`.
+fn parse_device(word: Str) -> Text {
+  name = parse_name(word)
+  if not name.chars.any(unicode.is_letter) { fail Problem.bad_device }
+  name
 }
 
 // Names are printed, so they mustn't be able to steer the terminal.

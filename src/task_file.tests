@@ -88,7 +88,12 @@ test "a sleep cost that comes later counts toward a job's length" {
 
 test "the rest of a wait's length isn't taken for its device" {
   length = each("2 ..90", "10 000", "2 90", "2 -90", "2 \u{2026}90")
-  expect problem_with("task a period 99: run 1, wait {length}, run 1") is not none
+  expect problem_with("task a period 99: run 1, wait {length}, run 1") == :bad_device
+}
+
+test "a device's name may start with anything, and be in any script" {
+  device = each("3d_camera", "0x48", "/dev/ttyS0", "valve2", "\u{9600}")
+  expect parse("task a period 9: run 1, wait 2 {device}, run 1").tasks[0].waits[0].device == device
 }
 
 expect parse("# nothing\nsleep_cost 1") fails NoTasks {}
