@@ -96,6 +96,10 @@ test "a device's name may start with anything, and be in any script" {
   expect parse("task a period 9: run 1, wait 2 {device}, run 1").tasks[0].waits[0].device == device
 }
 
+test "a comment that ends with a bare CR doesn't hide the next task" {
+  expect problem_with("task a period 10: run 2  # urgent\rtask b period 10: run 9") is not none
+}
+
 expect parse("# nothing\nsleep_cost 1") fails NoTasks {}
 
 test "a damaged file is read or refused, and never panics" (position: u16, new_byte: u8?) {
