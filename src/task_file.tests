@@ -118,3 +118,18 @@ test "a stray space is refused or ignored, and never changes a time" (seed: Int)
     expect set == meant
   }
 }
+
+// These are all of Unicode's line endings, and one that converting a file twice can leave.
+test "no line is lost, however the line before it ends" {
+  ending = each("\n", "\r\n", "\r", "\u{b}", "\u{c}", "\u{85}", "\u{2028}", "\u{2029}", "\r\r\n")
+  comment = each("", "#", "  # a comment")
+  lines = every_part.lines()
+  at = each(1..lines.size)
+  text = "{lines[..at].join("\n")}{comment}{ending}{lines[at..].join("\n")}"
+  set = parse(text) catch _ {
+    expect not ending.ends_with("\n")
+    return
+  }
+
+  expect set == parse(every_part)
+}
