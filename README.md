@@ -57,7 +57,8 @@ Here pulse only passes because its first wait spins. The timeline shows why it's
 late second half, and then its next job, both land inside one job of pulse.
 
 ## The task file
-Times are whole ticks, of any size that you like, up to 10^12. A `#` starts a comment.
+Times are whole ticks, of any size that you like, up to 10^12. A `#` starts a comment. Lines end with
+LF or CR LF, and a comment that has any other line ending inside it is refused.
 
 | Write | To say |
 |-|-|

@@ -8,6 +8,7 @@ import ./task_set { PositiveTicks, RunSpan, Span, Task, TaskSet, Ticks, Wait, ma
 
 pub table Problem  | message: Str {
   unknown_line     | "expected `task`, `sleep_cost` or `spin_limit`"
+  bad_line_ending  | "a line has to end with LF or CR LF"
   bad_setting      | "expected one number after the setting's name"
   repeated_setting | "this setting was already given"
   bad_heading      | "expected `task NAME period TICKS [deadline TICKS]: SEGMENTS`"
@@ -37,7 +38,7 @@ pub fn parse(text: Str) -> TaskSet {
   var draft = Draft {}
   for index, line in text.trim_prefix("\u{feff}").lines() {
     number = index + 1
-    draft.add_line(number, line.cut('#').0) catch problem { fail InvalidLine { number, problem } }
+    draft.add_line(number, line) catch problem { fail InvalidLine { number, problem } }
   }
 
   if draft.tasks.is_empty() { fail NoTasks {} }
@@ -53,7 +54,8 @@ pub fn parse(text: Str) -> TaskSet {
   TaskSet { tasks: draft.tasks, sleep_cost, spin_limit: draft.spin_limit else max_ticks }
 }
 
-fn Draft.add_line(edit self, number: Int, line: Str) {
+fn Draft.add_line(edit self, number: Int, whole_line: Str) {
+  line = without_comment(whole_line)
   words = line.words().list()
   match words {
     [] => {}
@@ -67,6 +69,19 @@ fn Draft.add_line(edit self, number: Int, line: Str) {
     }
     else => fail Problem.unknown_line
   }
+}
+
+// An editor may show any of these characters as the end of a line, so what follows one might not
+// be meant as part of the comment.
+fn without_comment(line: Str) -> Str {
+  (rest, some(comment)) = line.cut('#') else return line
+  for char in comment.trim_end().chars {
+    if char is '\r' | '\u{b}' | '\u{c}' | '\u{85}' | '\u{2028}' | '\u{2029}' {
+      fail Problem.bad_line_ending
+    }
+  }
+
+  rest
 }
 
 fn set_once(edit setting: Ticks?, values: [Str]) {

@@ -97,7 +97,8 @@ test "a device's name may start with anything, and be in any script" {
 }
 
 test "a comment that ends with a bare CR doesn't hide the next task" {
-  expect problem_with("task a period 10: run 2  # urgent\rtask b period 10: run 9") is not none
+  expect problem_with("task a period 10: run 2  # urgent\rtask b period 10: run 9")
+    == :bad_line_ending
 }
 
 expect parse("# nothing\nsleep_cost 1") fails NoTasks {}
