@@ -110,6 +110,15 @@ test "an overloaded task is late, and its long list of jobs is shortened" with s
   })
 }
 
+test "one job's many waits don't widen the rows of all the others" with scenarios {
+  input = "task a period 2: run 1\ntask b period 9999: run 5{", wait 1, run 5".repeat(200)}"
+  with_tool(() => {
+    output = run_command("--segments 9999 --task b --full", input: input).stdout
+    rows = output.lines().filter(line => line.starts_with("a ") and line.contains("running"))
+    expect rows.size > 1000 and rows.all(row => row.size < 200)
+  })
+}
+
 test "the printed numbers keep the spec's three promises" (seed: Int) with scenarios {
   with_tool(() => {
     run = run_command("--segments 600 --seed {seed}", input: sample_text(seed, 5, 9))
