@@ -1,6 +1,6 @@
 // These tests run the real main on a simulated machine.
 import server/scenarios { CommandResult, run_command, start_command, write_file }
-import ./printout { expect_shortened, expect_true_timeline, number_in, rows_of }
+import ./printout { expect_shortened, expect_true_timeline, job_lines, number_in, rows_of }
 import ./samples { sample_text }
 
 const milking: [u8] = embed "../examples/milking.tasks"
@@ -158,5 +158,23 @@ test "the printed timeline could really happen, and its chart shows the same job
     full = run_command("{arguments} --full", input: input).stdout
     expect_true_timeline(full, set, requested)
     expect_shortened(run_command(arguments, input: input).stdout, full)
+  })
+}
+
+type WaitCounts = List<u8> where 1 <= it.size <= 3
+
+test "a job's row has little padding, however long the other jobs are" (wait_counts: WaitCounts)
+    with scenarios {
+  var input = ""
+  for index, count in wait_counts {
+    input.add("task t{index} period 9999: run 1{", wait 1..2, run 1".repeat(Int(count))}\n")
+  }
+
+  with_tool(() => {
+    output =
+      run_command("--segments 2000 --task t{wait_counts.size - 1} --full", input: input).stdout
+    rows = job_lines(output)
+    expect rows.size >= wait_counts.size
+    for row in rows { expect row.size - row.words().list().join(" ").size <= 120 }
   })
 }

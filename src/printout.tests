@@ -51,7 +51,7 @@ pub fn expect_true_timeline(output: Str, set: TaskSet, requested: Int?) {
   expect_chart(output, set, jobs, worst)
 }
 
-fn job_lines(output: Str) -> List<Str> {
+pub fn job_lines(output: Str) -> List<Str> {
   output.cut_text("+ ready").1.map(rest => rest.lines().split_off(1)) else panic("there's no table")
 }
 
