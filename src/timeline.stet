@@ -7,6 +7,9 @@ import ./task_set { Task }
 
 const max_brief_jobs = 30
 
+// A longer list of lengths pushes its own row's intervals along, and no other row's.
+const max_lengths_width = 40
+
 // Returns the task whose worst response took the largest share of its deadline, or the lowest of
 // those if there's a tie.
 pub fn most_pressed(tasks: [Task], findings: [Finding]) -> Int {
@@ -47,7 +50,6 @@ pub fn render(tasks: [Task], shown: Int, outcome: Outcome, is_full: Bool) -> Tex
 fn jobs_table(names: [Text], jobs: [Job], worst: Job, is_full: Bool) -> Text {
   var header: List<Text> = ["job", "released", "finished", "response"]
   header += ["= running", "+ spinning", "+ suspended", "+ ready"]
-  if is_full { header += ["lengths", "intervals"] }
 
   var rows: List<List<Text>> = [header], counts = List.filled(names.size, 0)
   for index, job in jobs {
@@ -55,7 +57,11 @@ fn jobs_table(names: [Text], jobs: [Job], worst: Job, is_full: Bool) -> Text {
     is_worst = job == worst
     if not is_full and not is_worst and index >= max_brief_jobs { continue }
     label = "{names[job.task]} {counts[job.task]}{if is_worst { " ^" } else { "" }}"
-    rows.push(job_row(label, job, is_full))
+    rows.push(job_row(label, job))
+  }
+
+  if is_full {
+    for index, cell in details_column(jobs) { rows[index].push(cell) }
   }
 
   text = unicode.format_table(rows, [unicode.Align.left] + List.filled(7, unicode.Align.right))
@@ -64,17 +70,27 @@ fn jobs_table(names: [Text], jobs: [Job], worst: Job, is_full: Bool) -> Text {
   "{text}Add --full to see {left_out.with_noun("more job", "more jobs")}.\n"
 }
 
-fn job_row(label: Str, job: Job, is_full: Bool) -> List<Text> {
+fn job_row(label: Str, job: Job) -> List<Text> {
   account = job.account
   times = [account.released, account.until, account.response()]
   parts = [account.running, account.spinning, account.suspended, account.ready]
   var row: List<Text> = [label]
   for number in times { row.push("{number}") }
   for number in parts { row.push("{number}") }
-  if is_full {
-    row.push(job.lengths.map(length => "{length}").join(","))
-    row.push(job.intervals.map(each => "{each.activity.name} {each.from}..{each.to}").join(", "))
+  row
+}
+
+// Returns a heading, and then each job's lengths and intervals. They share the table's last column,
+// which is the only one that isn't padded to its widest cell.
+fn details_column(jobs: [Job]) -> List<Text> {
+  var pairs: List<(Text, Text)> = [("lengths", "intervals")]
+  for job in jobs {
+    lengths = job.lengths.map(length => "{length}")
+    intervals = job.intervals.map(each => "{each.activity.name} {each.from}..{each.to}")
+    pairs.push((lengths.join(","), intervals.join(", ")))
   }
 
-  row
+  widest = pairs.map(pair => pair.0.size).max() else panic("there's a heading")
+  width = min(widest, max_lengths_width)
+  pairs.map(((lengths, intervals)) => "{lengths.pad_end(width)}  {intervals}")
 }
