@@ -26,6 +26,10 @@ pub fn Account.new(released: Int) -> Account {
 pub fn Account.charge(edit self, activity: Activity, now: Int) {
   require now >= @until
   claim @until == now and @released == old @released
+  claim @running == old @running or activity is :running
+  claim @spinning == old @spinning or activity is :spinning
+  claim @suspended == old @suspended or activity is :suspended
+  claim @ready == old @ready or activity is :ready
 
   ticks = now - @until
   match activity {

@@ -50,6 +50,11 @@ pub spec fn is_load_of(load: Load, task: Task, modes: [Mode], sleep_cost: Int) -
 pub data Bounds { as_blocking: Ticks? = none, as_jitter: Ticks? = none }
 
 pub fn Bounds.best(self) -> Ticks? {
+  // It's one of the two, and neither is smaller.
+  claim result == @as_blocking or result == @as_jitter
+  claim if @as_blocking is some(bound) { result is some(best) and best <= bound }
+  claim if @as_jitter is some(bound) { result is some(best) and best <= bound }
+
   blocking = @as_blocking else return @as_jitter
   min(blocking, @as_jitter else blocking)
 }

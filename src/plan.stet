@@ -30,6 +30,8 @@ pub type Plan {
       mode is :sleep or @set.tasks[task].waits[wait].length.longest <= @set.spin_limit
     }
   }
+  // No change makes a task fail, whichever method makes it.
+  claim every method { @keeps_safe(old self) }
 
 // The spec's word for a task that has a bound within its deadline.
 pub spec fn Plan.is_safe(self, task: Int) -> Bool {

@@ -21,9 +21,11 @@ type Search {
 }
   claim every task, finding in @findings { @plan.allows(task, finding.response) }
   claim every method { identical(@plan.bounds, old @plan.bounds) }
+  claim every method { @findings.size == old @findings.size }
 
 // Returns the worst response that each task had in any run.
 pub fn find_worst(plan: Plan, budget: Budget, seed: Int) -> List<Finding> {
+  claim result.size == plan.set.tasks.size
   claim every task, finding in result { plan.allows(task, finding.response) }
 
   nothing_yet = Finding { response: 0, scenario: Frozen.of([Script {}]) }
