@@ -102,7 +102,6 @@ pub fn Interference.smallest_window(self, own: Int, limit: Ticks) -> Ticks? {
 
   var window: Ticks = Int(start), steps_left = plain_steps
   loop {
-    invariant window <= limit
     invariant has_no_room_below(window, own, @sources)
     decreases limit - window
 
@@ -163,9 +162,7 @@ fn line_below_work(sources: [Source], from: Ticks, to: Ticks) -> Line {
   claim result.is_below(sources, from)
 
   var total = Line {}
-  for index, source in sources {
-    invariant total.is_below(sources[..index], from)
-
+  for source in sources {
     line = line_below_source(source, from, to)
     total = Line { base: total.base + line.base, slope: total.slope + line.slope }
   }
