@@ -8,8 +8,22 @@
   bounds don't hold for firmware that spins with preemption turned off.
 - **Which waits are short?** Those that last at most the file's `spin_limit`. With no such line, any
   wait may spin.
-- **Which scheduler?** One processor with preemptive fixed priorities, and no locks. Each wait has a
-  device to itself.
+- **Which scheduler?** One processor with preemptive fixed priorities, and no locks.
+- **Can two tasks share a device?** Here a device's name is only a label, and each wait has a device
+  to itself. Two tasks of `run 1, wait 20 cam, run 1` get bounds of 22 and 24, but if one camera
+  serves them in turn, the second takes 42. The alternatives are to refuse such a file, or to model
+  the queue.
+- **Does the choice have to find a safe combination, if there is one?** Here it takes one improvement
+  at a time, and misses one for about 1 in 30 of the small sets that spinning could save. Below, `a`
+  spins just to gain margin, and `b` is late. Both would be safe if `a` slept and `b` spun twice. The
+  alternative is to try every combination when there are few short waits.
+
+      sleep_cost 3
+      task a period 26 deadline 23: run 3, wait 12, run 3
+      task b period 53: run 4, wait 9, run 1, wait 6, run 3
+- **Do deadlines longer than the period matter?** Here a task that may overrun its period gets no
+  bound, and nor does any below it, so it's never called safe. Nor is it always found to be late:
+  `period 10 deadline 100: run 11` only "may be late". The alternative is to analyze jobs that queue.
 
 ## Rules that must always hold
 1. No simulated response exceeds a bound that's reported as safe.
@@ -26,8 +40,6 @@
   A tie is no improvement. The sum is rounded, so a gain below 2^-59 per task may be missed.
 - A wait's reason compares the final choice with changing just that wait. A spin whose gain was lost
   to later changes stays, if sleeping would be no better or would make a task fail, and says which.
-- A task that may overrun its period gets no bound, even if its deadline is later than that, and
-  neither does any task below it.
 - The sleep cost counts as running time, in the run after the sleep. A sleep of 0 ticks pays it too.
   Other context switches are free, so their cost belongs in the runs.
 - A preempted spin counts as ready time, and so does the time behind an earlier job of the same task.
@@ -37,6 +49,7 @@
   finishes the jobs that are under way. If a limit stopped the printed timeline, the output says so.
 - The task that's most pressed for time is the one whose simulated response is the largest share of
   its deadline, or the lowest of those that tie. Its timeline leaves out the tasks below it.
-- Without `--full`, the list of jobs has the first 30 and the worst one.
+- Without `--full`, the list of jobs has the first 30 and the worst one. With it, a job's lengths
+  are padded to 40 columns at most, so the intervals after a longer list don't line up.
 - A run takes at least 1 tick, and a wait may take 0. A job, with a sleep cost for each of its waits,
   can take at most 10^12 ticks.

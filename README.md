@@ -68,6 +68,9 @@ LF or CR LF, and a comment that has any other line ending inside it is refused.
 | `sleep_cost N` | A job needs N more ticks of the processor each time that it wakes. It's 0 if it's left out. |
 | `spin_limit N` | Only a wait that lasts at most N may spin. Any may if it's left out. |
 
+A device's name is only a label. If tasks share a device, include the time that they may queue for
+it in their waits.
+
 ## Options and results
 It reads the named file, or standard input.
 
@@ -81,6 +84,7 @@ It reads the named file, or standard input.
 A task is **safe** if its bound is within its deadline, **late** if it missed its deadline in a
 simulation, and otherwise it **may be late**. A dash means that there's no bound within the task's
 period. The exit code is 0 if all are safe, 1 if any isn't, 2 for bad input and 3 for lost output.
+A closed pipe gives 141, and a panic 101.
 
 ## How it works
 For a job that's on the processor for C ticks and asleep for S, each bound is the smallest R that
@@ -93,17 +97,20 @@ smaller of the two.
 Every wait starts out asleep. Short ones are changed for as long as that improves the bounds, which
 may miss the best combination. The search varies the releases and the lengths, and may miss the
 worst case, so only a bound is a guarantee. 100 tasks take about half a second. The choice grows
-with the cube of their number, and 1,000 take a minute and a half. On a processor that's nearly
-full, the iteration leaps over windows that can't have room. That has been quick on every set tried,
-but no exact method is known to be quick on all.
+with the cube of their number, and 1,000 take a minute and a half. It also grows with the square of
+one task's waits, and 40,000 take 14 seconds. The search's memory grows with the square of the
+tasks, to 760 MB for 5,000.
+
+On a processor that's nearly full, the iteration leaps over windows that can't have room. That has
+been quick on every set tried, but no exact method is known to be quick on all.
 
 ## What's proved
 - **The bounds are safe.** With the chosen waits, no job takes longer than either of its task's
   bounds, whenever jobs are released and however long their segments take within the file's limits.
   So a task that passes the analysis never misses a deadline. This is proved for every schedule that
   src/schedule.stet allows: whole ticks, one processor, preemptive fixed priorities, spins that can
-  be preempted, no locks, and no overhead but the sleep cost. Whether your hardware is like that is
-  for you to judge.
+  be preempted, no locks, no queue for a device, and no overhead but the sleep cost. Whether your
+  hardware is like that is for you to judge.
 - Each bound is the smallest that its formula allows for the chosen waits. A bound is only left out
   if its formula has no answer within the period, or a higher task has no bound. S is the longest
   lengths of the waits that sleep, and C is the rest: the runs, the spins and the sleep costs.
@@ -132,4 +139,5 @@ runs that don't panic, and it isn't proved that none does.
   it tick by tick, and compare each job and each column of the chart.
 - Each wait's reason is true, and changes follow the order of improvement in NOTES.md. Both are
   compared with exact fractions. The choice is also compared with trying every combination.
+- The bounds are found quickly on a processor that's nearly full.
 - Reading the file, printing the tables and the exit codes.
