@@ -37,6 +37,31 @@ test "says what's wrong with the input" with scenarios {
   })
 }
 
+fn shared_device_refusal(line: Int, device: Str, earlier_task: Str) -> CommandResult {
+  advice = "count the queueing in the waits, and give the devices different names or none"
+  refusal("line {line}: task {earlier_task} also names the device {device}; {advice}")
+}
+
+test "a task that may queue for a device isn't called safe" with scenarios {
+  robot = """
+    task arm period 100: run 1, wait 20 cam, run 1
+    task gate period 100 deadline 30: run 1, wait 20 cam, run 1
+    """
+  two_clashes = """
+    sleep_cost 2
+    task vacuum period 50: run 1, wait 1 spi, run 1
+    task arm period 100: run 2, wait 9 camera, run 2
+    # The logger has the same bus as the vacuum.
+    task log period 400: run 3, wait 20 flash, run 1, wait 0 spi, run 1
+    task gate period 400: run 1, wait 9 camera, run 1
+    """
+  with_tool(() => {
+    write_file("robot.tasks", robot)
+    expect run_command("robot.tasks") == shared_device_refusal(2, "cam", "arm")
+    expect run_command("", input: two_clashes) == shared_device_refusal(5, "spi", "vacuum")
+  })
+}
+
 test "a reader that goes away ends the tool with 141" with scenarios {
   with_tool(() => {
     process = start_command("one")
