@@ -9,7 +9,7 @@ import ./report
 import ./search
 import ./simulator
 import ./task_file
-import ./task_set { TaskSet }
+import ./task_set { TaskSet, shares_no_device }
 import ./timeline
 
 // No simulated run goes unchecked.
@@ -59,6 +59,8 @@ fn find_task(set: TaskSet, name: Str) -> Int {
 data Answer { text: Text, is_all_safe: Bool }
 
 fn answer(set: TaskSet, options: Options) -> Answer {
+  proved require shares_no_device(set.tasks)
+
   var requested: Int? = none
   if options.task is some(name) { requested = find_task(set, name) }
 

@@ -62,6 +62,39 @@ test "a task that may queue for a device isn't called safe" with scenarios {
   })
 }
 
+// Some of these names are nearly the same, and one is also a task's.
+table Device | name_in_file: Str {
+  unnamed    | ""
+  valve      | "valve"
+  capital    | "Valve"
+  longer     | "valve2"
+  task       | "t0"
+}
+
+type Waits = List<(Device, u8)> where it.size <= 3
+type WaitsByTask = List<Waits> where 1 <= it.size <= 4
+
+test "a file is refused just if two tasks name one device" (tasks: WaitsByTask) with scenarios {
+  var input = "sleep_cost 9\nspin_limit 99\n", first_refusal: CommandResult? = none
+  for index, waits in tasks {
+    input.add("task t{index} period 9999: run 1")
+    for (device, length) in waits {
+      input.add(", wait {length} {device.name_in_file}, run 1")
+      user = tasks[..index].find_where(others => others.any(other => other.0 == device))
+      if user is some(earlier) and device is not :unnamed and first_refusal is none {
+        first_refusal = shared_device_refusal(index + 3, device.name_in_file, "t{earlier}")
+      }
+    }
+
+    input.add("\n")
+  }
+
+  with_tool(() => {
+    run = run_command("--segments 20", input: input)
+    if first_refusal is some(refused) { expect run == refused } else { expect run.exit_code == 0 }
+  })
+}
+
 test "a reader that goes away ends the tool with 141" with scenarios {
   with_tool(() => {
     process = start_command("one")

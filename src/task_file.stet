@@ -4,7 +4,9 @@
 //   spin_limit 10
 //   task arm period 100 deadline 80: run 5, wait 2..9 camera, run 7
 import unicode
-import ./task_set { PositiveTicks, RunSpan, Span, Task, TaskSet, Ticks, Wait, max_ticks }
+import ./task_set {
+  PositiveTicks, RunSpan, Span, Task, TaskSet, Ticks, Wait, max_ticks, shares_no_device,
+}
 
 pub table Problem  | message: Str {
   unknown_line     | "expected `task`, `sleep_cost` or `spin_limit`"
@@ -35,6 +37,8 @@ type Draft {
 }
 
 pub fn parse(text: Str) -> TaskSet {
+  claim if succeeds { shares_no_device(result.tasks) }
+
   var draft = Draft {}
   for index, line in text.trim_prefix("\u{feff}").lines() {
     number = index + 1

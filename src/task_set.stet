@@ -32,3 +32,14 @@ pub data TaskSet {
   sleep_cost: Ticks = 0,          // the processor time that a job pays for each sleep, as it wakes
   spin_limit: Ticks = max_ticks,  // the longest wait that may spin
 }
+
+// The bounds and the simulation both take it that no wait queues behind another task's.
+pub spec fn shares_no_device(tasks: [Task]) -> Bool {
+  every later, task in tasks {
+    every wait in task.waits {
+      every earlier in 0..later {
+        every other in tasks[earlier].waits { wait.device is none or wait.device != other.device }
+      }
+    }
+  }
+}
