@@ -9,10 +9,6 @@
 - **Which waits are short?** Those that last at most the file's `spin_limit`. With no such line, any
   wait may spin.
 - **Which scheduler?** One processor with preemptive fixed priorities, and no locks.
-- **Can two tasks share a device?** Here a device's name is only a label, and each wait has a device
-  to itself. Two tasks of `run 1, wait 20 cam, run 1` get bounds of 22 and 24, but if one camera
-  serves them in turn, the second takes 42. The alternatives are to refuse such a file, or to model
-  the queue.
 - **Does the choice have to find a safe combination, if there is one?** Here it takes one improvement
   at a time, and misses one for about 1 in 30 of the small sets that spinning could save. Below, `a`
   spins just to gain margin, and `b` is late. Both would be safe if `a` slept and `b` spun twice. The
@@ -32,6 +28,7 @@
 4. A bound is the smallest that its formula allows, so no task fails because of how it's calculated.
 5. A printed timeline could really happen: it keeps to the periods, the lengths and the priorities.
 6. A wait that's longer than the spin limit never spins.
+7. No file in which two tasks name one device gets a verdict.
 
 ## Other rules
 - A wait that's no longer than the sleep cost always spins, if the spin limit lets it.
@@ -53,3 +50,5 @@
   are padded to 40 columns at most, so the intervals after a longer list don't line up.
 - A run takes at least 1 tick, and a wait may take 0. A job, with a sleep cost for each of its waits,
   can take at most 10^12 ticks.
+- A shared device is reported at the first task that names an earlier task's, and the message names
+  that task's first such device. A mistake in the form of that line or an earlier one comes first.

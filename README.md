@@ -68,8 +68,10 @@ LF or CR LF, and a comment that has any other line ending inside it is refused.
 | `sleep_cost N` | A job needs N more ticks of the processor each time that it wakes. It's 0 if it's left out. |
 | `spin_limit N` | Only a wait that lasts at most N may spin. Any may if it's left out. |
 
-A device's name is only a label. If tasks share a device, include the time that they may queue for
-it in their waits.
+A file in which two tasks name the same device is refused, since it doesn't say how the device serves
+them. If tasks do share one, count the time that they may queue for it in their waits, and give the
+devices different names or none. Names are compared exactly, so `valve` and `Valve` differ. A task
+may name its own device as often as it likes, and waits with no device never clash.
 
 ## Options and results
 It reads the named file, or standard input.
@@ -111,6 +113,8 @@ been quick on every set tried, but no exact method is known to be quick on all.
   src/schedule.stet allows: whole ticks, one processor, preemptive fixed priorities, spins that can
   be preempted, no locks, no queue for a device, and no overhead but the sleep cost. Whether your
   hardware is like that is for you to judge.
+- No file in which two tasks name one device gets a verdict. Picking the names out of a line, the
+  message, and that no other file is refused for this, are only tested.
 - Each bound is the smallest that its formula allows for the chosen waits. A bound is only left out
   if its formula has no answer within the period, or a higher task has no bound. S is the longest
   lengths of the waits that sleep, and C is the rest: the runs, the spins and the sleep costs.
@@ -123,8 +127,8 @@ been quick on every set tried, but no exact method is known to be quick on all.
   tick goes under the right heading, and that the job ends when it should, is only tested.
 - The task that's picked as most pressed for time has the largest simulated share of its deadline.
 
-The proofs start once the file has been read, and stop before anything is printed. They're about
-runs that don't panic, and it isn't proved that none does.
+Apart from the rule on devices, the proofs start once the file has been read. They stop before
+anything is printed. They're about runs that don't panic, and it isn't proved that none does.
 
 ## What's checked at run time
 - **No simulated response exceeds a bound.** The simulator isn't proved, so each task's worst

@@ -45,10 +45,16 @@ fn read_task_set(file: cli.FileOrDash?) -> TaskSet {
     fail BadInput {
       message: match error {
         task_file.InvalidLine(line) => "line {line.number}: {line.problem.message}"
+        task_file.SharedDevice(shared) => shared_device_message(shared)
         task_file.NoTasks(_) => "the input has no tasks"
       },
     }
   }
+}
+
+fn shared_device_message(shared: task_file.SharedDevice) -> Text {
+  "line {shared.line}: task {shared.earlier_task} also names the device {shared.device}; "
+    + "count the queueing in the waits, and give the devices different names or none"
 }
 
 fn find_task(set: TaskSet, name: Str) -> Int {

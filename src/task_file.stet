@@ -26,14 +26,25 @@ pub table Problem  | message: Str {
 }
 
 pub data InvalidLine { number: Int, problem: Problem }
+pub data SharedDevice { line: Int, device: Text, earlier_task: Text }
 pub data NoTasks {}
 
 // What has been read so far.
 type Draft {
   tasks: List<Task> = [],
   line_of_task: Map<Text, Int> = Map(),
+  task_of_device: Map<Text, Int> = Map(),  // a position in `tasks`
   sleep_cost: Ticks? = none,
   spin_limit: Ticks? = none,
+}
+
+// Every device that a task names is on record as that task's.
+spec fn Draft.records_devices(self) -> Bool {
+  every index, task in @tasks {
+    every wait in task.waits {
+      if wait.device is some(device) { @task_of_device.get(device) == index }
+    }
+  }
 }
 
 pub fn parse(text: Str) -> TaskSet {
@@ -41,8 +52,10 @@ pub fn parse(text: Str) -> TaskSet {
 
   var draft = Draft {}
   for index, line in text.trim_prefix("\u{feff}").lines() {
+    invariant draft.records_devices()
+
     number = index + 1
-    draft.add_line(number, line) catch problem { fail InvalidLine { number, problem } }
+    draft.add_line(number, line) catch Problem(problem) { fail InvalidLine { number, problem } }
   }
 
   if draft.tasks.is_empty() { fail NoTasks {} }
@@ -59,20 +72,38 @@ pub fn parse(text: Str) -> TaskSet {
 }
 
 fn Draft.add_line(edit self, number: Int, whole_line: Str) {
+  claim if succeeds and (old self).records_devices() { @records_devices() }
+
   line = without_comment(whole_line)
   words = line.words().list()
   match words {
     [] => {}
     ["sleep_cost", ..] => set_once(edit @sleep_cost, words[1..])
     ["spin_limit", ..] => set_once(edit @spin_limit, words[1..])
-    ["task", ..] => {
-      task = parse_task(line)
-      if @line_of_task.has(task.name) { fail Problem.repeated_name }
-      @line_of_task[task.name] = number
-      @tasks.push(task)
-    }
+    ["task", ..] => @add_task(number, parse_task(line))
     else => fail Problem.unknown_line
   }
+}
+
+fn Draft.add_task(edit self, line: Int, take task: Task) {
+  claim if succeeds and (old self).records_devices() { @records_devices() }
+
+  if @line_of_task.has(task.name) { fail Problem.repeated_name }
+  for at, wait in task.waits {
+    invariant if (old self).records_devices() { @records_devices() }
+    invariant every done in task.waits[..at] {
+      if done.device is some(name) { @task_of_device.get(name) == @tasks.size }
+    }
+
+    device = wait.device else continue
+    user = @task_of_device.get_or_insert(device, @tasks.size)
+    if user != @tasks.size {
+      fail SharedDevice { line, device, earlier_task: @tasks[user].name }
+    }
+  }
+
+  @line_of_task[task.name] = line
+  @tasks.push(task)
 }
 
 // An editor may show any of these characters as the end of a line, so what follows one might not
