@@ -5,6 +5,7 @@ import ./samples { sample_text }
 
 const milking: [u8] = embed "../examples/milking.tasks"
 const milking_output: [u8] = embed "../examples/milking.out"
+const cases = embed "../test/cases/"
 const one_task = "task a period 10: run 2\n"
 
 fn with_tool(scene: fn()) {
@@ -135,6 +136,27 @@ test "the milking robot's example" with scenarios {
   with_tool(() => {
     write_file("milking", milking)
     expect run_command("milking") == CommandResult { stdout: milking_output.utf8_lossy() }
+  })
+}
+
+fn case_file(name: Str) -> Text {
+  (_, contents) = cases.first_where(file => file.0 == name) else panic("there's no such case")
+  contents.utf8_lossy()
+}
+
+test "prints exactly what each case in test/cases expects" with scenarios {
+  name = each(
+    "own_devices",
+    "safe_already",
+    "no_safe_choice",
+    "two_spins_save_it",
+    "several_safe_choices",
+    "sixteen_open_waits",
+  )
+  exit_code: u8 = if name == "no_safe_choice" { 1 } else { 0 }
+  with_tool(() => {
+    expect run_command("", input: case_file("{name}.tasks"))
+      == CommandResult { exit_code, stdout: case_file("{name}.out") }
   })
 }
 

@@ -1,0 +1,3 @@
+sleep_cost 3
+task a period 26 deadline 23: run 3, wait 12, run 3
+task b period 53: run 4, wait 9, run 1, wait 6, run 3
