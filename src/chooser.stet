@@ -1,9 +1,9 @@
 // Decides which waits spin. It makes one improvement at a time, until none is left, so it's quick
 // but may miss the best combination.
 import ./analysis { Bounds }
-import ./plan { Plan, Refusal }
+import ./plan { Plan, Refusal, can_be_all_safe }
 import ./proofs/lighter { adds_cheap_spins }
-import ./task_set { Mode, PositiveTicks, Task, TaskSet }
+import ./task_set { Mode, PositiveTicks, Task, TaskSet, count_open_waits }
 
 // A wait is `cheap` if it's no longer than a sleep costs. It `still_spins` if later changes took
 // away its gain, but it can't be changed back.
@@ -15,6 +15,10 @@ pub data Choice { plan: Plan, decisions: List<List<Decision>> }
 pub fn choose(take set: TaskSet) -> Choice {
   claim result.plan.keeps_safe(Plan.all_sleeping(old set))
   claim spins_cheap_waits(result.plan)
+  claim if count_open_waits(old set) <= 16 and can_be_all_safe(old set) {
+    result.plan.is_all_safe()
+  }
+
   claim terminates
 
   var plan = with_cheap_spins(set)

@@ -1,5 +1,5 @@
 import ./analysis { analyze, load_of }
-import ./samples { sample_set }
+import ./samples { sample_modes, sample_set }
 import ./task_file
 import ./task_set { Ticks }
 
@@ -191,7 +191,7 @@ fn can_all_pass(set: TaskSet) -> Bool {
   false
 }
 
-test "saves nine in ten of the task sets that spinning can save" {
+test "saves all of the task sets that spinning can save" {
   var savable = 0, saved = 0
   for seed in 0..1000 {
     set = sample_set(seed, 5, 8)
@@ -200,5 +200,28 @@ test "saves nine in ten of the task sets that spinning can save" {
     if not passing_with(set, choose(set).plan.modes).has(false) { saved += 1 }
   }
 
-  expect savable >= 40 and 10 * saved >= 9 * savable
+  expect savable >= 40 and saved == savable
+}
+
+// Fits the deadlines to the bounds of a drawn choice, so that it's one of few that are safe.
+fn set_with_safe_choice(seed: Int) -> TaskSet {
+  var set = sample_set(seed, 5, 8)
+  set.spin_limit = max(set.spin_limit, 16)
+  for index, bounds in bounds_with(set, sample_modes(seed, set)) {
+    bound = bounds.best() else {
+      set.tasks.truncate(index)
+      break
+    }
+
+    set.tasks[index].deadline = bound + seed.floor_mod(3)
+  }
+
+  set
+}
+
+test "every task is safe if some choice makes it so" (seed: Int) {
+  // Single improvements are enough for most sets, so each run draws many.
+  for offset in 0..50 {
+    expect choose(set_with_safe_choice(seed +% offset)).plan.all_pass()
+  }
 }

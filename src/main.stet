@@ -5,11 +5,12 @@ import cli
 import io
 import system
 import ./chooser
+import ./plan { can_be_all_safe }
 import ./report
 import ./search
 import ./simulator
 import ./task_file
-import ./task_set { TaskSet, shares_no_device }
+import ./task_set { TaskSet, count_open_waits, shares_no_device }
 import ./timeline
 
 // No simulated run goes unchecked.
@@ -66,6 +67,7 @@ data Answer { text: Text, is_all_safe: Bool }
 
 fn answer(set: TaskSet, options: Options) -> Answer {
   proved require shares_no_device(set.tasks)
+  claim if succeeds and count_open_waits(set) <= 16 and can_be_all_safe(set) { result.is_all_safe }
 
   var requested: Int? = none
   if options.task is some(name) { requested = find_task(set, name) }

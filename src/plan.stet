@@ -41,6 +41,15 @@ pub spec fn Plan.is_safe(self, task: Int) -> Bool {
       or is_within(@bounds[task].as_jitter, @set.tasks[task].deadline))
 }
 
+pub spec fn Plan.is_all_safe(self) -> Bool {
+  every task in 0..@set.tasks.size { @is_safe(task) }
+}
+
+// Whether any choice of waits that keeps to the spin limit makes every task safe.
+pub spec fn can_be_all_safe(set: TaskSet) -> Bool {
+  any plan: Plan { plan.set == set and plan.is_all_safe() }
+}
+
 spec fn is_within(bound: Int?, deadline: Int) -> Bool { bound is some(ticks) and ticks <= deadline }
 
 // Whether a response exceeds neither of a task's bounds.
@@ -88,7 +97,7 @@ pub fn Plan.passes(self, task: Int) -> Bool {
 }
 
 pub fn Plan.all_pass(self) -> Bool {
-  claim result == every task in 0..@set.tasks.size { @is_safe(task) }
+  claim result == @is_all_safe()
 
   for task in 0..@set.tasks.size {
     if not @passes(task) { return false }

@@ -43,3 +43,10 @@ pub spec fn shares_no_device(tasks: [Task]) -> Bool {
     }
   }
 }
+
+// A wait is open if neither the sleep cost nor the spin limit settles its mode.
+pub spec fn count_open_waits(set: TaskSet) -> Int {
+  set.tasks.sum(task => {
+    task.waits.count(wait => set.sleep_cost < wait.length.longest <= set.spin_limit)
+  })
+}
