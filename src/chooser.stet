@@ -1,9 +1,9 @@
 // Decides which waits spin. It makes one improvement at a time, until none is left, so it's quick
 // but may miss the best combination.
-import ./analysis { Bounds }
 import ./plan { Plan, Refusal, can_be_all_safe }
 import ./proofs/lighter { adds_cheap_spins }
-import ./task_set { Mode, PositiveTicks, Task, TaskSet, count_open_waits }
+import ./score { Rank, Score, rank_of }
+import ./task_set { Mode, Task, TaskSet, count_open_waits }
 
 // A wait is `cheap` if it's no longer than a sleep costs. It `still_spins` if later changes took
 // away its gain, but it can't be changed back.
@@ -129,52 +129,6 @@ fn try_improving(edit plan: Plan, task: Int, take modes: List<Mode>) -> Attempt 
   })
 
   Attempt { refusal, is_worse }
-}
-
-// Lower is better, and earlier fields come first. The pressure adds up the share of its deadline
-// that each bound takes, in enough bits that a single tick shows.
-type Score { failing: Int = 0, unbounded: Int = 0, pressure: i128 = 0 }
-
-// Each task's share was rounded down, so a gain of less than one for each may really be a tie.
-fn Score.beats(self, other: Score, task_count: Int) -> Bool {
-  (@failing, @unbounded, @pressure + task_count) <= (other.failing, other.unbounded, other.pressure)
-}
-
-fn Score.of(all_bounds: [Bounds], deadlines: [PositiveTicks]) -> Score {
-  claim result.is_at(rank_of(all_bounds, deadlines))
-
-  var score = Score {}
-  for task, bounds in all_bounds {
-    if not bounds.meets(deadlines[task]) { score.failing += 1 }
-    match bounds.best() {
-      some(bound) => score.pressure += (i128(bound) << 60) / deadlines[task]
-      none => score.unbounded += 1
-    }
-  }
-
-  score
-}
-
-// A score for claims to use. Each change lowers it, which is why the choice ends.
-spec data Rank { failing: Int = 0, unbounded: Int = 0, pressure: Int = 0 }
-
-spec fn Score.is_at(self, rank: Rank) -> Bool {
-  @failing == rank.failing and @unbounded == rank.unbounded and @pressure == rank.pressure
-}
-
-spec fn rank_of(all_bounds: [Bounds], deadlines: [PositiveTicks]) -> Rank {
-  claim result.failing >= 0, result.unbounded >= 0, result.pressure >= 0
-
-  bounds = all_bounds.last() else return Rank {}
-  deadline = deadlines.get(all_bounds.size - 1) else return Rank {}
-  higher = rank_of(all_bounds[..all_bounds.size - 1], deadlines)
-  bound = bounds.best()
-    else return Rank { ..higher, failing: higher.failing + 1, unbounded: higher.unbounded + 1 }
-  Rank {
-    ..higher,
-    failing: higher.failing + Int(bound > deadline),
-    pressure: higher.pressure + bound * (1 << 60) / deadline,
-  }
 }
 
 spec fn rank(plan: Plan) -> Rank {

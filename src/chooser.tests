@@ -1,7 +1,7 @@
-import ./analysis { analyze, load_of }
+import ./analysis { Bounds, analyze, load_of }
 import ./samples { sample_modes, sample_set }
 import ./task_file
-import ./task_set { Ticks }
+import ./task_set { PositiveTicks, Ticks }
 
 fn decisions_for(text: Str) -> List<List<Decision>> { choose(task_file.parse(text)).decisions }
 
