@@ -1,6 +1,7 @@
 // Bounds each task's response time in two ways. Both are from Chen, Nelissen and Huang, "A Unifying
 // Response Time Analysis Framework for Dynamic Self-Suspending Tasks" (2016).
 import ./interference { Interference, Source, is_smallest_window }
+import ./proofs/lighter { earlier_bounds_are_floors, is_lighter }
 import ./task_set { Mode, PositiveTicks, Task, Ticks }
 
 // All that the analysis needs to know about a task: the most time that a job spends on the
@@ -65,18 +66,40 @@ pub fn Bounds.meets(self, deadline: Ticks) -> Bool { @best() is some(bound) and 
 pub fn analyze(loads: [Load]) -> List<Bounds> {
   claim is_analysis_of(result, loads)
 
+  analyze_heavier(loads, [], proof_only([]))
+}
+
+// The same, given the bounds of some loads that are no heavier. Each iteration starts from the
+// earlier bound, so it takes few steps if the loads have grown by little.
+pub fn analyze_heavier(
+  loads: [Load],
+  earlier: [Bounds],
+  lighter: ProofOnly<List<Load>>,
+) -> List<Bounds> {
+  proved require is_analysis_of(earlier, lighter), lighter.size <= loads.size
+  proved require every task, load in lighter { is_lighter(load, loads[task]) }
+  claim is_analysis_of(result, loads)
+
   var all = List<Bounds>()
   var punctual = Interference.new(), jittery = Interference.new(), blocking = 0
   for index, load in loads {
     invariant all.size == index and are_bounded(all)
+    invariant is_analysis_of(all, loads[..index])
     invariant blocking == total_blocking(loads[..index])
     invariant punctual.sources == punctual_sources(loads[..index])
     invariant jittery.sources == jittery_sources(loads[..index], all)
 
+    proof if index < earlier.size { earlier_bounds_are_floors(lighter, earlier, loads, all) }
+    least = earlier.get(index) else Bounds { as_blocking: 0, as_jitter: 0 }
     own = load.execution + load.suspension
+    limit = load.period
     bounds = Bounds {
-      as_blocking: punctual.smallest_window(own + blocking, load.period),
-      as_jitter: jittery.smallest_window(own, load.period),
+      as_blocking: punctual.smallest_window(
+        own + blocking,
+        limit,
+        least.as_blocking else limit + 1,
+      ),
+      as_jitter: jittery.smallest_window(own, limit, least.as_jitter else limit + 1),
     }
 
     all.push(bounds)

@@ -1,3 +1,4 @@
+import random
 import ./exhaustive { true_worst_responses }
 import ./samples { sample_modes, sample_set }
 import ./task_file
@@ -61,6 +62,21 @@ test "the smaller bound decides, and may equal the deadline" {
   expect Bounds { as_jitter: 7 }.meets(7) and Bounds { as_blocking: 7 }.meets(7)
   expect not Bounds { as_blocking: 8, as_jitter: 9 }.meets(7)
   expect not Bounds {}.meets(7)
+}
+
+test "starting from the bounds of lighter loads gives the same bounds" (seed: Int) {
+  set = sample_set(seed, 6, 8)
+  modes = sample_modes(seed, set)
+  loads = List.filled_by(modes.size, at => load_of(set.tasks[at], modes[at], set.sleep_cost))
+  var rng = random.stream(seed, 2)
+  lighter = loads.map(load => Load {
+    ..load,
+    execution: rng.between(load.execution.ceil_div(2), load.execution),
+    suspension: rng.between(0, load.suspension),
+  })
+
+  expect analyze_heavier(loads, analyze(lighter), proof_only(lighter)) == analyze(loads)
+  expect analyze_heavier(loads, analyze(loads), proof_only(loads)) == analyze(loads)
 }
 
 // Returns the true worst response of each task that has a bound.

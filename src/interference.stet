@@ -31,7 +31,7 @@ pub spec fn is_smallest_window(found: Ticks?, own: Int, sources: [Source], limit
   }
 }
 
-spec fn has_no_room_below(end: Int, own: Int, sources: [Source]) -> Bool {
+pub spec fn has_no_room_below(end: Int, own: Int, sources: [Source]) -> Bool {
   every window in 0..end { own + total_work(sources, window) > window }
 }
 
@@ -88,16 +88,18 @@ proof fn line_is_below_work(source: Source, utilization: Int, carry_in: Int, win
   }
 }
 
-// Returns the smallest window that has room, or none if that's longer than the limit.
-pub fn Interference.smallest_window(self, own: Int, limit: Ticks) -> Ticks? {
+// Returns the smallest window that has room, or none if that's longer than the limit. A caller that
+// knows a floor for the answer saves the steps up to it.
+pub fn Interference.smallest_window(self, own: Int, limit: Ticks, floor: Int = 0) -> Ticks? {
   require own >= 1
+  proved require has_no_room_below(floor, own, @sources)
   claim is_smallest_window(result, own, @sources, limit)
   claim terminates
 
   // Starting from `own` would give the same answer, but on a processor that's nearly full it could
   // take one step for every tick up to the limit.
   if @utilization >= whole { return none }
-  start = (own + @carry_in) * whole / (whole - @utilization)
+  start = max((own + @carry_in) * whole / (whole - @utilization), i128(floor))
   if start > limit { return none }
 
   var window: Ticks = Int(start), steps_left = plain_steps

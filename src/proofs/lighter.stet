@@ -1,10 +1,10 @@
 // Proves that less execution or suspension never raises a bound, and that a wait that's no longer
 // than a sleep costs has less of both if it spins.
 import ../analysis {
-  Bounds, Load, has_bound, is_analysis_of, is_load_of, jittery_source, jittery_sources,
+  Bounds, Load, are_bounded, has_bound, is_analysis_of, is_load_of, jittery_source, jittery_sources,
   punctual_sources, response_of, total_blocking,
 }
-import ../interference { Source, total_work, work_of }
+import ../interference { Source, has_no_room_below, total_work, work_of }
 import ../task_set { Mode, Task }
 import ./safety { work_is_not_negative }
 
@@ -91,6 +91,48 @@ pub proof fn bounds_are_no_worse(light: Analysis, heavy: Analysis, task: Int) {
   window = bound - heavy.loads[task].execution + light.loads[task].execution
   work_is_not_negative(punctual_sources(heavy.loads[..task]), bound)
   delays_are_no_longer(light, heavy, task, window, bound)
+}
+
+// The next task of a heavier analysis has no room in a window that had none in a lighter one.
+pub proof fn earlier_bounds_are_floors(
+  lighter: [Load],
+  earlier: [Bounds],
+  loads: [Load],
+  higher: [Bounds],
+) {
+  spec task = higher.size
+
+  require is_analysis_of(earlier, lighter), task < lighter.size <= loads.size
+  require every each, load in lighter { is_lighter(load, loads[each]) }
+  require is_analysis_of(higher, loads[..task]), are_bounded(higher)
+
+  spec own = loads[task].execution + loads[task].suspension
+  claim has_no_room_below(
+    earlier[task].as_blocking else loads[task].period + 1,
+    own + total_blocking(loads[..task]),
+    punctual_sources(loads[..task]),
+  )
+  claim has_no_room_below(
+    earlier[task].as_jitter else loads[task].period + 1,
+    own,
+    jittery_sources(loads[..task], higher),
+  )
+
+  light = Analysis { loads: lighter[..task], all: earlier[..task] }
+  heavy = Analysis { loads: loads[..task], all: higher }
+  prove light.is_lighter_than(heavy)
+  if task > 0 { bounds_are_no_worse(light, heavy, task - 1) }
+  prove every each in 0..task { light.is_no_worse(heavy, each) }
+  prove are_bounded(earlier[..task])
+  delays_are_no_longer(light, heavy, task, 0, 0)
+  prove every window in 0..=loads[task].period {
+    total_work(punctual_sources(lighter[..task]), window)
+        <= total_work(punctual_sources(loads[..task]), window)
+      and total_work(jittery_sources(lighter[..task], earlier[..task]), window)
+        <= total_work(jittery_sources(loads[..task], higher), window)
+  } by {
+    delays_are_no_longer(light, heavy, task, window, window)
+  }
 }
 
 proof fn delays_are_no_longer(
