@@ -153,6 +153,65 @@ pub fn Plan.try_modes(
   none
 }
 
+// Changes the waits of all tasks at once. No task is lost by that, since all of them end up safe.
+pub fn Plan.set_safe_modes(edit self, take modes: List<List<Mode>>) {
+  proved require is_safe_choice(modes, @set)
+  claim @modes == old modes, @is_all_safe()
+
+  loads = List.filled_by(modes.size, at => load_of(@set.tasks[at], modes[at], @set.sleep_cost))
+  bounds = analyze(loads)
+  proof choice_meets_deadlines(modes, @set, Analysis { loads, all: bounds })
+  @modes = modes
+  @loads = loads
+  @bounds = bounds
+}
+
+// The modes keep to the spin limit, and the formulas give each task a bound within its deadline.
+pub spec fn is_safe_choice(modes: [List<Mode>], set: TaskSet) -> Bool {
+  any analysis: Analysis {
+    is_choice(modes, set, analysis) and meets_deadlines(analysis.all, set)
+  }
+}
+
+pub spec fn is_choice(modes: [List<Mode>], set: TaskSet, analysis: Analysis) -> Bool {
+  modes.size == set.tasks.size
+    and analysis.loads.size == set.tasks.size
+    and is_analysis_of(analysis.all, analysis.loads)
+    and every index, task in set.tasks {
+      is_load_of(analysis.loads[index], task, modes[index], set.sleep_cost)
+        and every wait, mode in modes[index] {
+          mode is :sleep or task.waits[wait].length.longest <= set.spin_limit
+        }
+    }
+}
+
+pub spec fn meets_deadlines(all: [Bounds], set: TaskSet) -> Bool {
+  all.size == set.tasks.size and every index, task in set.tasks {
+    is_within(all[index].as_blocking, task.deadline)
+      or is_within(all[index].as_jitter, task.deadline)
+  }
+}
+
+pub proof fn lighter_loads_meet_deadlines(light: Analysis, heavy: Analysis, set: TaskSet) {
+  require light.is_lighter_than(heavy), meets_deadlines(heavy.all, set)
+  claim meets_deadlines(light.all, set)
+
+  if set.tasks.size > 0 { bounds_are_no_worse(light, heavy, set.tasks.size - 1) }
+}
+
+proof fn choice_meets_deadlines(modes: [List<Mode>], set: TaskSet, analysis: Analysis) {
+  require is_safe_choice(modes, set), is_choice(modes, set, analysis)
+  claim meets_deadlines(analysis.all, set)
+
+  prove every known: Analysis {
+    if is_choice(modes, set, known) and meets_deadlines(known.all, set) {
+      meets_deadlines(analysis.all, set)
+    }
+  } by {
+    lighter_loads_meet_deadlines(analysis, known, set)
+  }
+}
+
 proof fn cheap_spins_fail_nobody(plan: Plan, task: Int, modes: [Mode], load: Load, all: [Bounds]) {
   require 0 <= task < plan.loads.size
 

@@ -38,3 +38,15 @@ test "a change that's refused leaves the plan as it was" {
   expect refusal_of(plan_with(18, 5), true) == :too_long
   expect refusal_of(plan_with(18, 6), false) == :not_wanted
 }
+
+test "the waits of several tasks can change at once" {
+  text = """
+    sleep_cost 3
+    task a period 26 deadline 23: run 3, wait 12, run 3
+    task b period 53: run 4, wait 9, run 1, wait 6, run 3
+    """
+  var plan = Plan.all_sleeping(task_file.parse(text))
+  expect plan.try_modes(0, [:spin], _ => true) is none and best_bounds(plan) == [18, none]
+  plan.set_safe_modes([[:sleep], [:spin, :spin]])
+  expect plan.modes == [[:sleep], [:spin, :spin]] and best_bounds(plan) == [21, 50]
+}
