@@ -1,5 +1,6 @@
-// Decides which waits spin. It makes one improvement at a time, until none is left, so it's quick
-// but may miss the best combination.
+// Decides which waits spin. It makes one improvement at a time, until none is left, which is quick
+// but may miss the best combination. If that leaves a task that isn't safe, it searches them all.
+import ./combinations { best_safe_modes }
 import ./plan { Plan, Refusal, can_be_all_safe }
 import ./proofs/lighter { adds_cheap_spins }
 import ./score { Rank, Score, rank_of }
@@ -22,7 +23,16 @@ pub fn choose(take set: TaskSet) -> Choice {
   claim terminates
 
   var plan = with_cheap_spins(set)
+  var decisions = improve(edit plan)
+  if not plan.all_pass() and best_safe_modes(plan.set) is some(modes) {
+    plan.set_safe_modes(modes)
+    decisions = improve(edit plan)  // Nothing improves on the best, so this just gives the reasons.
+  }
 
+  Choice { plan, decisions }
+}
+
+fn improve(edit plan: Plan) -> List<List<Decision>> {
   // The last round changes nothing, so its reasons hold for the final plan.
   loop {
     decreases (rank(plan).failing, rank(plan).unbounded, rank(plan).pressure)
@@ -36,7 +46,7 @@ pub fn choose(take set: TaskSet) -> Choice {
       decisions.push(improve_task(edit plan, task))
     }
 
-    if plan.modes == before { return Choice { plan, decisions } }
+    if plan.modes == before { return decisions }
   }
 }
 

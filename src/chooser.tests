@@ -141,8 +141,8 @@ fn expect_sound_choice(set: TaskSet) -> Choice {
 // Equal deadlines make ties, and tight ones make a task pass only at another's expense.
 type Deadlines = as_drawn | equal | tight
 
-test "no task is lost, and each reason is true of the final plan" (seed: Int, kind: Deadlines) {
-  var set = sample_set(seed, 6, 8)
+fn set_with_deadlines(seed: Int, max_tasks: Int, kind: Deadlines) -> TaskSet {
+  var set = sample_set(seed, max_tasks, 8)
   shared = 3 * set.tasks[0].period
   for edit task in set.tasks {
     task.deadline = match kind {
@@ -152,7 +152,11 @@ test "no task is lost, and each reason is true of the final plan" (seed: Int, ki
     }
   }
 
-  _ = expect_sound_choice(set)
+  set
+}
+
+test "no task is lost, and each reason is true of the final plan" (seed: Int, kind: Deadlines) {
+  _ = expect_sound_choice(set_with_deadlines(seed, 6, kind))
 }
 
 test "a spin isn't said to help once later changes have made it a tie" {
@@ -175,20 +179,25 @@ test "nor if sleeping would be better overall, but would make a task fail" {
     == [[:still_spins(:would_fail(0))], [:helps]]
 }
 
-// Tries every combination of the short waits.
-fn can_all_pass(set: TaskSet) -> Bool {
-  for combination in 0..(1 << set.tasks.sum(task => task.waits.size)) {
-    var bits = combination
-    modes = set.tasks.map(task => task.waits.map(wait => {
-      spins = bits % 2 == 1 and wait.length.longest <= set.spin_limit
-      bits /= 2
-      if spins { Mode.spin } else { Mode.sleep }
-    }))
-
-    if not passing_with(set, modes).has(false) { return true }
+// Every combination of the short waits. Of any two, the earlier one sleeps where they first differ.
+fn all_choices(set: TaskSet) -> List<List<List<Mode>>> {
+  var choices = copy [set.tasks.map(task => task.waits.map(_ => Mode.sleep))][..]
+  for index, task in set.tasks {
+    for position, wait in task.waits {
+      if wait.length.longest > set.spin_limit { continue }
+      choices = choices.flat_map(asleep => {
+        var spinning = copy asleep
+        spinning[index][position] = :spin
+        [asleep, spinning]
+      })
+    }
   }
 
-  false
+  choices
+}
+
+fn safe_choices(set: TaskSet) -> List<List<List<Mode>>> {
+  all_choices(set).filter(modes => not passing_with(set, modes).has(false))
 }
 
 test "saves all of the task sets that spinning can save" {
@@ -196,7 +205,7 @@ test "saves all of the task sets that spinning can save" {
   for seed in 0..1000 {
     set = sample_set(seed, 5, 8)
     if not passing_with(set, Plan.all_sleeping(set).modes).has(false) { continue }
-    if can_all_pass(set) { savable += 1 }
+    if not safe_choices(set).is_empty() { savable += 1 }
     if not passing_with(set, choose(set).plan.modes).has(false) { saved += 1 }
   }
 
@@ -224,4 +233,70 @@ test "every task is safe if some choice makes it so" (seed: Int) {
   for offset in 0..50 {
     expect choose(set_with_safe_choice(seed +% offset)).plan.all_pass()
   }
+}
+
+// Compares in exact fractions. Returns none if no choice is safe.
+fn best_safe_choice(set: TaskSet) -> List<List<Mode>>? {
+  var best: List<List<Mode>>? = none
+  for modes in safe_choices(set) {
+    has_cheap_sleep = not every task, each in set.tasks {
+      every at, wait in each.waits {
+        modes[task][at] is :spin or wait.length.longest > min(set.sleep_cost, set.spin_limit)
+      }
+    }
+
+    if has_cheap_sleep { continue }
+    if best is some(earlier) and merit_with(set, earlier) >= merit_with(set, modes) { continue }
+    best = modes
+  }
+
+  best
+}
+
+fn improved_singly(set: TaskSet) -> Choice {
+  var plan = with_cheap_spins(set)
+  decisions = improve(edit plan)
+  Choice { plan, decisions }
+}
+
+test "the search finds the best safe choice, and the first of any that tie" (
+  seed: Int,
+  kind: Deadlines,
+) {
+  set = set_with_deadlines(seed, 4, kind)
+  expect best_safe_modes(set) == best_safe_choice(set)
+}
+
+test "the search only decides when single changes leave a task that it can save" (seed: Int) {
+  for offset in 0..20 {
+    drawn = seed +% offset
+    set = if offset % 10 == 0 { sample_set(drawn, 5, 8) } else { set_with_safe_choice(drawn) }
+    singly = improved_singly(set)
+    if not singly.plan.all_pass() and best_safe_choice(set) is some(modes) {
+      expect expect_sound_choice(set).plan.modes == modes
+    } else {
+      expect choose(set) == singly
+    }
+  }
+}
+
+// Spinning takes a's bound from 5 to 4, and b's from 7 to 8.
+test "shares that tie exactly still tie once they're rounded" {
+  period = each(20..40)
+  text = "sleep_cost 1\ntask a period {period}: run 1, wait 2, run 1\ntask b period {period}: run 4"
+  expect best_safe_modes(task_file.parse(text)) == [[:sleep], []]
+}
+
+test "up to 16 open waits are searched, and the other waits don't count" {
+  open_waits = each(16, 17)
+  text = """
+    sleep_cost 3
+    spin_limit 12
+    task a period 26 deadline 23: run 3, wait 12, run 3
+    task b period 53: run 4, wait 9, run 1, wait 6, run 3
+    task c period 9999: run 1, wait 3, run 1, wait 13, run 1{", wait 4, run 1".repeat(open_waits - 3)}
+    """
+  set = task_file.parse(text)
+  expect choose(set).plan.all_pass() == (open_waits == 16)
+  expect (choose(set) == improved_singly(set)) == (open_waits == 17)
 }
