@@ -1,7 +1,8 @@
 // Decides which waits spin. It makes one improvement at a time, until none is left, which is quick
 // but may miss the best combination. If that leaves a task that isn't safe, it searches them all.
 import ./combinations { best_safe_modes }
-import ./plan { Plan, Refusal, can_be_all_safe }
+import ./plan { Plan, Refusal }
+import ./proofs/choices { can_be_all_safe }
 import ./proofs/lighter { adds_cheap_spins }
 import ./score { Rank, Score, rank_of }
 import ./task_set { Mode, Task, TaskSet, count_open_waits }
@@ -33,8 +34,13 @@ pub fn choose(take set: TaskSet) -> Choice {
 }
 
 fn improve(edit plan: Plan) -> List<List<Decision>> {
+  claim plan.keeps_safe(old plan)
+  claim if spins_cheap_waits(old plan) { spins_cheap_waits(plan) }
+
   // The last round changes nothing, so its reasons hold for the final plan.
   loop {
+    invariant plan.keeps_safe(old plan)
+    invariant if spins_cheap_waits(old plan) { spins_cheap_waits(plan) }
     decreases (rank(plan).failing, rank(plan).unbounded, rank(plan).pressure)
 
     spec earlier = plan
@@ -42,6 +48,8 @@ fn improve(edit plan: Plan) -> List<List<Decision>> {
     var decisions = List<List<Decision>>()
     for task in 0..plan.set.tasks.size {
       invariant is_same_or_better(plan, earlier)
+      invariant plan.keeps_safe(old plan)
+      invariant if spins_cheap_waits(old plan) { spins_cheap_waits(plan) }
 
       decisions.push(improve_task(edit plan, task))
     }

@@ -5,7 +5,7 @@ import cli
 import io
 import system
 import ./chooser
-import ./plan { can_be_all_safe }
+import ./proofs/choices { can_be_all_safe }
 import ./report
 import ./search
 import ./simulator

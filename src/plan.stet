@@ -1,6 +1,7 @@
 // Which waits sleep and which spin, with the bounds that follow from that. The fields can only be
 // changed here, so whatever picks the changes can't make a task fail.
 import ./analysis { Bounds, Load, analyze, has_bound, is_analysis_of, is_load_of, load_of }
+import ./proofs/choices { Combination, can_be_all_safe, is_safe_choice, same_modes_are_safe }
 import ./proofs/lighter { Analysis, adds_cheap_spins, bounds_are_no_worse, cheap_spins_are_lighter }
 import ./proofs/segments { jobs_are_within_bounds }
 import ./schedule { State, is_done_within, is_possible }
@@ -43,11 +44,6 @@ pub spec fn Plan.is_safe(self, task: Int) -> Bool {
 
 pub spec fn Plan.is_all_safe(self) -> Bool {
   every task in 0..@set.tasks.size { @is_safe(task) }
-}
-
-// Whether any choice of waits that keeps to the spin limit makes every task safe.
-pub spec fn can_be_all_safe(set: TaskSet) -> Bool {
-  any plan: Plan { plan.set == set and plan.is_all_safe() }
 }
 
 spec fn is_within(bound: Int?, deadline: Int) -> Bool { bound is some(ticks) and ticks <= deadline }
@@ -160,56 +156,19 @@ pub fn Plan.set_safe_modes(edit self, take modes: List<List<Mode>>) {
 
   loads = List.filled_by(modes.size, at => load_of(@set.tasks[at], modes[at], @set.sleep_cost))
   bounds = analyze(loads)
-  proof choice_meets_deadlines(modes, @set, Analysis { loads, all: bounds })
+  proof same_modes_are_safe(Combination { modes, analysis: Analysis { loads, all: bounds } }, @set)
   @modes = modes
   @loads = loads
   @bounds = bounds
 }
 
-// The modes keep to the spin limit, and the formulas give each task a bound within its deadline.
-pub spec fn is_safe_choice(modes: [List<Mode>], set: TaskSet) -> Bool {
-  any analysis: Analysis {
-    is_choice(modes, set, analysis) and meets_deadlines(analysis.all, set)
-  }
-}
+// So if no choice is safe, no plan is either.
+pub proof fn safe_plan_is_safe_choice(plan: Plan) {
+  require plan.is_all_safe()
+  claim can_be_all_safe(plan.set)
 
-pub spec fn is_choice(modes: [List<Mode>], set: TaskSet, analysis: Analysis) -> Bool {
-  modes.size == set.tasks.size
-    and analysis.loads.size == set.tasks.size
-    and is_analysis_of(analysis.all, analysis.loads)
-    and every index, task in set.tasks {
-      is_load_of(analysis.loads[index], task, modes[index], set.sleep_cost)
-        and every wait, mode in modes[index] {
-          mode is :sleep or task.waits[wait].length.longest <= set.spin_limit
-        }
-    }
-}
-
-pub spec fn meets_deadlines(all: [Bounds], set: TaskSet) -> Bool {
-  all.size == set.tasks.size and every index, task in set.tasks {
-    is_within(all[index].as_blocking, task.deadline)
-      or is_within(all[index].as_jitter, task.deadline)
-  }
-}
-
-pub proof fn lighter_loads_meet_deadlines(light: Analysis, heavy: Analysis, set: TaskSet) {
-  require light.is_lighter_than(heavy), meets_deadlines(heavy.all, set)
-  claim meets_deadlines(light.all, set)
-
-  if set.tasks.size > 0 { bounds_are_no_worse(light, heavy, set.tasks.size - 1) }
-}
-
-proof fn choice_meets_deadlines(modes: [List<Mode>], set: TaskSet, analysis: Analysis) {
-  require is_safe_choice(modes, set), is_choice(modes, set, analysis)
-  claim meets_deadlines(analysis.all, set)
-
-  prove every known: Analysis {
-    if is_choice(modes, set, known) and meets_deadlines(known.all, set) {
-      meets_deadlines(analysis.all, set)
-    }
-  } by {
-    lighter_loads_meet_deadlines(analysis, known, set)
-  }
+  analysis = Analysis { loads: plan.loads, all: plan.bounds }
+  prove Combination { modes: plan.modes, analysis }.is_safe_for(plan.set)
 }
 
 proof fn cheap_spins_fail_nobody(plan: Plan, task: Int, modes: [Mode], load: Load, all: [Bounds]) {

@@ -13,6 +13,7 @@ pub fn Score.beats(self, other: Score, task_count: Int) -> Bool {
 
 pub fn Score.of(all_bounds: [Bounds], deadlines: [PositiveTicks]) -> Score {
   claim result.is_at(rank_of(all_bounds, deadlines))
+  claim (result.failing == 0) == every task, bounds in all_bounds { bounds.meets(deadlines[task]) }
 
   var score = Score {}
   for task, bounds in all_bounds {
