@@ -2,13 +2,15 @@
 # Runs the built program on large and extreme inputs. Each takes a second or two at most.
 set -eu
 
+seconds=50
+
 # Runs the program on the file in, and checks its exit code and that its output has a line.
 expect_run() {
   expected_code=$1
   pattern=$2
   shift 2
   code=0
-  timeout 50 "$PROGRAM" in "$@" > out || code=$?
+  timeout $seconds "$PROGRAM" in "$@" > out || code=$?
   [ "$code" = "$expected_code" ] || { echo "expected exit code $expected_code, got $code"; exit 1; }
   grep -qE -- "$pattern" out || { echo "no line matches '$pattern'"; exit 1; }
 }
@@ -48,3 +50,27 @@ task a period 1: run 1000000000000
 task b period 1000000000000: run 1000000000000
 END
 expect_run 1 '^b .* 1000000000000000000  late$' --segments 3000000 --seed -9223372036854775808
+
+# Thirty tasks that nearly fill the processor, the last of which has 16 open waits. No choice is
+# safe, but the best misses by only a tick, so the search can drop next to nothing.
+seconds=15
+{
+  echo "sleep_cost 1"
+  for period in 2 3 7 43 1807; do echo "task t$period period $period: run 1"; done
+  for i in $(seq 24); do echo "task rare$i period 1000000000000: run 7"; done
+  printf "task last period 1000000000000 deadline 4774415645: run 7"
+  for i in $(seq 0 15); do printf ", wait %d, run 1" $((2 + i * i)); done
+  echo
+} > in
+expect_run 1 '^last +4774415645 .* 4774415646 +[0-9]+  (may be )?late$'
+
+# Thirty tasks, in which a has to spin for half of its 16 waits, and b can only bear the shortest.
+{
+  echo "sleep_cost 10"
+  printf "task a period 100000 deadline 1817: run 1"
+  for i in $(seq 0 15); do printf ", wait %d, run 1" $((115 - i)); done
+  echo
+  for i in $(seq 28); do echo "task t$i period 100000: run 1"; done
+  echo "task b period 100000 deadline 954: run 1"
+} > in
+expect_run 0 '^b +954 .* 954 +[0-9]+  safe$'
