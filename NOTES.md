@@ -1,25 +1,7 @@
 # Notes
 
 ## Open questions about the spec
-- **What does sleeping cost?** The spec doesn't say, and if it's free there's little reason to spin.
-  So a task file can give a `sleep_cost`: processor time that a job pays each time it wakes.
-- **Can a spinning task be preempted?** "Keep the processor" could mean either. Here a task spins at
-  its own priority, so a more urgent task still gets in, and the device works on meanwhile. The
-  bounds don't hold for firmware that spins with preemption turned off.
-- **Which waits are short?** Those that last at most the file's `spin_limit`. With no such line, any
-  wait may spin.
-- **Which scheduler?** One processor with preemptive fixed priorities, and no locks.
-- **Does the choice have to find a safe combination, if there is one?** Here it takes one improvement
-  at a time, and misses one for about 1 in 30 of the small sets that spinning could save. Below, `a`
-  spins just to gain margin, and `b` is late. Both would be safe if `a` slept and `b` spun twice. The
-  alternative is to try every combination when there are few short waits.
-
-      sleep_cost 3
-      task a period 26 deadline 23: run 3, wait 12, run 3
-      task b period 53: run 4, wait 9, run 1, wait 6, run 3
-- **Do deadlines longer than the period matter?** Here a task that may overrun its period gets no
-  bound, and nor does any below it, so it's never called safe. Nor is it always found to be late:
-  `period 10 deadline 100: run 11` only "may be late". The alternative is to analyze jobs that queue.
+None.
 
 ## Rules that must always hold
 1. No simulated response exceeds a bound that's reported as safe.
@@ -29,12 +11,24 @@
 5. A printed timeline could really happen: it keeps to the periods, the lengths and the priorities.
 6. A wait that's longer than the spin limit never spins.
 7. No file in which two tasks name one device gets a verdict.
+8. With at most 16 open waits, the exit code is 1 only if no allowed choice of waits makes every task
+   safe. A choice is allowed if it keeps rule 6.
 
 ## Other rules
+- The scheduler is one processor with preemptive fixed priorities, and no locks.
+- Sleeping costs the file's `sleep_cost`: processor time that a job pays each time it wakes.
+- A task spins at its own priority, so a more urgent task still gets in, and the device works on
+  meanwhile. The bounds don't hold for firmware that spins with preemption turned off.
+- A wait is short if it lasts at most the file's `spin_limit`. With no such line, any wait may spin.
+- A task that may overrun its period gets no bound, and nor does any below it, so it's never called
+  safe, however long its deadline. Nor is it always found to be late: `period 10 deadline 100: run 11`
+  only "may be late".
 - A wait that's no longer than the sleep cost always spins, if the spin limit lets it.
 - Any other change has to improve, in this order: how many tasks pass, how many have a bound, and
   the sum of each bound divided by its deadline. So a task that passes may lose some of its margin.
   A tie is no improvement. The sum is rounded, so a gain below 2^-59 per task may be missed.
+- Among safe combinations of the open waits, the sum is rounded in the same way. So one ties with
+  the best if the best isn't an improvement on it, and sums that are exactly equal always tie.
 - A wait's reason compares the final choice with changing just that wait. A spin whose gain was lost
   to later changes stays, if sleeping would be no better or would make a task fail, and says which.
 - The sleep cost counts as running time, in the run after the sleep. A sleep of 0 ticks pays it too.

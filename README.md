@@ -96,12 +96,20 @@ smaller of the two.
     as blocking:  R = C + S + sum(min(Ci, Si)) + sum(ceil(R / Ti) * Ci)
     as jitter:    R = C + S + sum(ceil((R + Ji) / Ti) * Ci), where Ji = Ri - Ci, or 0 if Si = 0
 
-Every wait starts out asleep. Short ones are changed for as long as that improves the bounds, which
-may miss the best combination. The search varies the releases and the lengths, and may miss the
-worst case, so only a bound is a guarantee. 100 tasks take about half a second. The choice grows
-with the cube of their number, and 1,000 take a minute and a half. It also grows with the square of
-one task's waits, and 40,000 take 14 seconds. The search's memory grows with the square of the
-tasks, to 760 MB for 5,000.
+Every wait starts out asleep, and short ones are changed for as long as that improves the bounds. A
+wait is *open* if its longest length is more than the sleep cost and within the spin limit. If those
+changes leave a task that isn't safe, and the file has **at most 16 open waits**, every combination
+of them is considered. Of those that make every task safe, the one with the smallest sum of each
+bound divided by its deadline is taken. Of two that tie, it's the one that sleeps at the first wait
+where they differ. If none is safe, the earlier choice stays. With more than 16 open waits, a safe
+combination may be missed.
+
+The search for the worst timeline varies the releases and the lengths, and may miss the worst case,
+so only a bound is a guarantee. 100 tasks take about half a second. The choice grows with the cube
+of their number, and 1,000 take a minute and a half. It also grows with the square of one task's
+waits, and 40,000 take 14 seconds. The search's memory grows with the square of the tasks, to 760 MB
+for 5,000. Most combinations of 16 open waits can usually be ruled out together. Where they can't,
+30 tasks have taken up to 3 seconds, 100 took 4, and 300 took half a minute.
 
 On a processor that's nearly full, the iteration leaps over windows that can't have room. That has
 been quick on every set tried, but no exact method is known to be quick on all.
@@ -120,6 +128,8 @@ been quick on every set tried, but no exact method is known to be quick on all.
   lengths of the waits that sleep, and C is the rest: the runs, the spins and the sleep costs.
 - A wait is changed to spinning only if every task that passed still passes. That holds for each
   change, and from the start to the final choice.
+- With at most 16 open waits, every task ends up safe if any choice that keeps to the spin limit
+  makes them so. Which of several safe choices is taken, and the exit code, are only tested.
 - A wait that can outlast the spin limit never spins. Any other that's no longer than the sleep cost
   always does.
 - The choice of waits comes to an end. How long it takes isn't proved.
@@ -142,6 +152,9 @@ anything is printed. They're about runs that don't panic, and it isn't proved th
 - The printed timeline could really happen. Tests read it back, check it against the task file, play
   it tick by tick, and compare each job and each column of the chart.
 - Each wait's reason is true, and changes follow the order of improvement in NOTES.md. Both are
-  compared with exact fractions. The choice is also compared with trying every combination.
-- The bounds are found quickly on a processor that's nearly full.
+  compared with exact fractions.
+- The combination that saves a set is the best one, with ties broken as above. Tests compare it with
+  trying each in exact fractions. In every other case, the earlier choice stays.
+- The bounds are found quickly on a processor that's nearly full, and so is the choice for 30 tasks
+  with 16 open waits.
 - Reading the file, printing the tables and the exit codes.
