@@ -113,7 +113,6 @@ fn explore(
   decreases undecided.size
 
   score = Score.of(branch.bounds, deadlines)
-  prove (score.failing == 0) == meets_deadlines(branch.bounds, set)
   proof safe_branch_meets_deadlines(branch, set)
   if score.failing > 0 { return }
   if leaders.last() is some(lowest) and score.pressure >= lowest.score.pressure { return }
@@ -121,7 +120,6 @@ fn explore(
   if undecided.first() is some(place) {
     asleep = branch.deciding(set, place, :sleep)
     spinning = branch.deciding(set, place, :spin)
-    proof safe_choice_is_on_one_side(branch, place, asleep, spinning, set)
     explore(set, deadlines, asleep, undecided[1..], edit leaders)
     explore(set, deadlines, spinning, undecided[1..], edit leaders)
   } else {

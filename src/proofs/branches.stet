@@ -73,32 +73,6 @@ spec fn are_safe(leaders: [Leader], set: TaskSet) -> Bool {
 proof fn root_may_be_safe(root: Branch, set: TaskSet) {
   require root.picks == set.tasks.map(task => task.waits.map(wait => settled_mode(wait, set)))
   claim if can_be_all_safe(set) { root.has_safe_choice(set) }
-
-  prove every choice: Combination {
-    if choice.is_safe_for(set) { root.covers(choice.modes, set) }
-  }
-}
-
-proof fn safe_choice_is_on_one_side(
-  branch: Branch,
-  place: Place,
-  asleep: Branch,
-  spinning: Branch,
-  set: TaskSet,
-) {
-  require is_undecided(place, branch.picks)
-  require asleep.decides(branch, place, :sleep), spinning.decides(branch, place, :spin)
-  claim if branch.has_safe_choice(set) {
-    asleep.has_safe_choice(set) or spinning.has_safe_choice(set)
-  }
-
-  prove every choice: Combination {
-    if branch.covers(choice.modes, set) {
-      asleep.covers(choice.modes, set) or spinning.covers(choice.modes, set)
-    }
-  } by {
-    cases choice.modes[place.task][place.wait]
-  }
 }
 
 proof fn safe_branch_meets_deadlines(branch: Branch, set: TaskSet) {

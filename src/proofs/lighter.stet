@@ -120,10 +120,7 @@ pub proof fn earlier_bounds_are_floors(
 
   light = Analysis { loads: lighter[..task], all: earlier[..task] }
   heavy = Analysis { loads: loads[..task], all: higher }
-  prove light.is_lighter_than(heavy)
   if task > 0 { bounds_are_no_worse(light, heavy, task - 1) }
-  prove every each in 0..task { light.is_no_worse(heavy, each) }
-  prove are_bounded(earlier[..task])
   delays_are_no_longer(light, heavy, task, 0, 0)
   prove every window in 0..=loads[task].period {
     total_work(punctual_sources(lighter[..task]), window)
