@@ -11,8 +11,8 @@ None.
 5. A printed timeline could really happen: it keeps to the periods, the lengths and the priorities.
 6. A wait that's longer than the spin limit never spins.
 7. No file in which two tasks name one device gets a verdict.
-8. With at most 16 open waits, the exit code is 1 only if no allowed choice of waits makes every task
-   safe. A choice is allowed if it keeps rule 6.
+8. With at most 16 open waits, the exit code is 1 only if no allowed choice of waits makes every
+   task safe. A choice is allowed if it keeps rule 6.
 
 ## Other rules
 - The scheduler is one processor with preemptive fixed priorities, and no locks.
@@ -21,8 +21,8 @@ None.
   meanwhile. The bounds don't hold for firmware that spins with preemption turned off.
 - A wait is short if it lasts at most the file's `spin_limit`. With no such line, any wait may spin.
 - A task that may overrun its period gets no bound, and nor does any below it, so it's never called
-  safe, however long its deadline. Nor is it always found to be late: `period 10 deadline 100: run 11`
-  only "may be late".
+  safe, however long its deadline. Nor is it always found to be late:
+  `period 10 deadline 100: run 11` only "may be late".
 - A wait that's no longer than the sleep cost always spins, if the spin limit lets it.
 - Any other change has to improve, in this order: how many tasks pass, how many have a bound, and
   the sum of each bound divided by its deadline. So a task that passes may lose some of its margin.
