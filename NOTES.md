@@ -1,7 +1,9 @@
 # Notes
 
 ## Open questions about the spec
-None.
+1. With more than 16 open waits and only 2 or 3 tasks, single moves may happen to reach every order.
+   Should `--order` then say `no order works`? It says `no order found, but not every order was
+   tried`: "all orders were considered" is read as the case of at most 8 tasks and 16 open waits.
 
 ## Rules that must always hold
 1. No simulated response exceeds a bound that's reported as safe.
@@ -13,6 +15,9 @@ None.
 7. No file in which two tasks name one device gets a verdict.
 8. With at most 16 open waits, the exit code is 1 only if no allowed choice of waits makes every
    task safe. A choice is allowed if it keeps rule 6.
+9. What `--order` prints has the same tasks and settings, obeys every `keep` line, and gets exit
+   code 0 when it's run.
+10. `--order` never says "no order works" if one does.
 
 ## Other rules
 - The scheduler is one processor with preemptive fixed priorities, and no locks.
@@ -46,3 +51,9 @@ None.
   can take at most 10^12 ticks.
 - A shared device is reported at the first task that names an earlier task's, and the message names
   that task's first such device. A mistake in the form of that line or an earlier one comes first.
+- A `keep` line that names no task, or that the file's order breaks, is reported after every other
+  mistake, even an unknown name after `--task`. The first such line is named. A task isn't above
+  itself, and a `keep` line may be repeated.
+- `--task` or `--full` with `--order` is refused before the file is read.
+- When task lines trade places, only LF and CR LF count as endings. Any other CR is spacing, and
+  moves with its task.
