@@ -5,7 +5,7 @@ import ./task_file
 import ./task_set { TaskSet }
 
 fn bounds_of(text: Str) -> List<(Int?, Int?)> {
-  set = task_file.parse(text)
+  set = task_file.parse(text).set
   analyze(set.tasks.map(task => load_of(task, task.waits.map(_ => Mode.sleep), set.sleep_cost)))
     .map(bounds => (bounds.as_blocking, bounds.as_jitter))
 }
@@ -38,7 +38,8 @@ test "each sleep costs processor time, which lower tasks feel too" {
 }
 
 test "a wait that spins counts as execution, and has no sleep cost" {
-  task = task_file.parse("task a period 100: run 1..2, wait 3..10, run 1, wait 20, run 1").tasks[0]
+  task =
+    task_file.parse("task a period 100: run 1..2, wait 3..10, run 1, wait 20, run 1").set.tasks[0]
   expect load_of(task, [:spin, :sleep], 3) == Load { period: 100, execution: 17, suspension: 20 }
 }
 
@@ -106,7 +107,7 @@ test "nor does one with longer runs, or with a fourth task" (seed: Int, has_long
 }
 
 fn true_worst_asleep(text: Str) -> List<Int> {
-  set = task_file.parse(text)
+  set = task_file.parse(text).set
   expect_bounds_hold(set, set.tasks.map(task => task.waits.map(_ => Mode.sleep)))
 }
 

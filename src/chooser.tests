@@ -3,7 +3,7 @@ import ./samples { sample_modes, sample_set }
 import ./task_file
 import ./task_set { PositiveTicks, Ticks }
 
-fn decisions_for(text: Str) -> List<List<Decision>> { choose(task_file.parse(text)).decisions }
+fn decisions_for(text: Str) -> List<List<Decision>> { choose(task_file.parse(text).set).decisions }
 
 test "gives the reason for each wait" {
   text = """
@@ -165,7 +165,7 @@ test "a spin isn't said to help once later changes have made it a tie" {
     task a period 14 deadline 42: run 2, wait 2, run 1
     task b period 22 deadline 42: run 1, wait 4, run 3
     """
-  expect expect_sound_choice(task_file.parse(text)).decisions
+  expect expect_sound_choice(task_file.parse(text).set).decisions
     == [[:still_spins(:not_wanted)], [:helps]]
 }
 
@@ -175,7 +175,7 @@ test "nor if sleeping would be better overall, but would make a task fail" {
     task a period 23 deadline 11: run 1, wait 8, run 2
     task b period 39 deadline 18: run 1, wait 4, run 6
     """
-  expect expect_sound_choice(task_file.parse(text)).decisions
+  expect expect_sound_choice(task_file.parse(text).set).decisions
     == [[:still_spins(:would_fail(0))], [:helps]]
 }
 
@@ -284,7 +284,7 @@ test "the search only decides when single changes leave a task that it can save"
 test "shares that tie exactly still tie once they're rounded" {
   period = each(20..40)
   text = "sleep_cost 1\ntask a period {period}: run 1, wait 2, run 1\ntask b period {period}: run 4"
-  expect best_safe_modes(task_file.parse(text)) == [[:sleep], []]
+  expect best_safe_modes(task_file.parse(text).set) == [[:sleep], []]
 }
 
 test "up to 16 open waits are searched, and the other waits don't count" {
@@ -296,7 +296,7 @@ test "up to 16 open waits are searched, and the other waits don't count" {
     task b period 53: run 4, wait 9, run 1, wait 6, run 3
     task c period 9999: run 1, wait 3, run 1, wait 13, run 1{", wait 4, run 1".repeat(open_waits - 3)}
     """
-  set = task_file.parse(text)
+  set = task_file.parse(text).set
   expect choose(set).plan.all_pass() == (open_waits == 16)
   expect (choose(set) == improved_singly(set)) == (open_waits == 17)
 }

@@ -9,7 +9,7 @@ import ./proofs/choices { can_be_all_safe }
 import ./report
 import ./search
 import ./simulator
-import ./task_file
+import ./task_file { TaskFile }
 import ./task_set { TaskSet, count_open_waits, shares_no_device }
 import ./timeline
 
@@ -36,21 +36,28 @@ Options is cli.Cli { file as "FILE", task as "--task NAME" }
 
 type BadInput { message: Text }
 
-fn read_task_set(file: cli.FileOrDash?) -> TaskSet {
+fn read_text(file: cli.FileOrDash?) -> Text {
   bytes = io.reader_or_stdin(file?.path()).read_all() catch error {
     fail BadInput { message: "{error}" }
   }
 
-  text = bytes.utf8() else fail BadInput { message: "the input isn't UTF-8" }
+  bytes.into_text() else fail BadInput { message: "the input isn't UTF-8" }
+}
+
+fn parse(text: Str) -> TaskFile {
   task_file.parse(text) catch error {
     fail BadInput {
       message: match error {
-        task_file.InvalidLine(line) => "line {line.number}: {line.problem.message}"
+        task_file.InvalidLine(line) => invalid_line_message(line)
         task_file.SharedDevice(shared) => shared_device_message(shared)
         task_file.NoTasks(_) => "the input has no tasks"
       },
     }
   }
+}
+
+fn invalid_line_message(line: task_file.InvalidLine) -> Text {
+  "line {line.number}: {line.problem.message}"
 }
 
 fn shared_device_message(shared: task_file.SharedDevice) -> Text {
@@ -65,12 +72,19 @@ fn find_task(set: TaskSet, name: Str) -> Int {
 
 data Answer { text: Text, is_all_safe: Bool }
 
-fn answer(set: TaskSet, options: Options) -> Answer {
-  proved require shares_no_device(set.tasks)
-  claim if succeeds and count_open_waits(set) <= 16 and can_be_all_safe(set) { result.is_all_safe }
-
+fn answer(options: Options) -> Answer {
+  file = parse(read_text(options.file))
   var requested: Int? = none
-  if options.task is some(name) { requested = find_task(set, name) }
+  if options.task is some(name) { requested = find_task(file.set, name) }
+
+  // Every other mistake is reported before these.
+  _ = file.keeps() catch line { fail BadInput { message: invalid_line_message(line) } }
+  full_report(file.set, requested, options)
+}
+
+fn full_report(set: TaskSet, requested: Int?, options: Options) -> Answer {
+  proved require shares_no_device(set.tasks)
+  claim if count_open_waits(set) <= 16 and can_be_all_safe(set) { result.is_all_safe }
 
   choice = chooser.choose(set)
   findings = search.find_worst(choice.plan, options.segments, options.seed)
@@ -89,9 +103,7 @@ fn report_error(exit_code: u8, message: Str) -> u8 {
 
 fn main() -> u8 {
   options = cli.read<Options>("midway") catch error { return cli.report(error) }
-  found = answer(read_task_set(options.file), options) catch error {
-    return report_error(exit_bad_input, error.message)
-  }
+  found = answer(options) catch error { return report_error(exit_bad_input, error.message) }
 
   io.with_stdout(print => print(found.text)) catch error {
     return report_error(exit_output_lost, "the output is incomplete: {error.text()}")

@@ -231,7 +231,7 @@ test "the printed timeline could really happen, and its chart shows the same job
   task: u8?,
 ) with scenarios {
   input = sample_text(seed, 5, scale, crowding)
-  set = task_file.parse(input)
+  set = task_file.parse(input).set
   requested = task.map(number => Int(number) % set.tasks.size)
   arguments = "--segments 200 --seed {seed}{requested.map(index => " --task t{index}") else ""}"
   with_tool(() => {
@@ -256,5 +256,41 @@ test "a job's row has little padding, however long the other jobs are" (wait_cou
     rows = job_lines(output)
     expect rows.size >= wait_counts.size
     for row in rows { expect row.size - row.words().list().join(" ").size <= 120 }
+  })
+}
+
+test "a keep line that the file breaks is bad input" with scenarios {
+  input = """
+    task arm period 40: run 2
+    keep arm above log
+    keep log above gate
+    task gate period 50: run 1
+    task log period 90: run 3
+    """
+  with_tool(() => {
+    expect run_command("", input: input)
+      == refusal("line 3: the file has to have the first task above the second already")
+  })
+}
+
+test "every other mistake is reported before a keep line's names" with scenarios {
+  keep = "keep a above b\n"
+  mistake = each(
+    "",
+    "{one_task}keep a",
+    "task a period 5: run 1, wait 1, run 1\nsleep_cost 999999999998",
+    "task a period 9: run 1, wait 1 cam, run 1\ntask c period 9: run 1, wait 1 cam, run 1",
+  )
+  with_tool(() => {
+    without_keep = run_command("", input: "\n{mistake}")
+    expect without_keep.exit_code == 2 and run_command("", input: keep + mistake) == without_keep
+    expect run_command("--task c", input: keep + one_task) == refusal("there's no task named c")
+  })
+}
+
+test "keep lines change nothing in the report" with scenarios {
+  input = "keep vacuum above pulse\n{milking.utf8_lossy()}keep arm above meter\n"
+  with_tool(() => {
+    expect run_command("", input: input) == CommandResult { stdout: milking_output.utf8_lossy() }
   })
 }

@@ -8,7 +8,7 @@ fn plan_with(b_deadline: Int, spin_limit: Int) -> Plan {
     task a period 100: run 1, wait 2..6, run 1
     task b period 100 deadline {b_deadline}: run 10
     """
-  Plan.all_sleeping(task_file.parse(text))
+  Plan.all_sleeping(task_file.parse(text).set)
 }
 
 fn best_bounds(plan: Plan) -> List<Int?> { plan.bounds.map(bounds => bounds.best()) }
@@ -45,7 +45,7 @@ test "the waits of several tasks can change at once" {
     task a period 26 deadline 23: run 3, wait 12, run 3
     task b period 53: run 4, wait 9, run 1, wait 6, run 3
     """
-  var plan = Plan.all_sleeping(task_file.parse(text))
+  var plan = Plan.all_sleeping(task_file.parse(text).set)
   expect plan.try_modes(0, [:spin], _ => true) is none and best_bounds(plan) == [18, none]
   plan.set_safe_modes([[:sleep], [:spin, :spin]])
   expect plan.modes == [[:sleep], [:spin, :spin]] and best_bounds(plan) == [21, 50]

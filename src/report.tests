@@ -1,7 +1,7 @@
 import ./task_file
 
 fn wording(decision: Decision) -> Text {
-  reason(task_file.parse("task a period 9: run 1\ntask b period 9: run 1"), decision)
+  reason(task_file.parse("task a period 9: run 1\ntask b period 9: run 1").set, decision)
 }
 
 test wording {

@@ -31,7 +31,9 @@ pub fn sample_text(seed: Int, max_tasks: Int, scale: Int, crowding: Int = 1) -> 
 }
 
 pub fn sample_set(seed: Int, max_tasks: Int, scale: Int) -> TaskSet {
-  task_file.parse(sample_text(seed, max_tasks, scale)) catch _ { panic("a sample is always valid") }
+  task_file.parse(sample_text(seed, max_tasks, scale)).set catch _ {
+    panic("a sample is always valid")
+  }
 }
 
 pub fn sample_modes(seed: Int, set: TaskSet) -> List<List<Mode>> {

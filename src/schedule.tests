@@ -21,7 +21,7 @@ fn sleepy_schedule() -> List<List<State>> {
 }
 
 test "a lower task runs during a sleep, and not during a spin" {
-  set = task_file.parse(pair)
+  set = task_file.parse(pair).set
   claim is_possible(sleepy_schedule(), set, [[:sleep], []])
   claim is_possible(sleepy_schedule()[..2], set, [[:spin], []])
   claim not is_possible(sleepy_schedule()[..3], set, [[:spin], []])
@@ -29,5 +29,8 @@ test "a lower task runs during a sleep, and not during a spin" {
 
 test "a schedule has to keep to the periods and the lengths" {
   (from, to) = each(("period 5", "period 6"), ("0..2", "0..1"), ("cost 1", "cost 0"))
-  claim not is_possible(sleepy_schedule(), task_file.parse(pair.replace(from, to)), [[:sleep], []])
+  claim not is_possible(sleepy_schedule(), task_file.parse(pair.replace(from, to)).set, [
+    [:sleep],
+    [],
+  ])
 }

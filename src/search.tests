@@ -7,7 +7,8 @@ import ./samples { sample_set }
 import ./task_file
 
 fn worst_found(text: Str, budget: Budget = 15_000) -> List<Int> {
-  find_worst(Plan.all_sleeping(task_file.parse(text)), budget, 0).map(finding => finding.response)
+  find_worst(Plan.all_sleeping(task_file.parse(text).set), budget, 0)
+    .map(finding => finding.response)
 }
 
 test "finds second halves that bunch up, with no random search" {
@@ -32,7 +33,7 @@ test "finds the true worst responses where the bounds are loose" {
     task b period 19: run 3, wait 1, run 3
     task c period 40: run 4
     """
-  plan = chooser.choose(task_file.parse(text)).plan
+  plan = chooser.choose(task_file.parse(text).set).plan
   found = find_worst(plan, 15_000, 0).map(finding => finding.response)
   expect found == [9, 13, 32] and true_worst_responses(plan.set, plan.modes, 3) == found
 }
@@ -66,8 +67,8 @@ test "the default budget finds the true worst responses of a hundred tiny sets" 
 
 // Plays slower tasks than the plan was made for, whose bounds are 3 and 7. Returns the panic.
 fn panic_with_runs(a_run: Int, b_run: Int) -> Text? {
-  plan = Plan.all_sleeping(task_file.parse("task a period 99: run 3\ntask b period 99: run 4"))
-  played = task_file.parse("task a period 99: run {a_run}\ntask b period 99: run {b_run}")
+  plan = Plan.all_sleeping(task_file.parse("task a period 99: run 3\ntask b period 99: run 4").set)
+  played = task_file.parse("task a period 99: run {a_run}\ntask b period 99: run {b_run}").set
   sim.allow_panics(1)
   _ = tasks.isolated(() => {
     var simulator = Simulator(played, plan.modes, 99)

@@ -10,7 +10,7 @@ fn play_with(
   scenario: Scenario,
   segment_limit: SegmentLimit = 99,
 ) -> Outcome {
-  set = task_file.parse(text)
+  set = task_file.parse(text).set
   modes = set.tasks.map(task => task.waits.map(_ => mode))
   var simulator = Simulator(set, modes, segment_limit, is_recording: true)
   simulator.play(scenario)

@@ -3,13 +3,14 @@
 //   sleep_cost 2
 //   spin_limit 10
 //   task arm period 100 deadline 80: run 5, wait 2..9 camera, run 7
+//   keep arm above log
 import unicode
 import ./task_set {
-  PositiveTicks, RunSpan, Span, Task, TaskSet, Ticks, Wait, max_ticks, shares_no_device,
+  Keep, PositiveTicks, RunSpan, Span, Task, TaskSet, Ticks, Wait, max_ticks, shares_no_device,
 }
 
 pub table Problem  | message: Str {
-  unknown_line     | "expected `task`, `sleep_cost` or `spin_limit`"
+  unknown_line     | "expected `task`, `keep`, `sleep_cost` or `spin_limit`"
   bad_line_ending  | "a line has to end with LF or CR LF"
   bad_setting      | "expected one number after the setting's name"
   repeated_setting | "this setting was already given"
@@ -23,11 +24,18 @@ pub table Problem  | message: Str {
   expected_run     | "expected `run TICKS`, first and after each wait"
   expected_wait    | "expected `wait TICKS [DEVICE]` between two runs"
   job_too_long     | "a job and its sleep costs can take at most 1000000000000 ticks in all"
+  bad_keep         | "expected `keep NAME above NAME`"
+  unknown_task     | "both names have to be those of tasks"
+  broken_keep      | "the file has to have the first task above the second already"
 }
 
 pub data InvalidLine { number: Int, problem: Problem }
 pub data SharedDevice { line: Int, device: Text, earlier_task: Text }
 pub data NoTasks {}
+
+pub type TaskFile { pub readonly set: TaskSet, keep_lines: List<KeepLine> }
+
+type KeepLine { number: Int, higher: Text, lower: Text }
 
 // What has been read so far.
 type Draft {
@@ -36,6 +44,7 @@ type Draft {
   task_of_device: Map<Text, Int> = Map(),  // a position in `tasks`
   sleep_cost: Ticks? = none,
   spin_limit: Ticks? = none,
+  keep_lines: List<KeepLine> = [],
 }
 
 // Every device that a task names is on record as that task's.
@@ -47,8 +56,9 @@ spec fn Draft.records_devices(self) -> Bool {
   }
 }
 
-pub fn parse(text: Str) -> TaskSet {
-  claim if succeeds { shares_no_device(result.tasks) }
+// This only checks the form of a `keep` line, and leaves the rest to `keeps`.
+pub fn parse(text: Str) -> TaskFile {
+  claim if succeeds { shares_no_device(result.set.tasks) }
 
   var draft = Draft {}
   for index, line in text.trim_prefix("\u{feff}").lines() {
@@ -68,7 +78,28 @@ pub fn parse(text: Str) -> TaskSet {
     }
   }
 
-  TaskSet { tasks: draft.tasks, sleep_cost, spin_limit: draft.spin_limit else max_ticks }
+  TaskFile {
+    set: TaskSet { tasks: draft.tasks, sleep_cost, spin_limit: draft.spin_limit else max_ticks },
+    keep_lines: draft.keep_lines,
+  }
+}
+
+// Returns what the `keep` lines ask for, without repeats. It fails at the first one that doesn't
+// hold already.
+pub fn TaskFile.keeps(self) -> List<Keep> {
+  var position_of = Map<Text, Int>(), keeps = Set<Keep>()
+  for position, task in @set.tasks { position_of[task.name] = position }
+  for line in @keep_lines {
+    (some(higher), some(lower)) = (position_of.get(line.higher), position_of.get(line.lower))
+      else fail InvalidLine { number: line.number, problem: :unknown_task }
+    if higher >= lower {
+      fail InvalidLine { number: line.number, problem: :broken_keep }
+    }
+
+    keeps.add(Keep { higher, lower })
+  }
+
+  keeps.keys()
 }
 
 fn Draft.add_line(edit self, number: Int, whole_line: Str) {
@@ -81,6 +112,8 @@ fn Draft.add_line(edit self, number: Int, whole_line: Str) {
     ["sleep_cost", ..] => set_once(edit @sleep_cost, words[1..])
     ["spin_limit", ..] => set_once(edit @spin_limit, words[1..])
     ["task", ..] => @add_task(number, parse_task(line))
+    ["keep", higher, "above", lower] => @keep_lines.push(KeepLine { number, higher, lower })
+    ["keep", ..] => fail Problem.bad_keep
     else => fail Problem.unknown_line
   }
 }

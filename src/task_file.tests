@@ -7,6 +7,7 @@ const every_part = """
   task log period 500:run 3,wait 0,run 4
   sleep_cost 2
   spin_limit 10
+  keep arm above log
   """
 
 fn span(shortest: Ticks, longest: Ticks) -> Span { Span { shortest, longest } }
@@ -28,16 +29,16 @@ test "reads every part of the format" {
     waits: [Wait { length: span(0, 0) }],
   }
 
-  expect parse(every_part) == TaskSet { tasks: [arm, log], sleep_cost: 2, spin_limit: 10 }
+  expect parse(every_part).set == TaskSet { tasks: [arm, log], sleep_cost: 2, spin_limit: 10 }
 }
 
 test "sleeping is free and any wait may spin, unless the file says otherwise" {
-  set = parse("task a period 5: run 1")
+  set = parse("task a period 5: run 1").set
   expect set.sleep_cost == 0 and set.spin_limit == max_ticks
 }
 
 test "reads a file that was saved on Windows" {
-  expect parse("\u{feff}" + every_part.replace("\n", "\r\n")) == parse(every_part)
+  expect parse("\u{feff}" + every_part.replace("\n", "\r\n")).set == parse(every_part).set
 }
 
 // Returns what's wrong with a line that follows two good ones.
@@ -52,31 +53,35 @@ fn problem_with(line: Str) -> Problem? {
 }
 
 test problem_with {
-  "job a period 5: run 1"                            => :unknown_line
-  "sleep_cost"                                       => :bad_setting
-  "sleep_cost 1 2"                                   => :bad_setting
-  "spin_limit 3"                                     => :repeated_setting
-  "task a period 5 run 1"                            => :bad_heading
-  "task a deadline 5: run 1"                         => :bad_heading
-  "task a\u{1b}[2J period 5: run 1"                  => :bad_name
-  "task a period 5: run 1, wait 1 \u{7}, run 1"      => :bad_name
-  "task first period 5: run 1"                       => :repeated_name
-  "task a period -5: run 1"                          => :bad_number
-  "task a period 5: run 1.5"                         => :bad_number
-  "task a period 5: run 1.."                         => :bad_number
-  "task a period 1000000000001: run 1"               => :bad_number
-  "task a period 99999999999999999999999: run 1"     => :bad_number
-  "task a period 0: run 1"                           => :zero_time
-  "task a period 5 deadline 0: run 1"                => :zero_time
-  "task a period 5: run 0..2"                        => :zero_time
-  "task a period 5: run 3..2"                        => :backward_range
-  "task a period 5:"                                 => :expected_run
-  "task a period 5: wait 1, run 1"                   => :expected_run
-  "task a period 5: run 1, wait 1"                   => :expected_run
-  "task a period 5: run 1, run 1"                    => :expected_wait
+  "job a period 5: run 1"                        => :unknown_line
+  "sleep_cost"                                   => :bad_setting
+  "sleep_cost 1 2"                               => :bad_setting
+  "spin_limit 3"                                 => :repeated_setting
+  "task a period 5 run 1"                        => :bad_heading
+  "task a deadline 5: run 1"                     => :bad_heading
+  "task a\u{1b}[2J period 5: run 1"              => :bad_name
+  "task a period 5: run 1, wait 1 \u{7}, run 1"  => :bad_name
+  "task first period 5: run 1"                   => :repeated_name
+  "task a period -5: run 1"                      => :bad_number
+  "task a period 5: run 1.5"                     => :bad_number
+  "task a period 5: run 1.."                     => :bad_number
+  "task a period 1000000000001: run 1"           => :bad_number
+  "task a period 99999999999999999999999: run 1" => :bad_number
+  "task a period 0: run 1"                       => :zero_time
+  "task a period 5 deadline 0: run 1"            => :zero_time
+  "task a period 5: run 0..2"                    => :zero_time
+  "task a period 5: run 3..2"                    => :backward_range
+  "task a period 5:"                             => :expected_run
+  "task a period 5: wait 1, run 1"               => :expected_run
+  "task a period 5: run 1, wait 1"               => :expected_run
+  "task a period 5: run 1, run 1"                => :expected_wait
   "task a period 5: run 999999999998, wait 1, run 1" => none
   "task a period 5: run 999999999998, wait 1..2, run 1" => :job_too_long
-  "task a period 1000000000000: run 1000000000000"   => none
+  "task a period 1000000000000: run 1000000000000" => none
+  "keep"                                         => :bad_keep
+  "keep first above"                             => :bad_keep
+  "keep first below a"                           => :bad_keep
+  "keep first above a b"                         => :bad_keep
 }
 
 test "a sleep cost that comes later counts toward a job's length" {
@@ -93,7 +98,8 @@ test "the rest of a wait's length isn't taken for its device" {
 
 test "a device's name may start with anything, and be in any script" {
   device = each("3d_camera", "0x48", "/dev/ttyS0", "valve2", "\u{9600}")
-  expect parse("task a period 9: run 1, wait 2 {device}, run 1").tasks[0].waits[0].device == device
+  expect parse("task a period 9: run 1, wait 2 {device}, run 1").set.tasks[0].waits[0].device
+    == device
 }
 
 test "a comment that ends with a bare CR doesn't hide the next task" {
@@ -107,15 +113,15 @@ test "a damaged file is read or refused, and never panics" (position: u16, new_b
   var input = copy every_part.bytes
   index = Int(position) % input.size
   if new_byte is some(byte) { input[index] = byte } else { input.truncate(index) }
-  set = parse(input.utf8_lossy()) catch _ { return }
+  set = parse(input.utf8_lossy()).set catch _ { return }
   expect 1 <= set.tasks.size <= 2
 }
 
 test "a stray space is refused or ignored, and never changes a time" (seed: Int) {
   text = sample_text(seed, 3, 200)
-  meant = parse(text)
+  meant = parse(text).set
   for at in 0..=text.size {
-    set = parse("{text[..at]} {text[at..]}") catch _ { continue }
+    set = parse("{text[..at]} {text[at..]}").set catch _ { continue }
     expect set == meant
   }
 }
@@ -127,10 +133,35 @@ test "no line is lost, however the line before it ends" {
   lines = every_part.lines()
   at = each(1..lines.size)
   text = "{lines[..at].join("\n")}{comment}{ending}{lines[at..].join("\n")}"
-  set = parse(text) catch _ {
+  set = parse(text).set catch _ {
     expect not ending.ends_with("\n")
     return
   }
 
-  expect set == parse(every_part)
+  expect set == parse(every_part).set
+}
+
+const three_tasks = "task a period 9: run 1\ntask above period 9: run 1\ntask c period 9: run 1\n"
+
+test "a keep line may be anywhere, and may be repeated" {
+  text = "keep a above c  # first\n{three_tasks} keep  above\tabove c\nkeep a above c"
+  expect parse(text).keeps() == [Keep { higher: 0, lower: 2 }, Keep { higher: 1, lower: 2 }]
+}
+
+// Returns what's wrong with a line that comes between a good keep line and two bad ones.
+fn problem_with_keep(line: Str) -> Problem {
+  file = parse("keep a above c\n{line}\n{three_tasks}keep c above a\nkeep x above y")
+  _ = file.keeps() catch invalid {
+    expect invalid.number == 2
+    return invalid.problem
+  }
+
+  panic("the last lines are always wrong")
+}
+
+test problem_with_keep {
+  "keep a above b" => :unknown_task
+  "keep A above c" => :unknown_task
+  "keep c above a" => :broken_keep
+  "keep a above a" => :broken_keep
 }

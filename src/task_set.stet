@@ -33,6 +33,9 @@ pub data TaskSet {
   spin_limit: Ticks = max_ticks,  // the longest wait that may spin
 }
 
+// One task has to have a higher priority than another. Both are positions in the file's order.
+pub data Keep { higher: Int, lower: Int }
+
 // The bounds and the simulation both take it that no wait queues behind another task's.
 pub spec fn shares_no_device(tasks: [Task]) -> Bool {
   every later, task in tasks {
