@@ -9,6 +9,8 @@ import ./task_set {
   Keep, PositiveTicks, RunSpan, Span, Task, TaskSet, Ticks, Wait, max_ticks, shares_no_device,
 }
 
+const byte_order_mark = "\u{feff}"
+
 pub table Problem  | message: Str {
   unknown_line     | "expected `task`, `keep`, `sleep_cost` or `spin_limit`"
   bad_line_ending  | "a line has to end with LF or CR LF"
@@ -33,7 +35,12 @@ pub data InvalidLine { number: Int, problem: Problem }
 pub data SharedDevice { line: Int, device: Text, earlier_task: Text }
 pub data NoTasks {}
 
-pub type TaskFile { pub readonly set: TaskSet, keep_lines: List<KeepLine> }
+pub type TaskFile {
+  pub readonly set: TaskSet,
+  text: Text,
+  line_of_task: Map<Text, Int>,
+  keep_lines: List<KeepLine>,
+}
 
 type KeepLine { number: Int, higher: Text, lower: Text }
 
@@ -61,7 +68,7 @@ pub fn parse(text: Str) -> TaskFile {
   claim if succeeds { shares_no_device(result.set.tasks) }
 
   var draft = Draft {}
-  for index, line in text.trim_prefix("\u{feff}").lines() {
+  for index, line in text.trim_prefix(byte_order_mark).lines() {
     invariant draft.records_devices()
 
     number = index + 1
@@ -80,6 +87,8 @@ pub fn parse(text: Str) -> TaskFile {
 
   TaskFile {
     set: TaskSet { tasks: draft.tasks, sleep_cost, spin_limit: draft.spin_limit else max_ticks },
+    text,
+    line_of_task: draft.line_of_task,
     keep_lines: draft.keep_lines,
   }
 }
@@ -100,6 +109,21 @@ pub fn TaskFile.keeps(self) -> List<Keep> {
   }
 
   keeps.keys()
+}
+
+// Returns the file with its task lines in another order. All else stays, even those lines' endings.
+pub fn TaskFile.text_in_order(self, order: [Int]) -> Text {
+  // `parse` accepts two marks, since it drops one and `lines` drops another.
+  body = @text.trim_prefix(byte_order_mark).trim_prefix(byte_order_mark)
+  lines = body.lines()
+  var pieces = body.split('\n').map(piece => Text(piece))  // These still have the CR of a CR LF.
+  for place, task in order {
+    from = @line_of_task[@set.tasks[task].name] - 1
+    to = @line_of_task[@set.tasks[place].name] - 1
+    pieces[to] = lines[from] + pieces[to][lines[to].size..]
+  }
+
+  @text[..@text.size - body.size] + pieces.join("\n")
 }
 
 fn Draft.add_line(edit self, number: Int, whole_line: Str) {

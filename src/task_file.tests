@@ -165,3 +165,26 @@ test problem_with_keep {
   "keep c above a" => :broken_keep
   "keep a above a" => :broken_keep
 }
+
+test "task lines trade places, and every other byte stays where it is" {
+  marks = each("", "\u{feff}", "\u{feff}\u{feff}")
+  (first, second) = (each("\n", "\r\n"), each("\n", "\r\n"))
+  last = each("", "\n", "\r\n", "\n\n# the end")
+  tasks = [
+    "task a period 9: run 1",
+    " \ttask  b period 9:run 2  # caf\u{e9} ",
+    "task c period 9: run 3\r ",
+  ]
+  between = "# task x period 9: run 1\r\n\nsleep_cost 1 \n"
+  file = parse("{marks}{tasks[0]}{first}{between}{tasks[1]}{second}{tasks[2]}{last}")
+  order = each([0, 1, 2], [1, 2, 0], [2, 0, 1], [2, 1, 0])
+  moved = order.map(task => tasks[task])
+  text = file.text_in_order(order)
+  expect text == "{marks}{moved[0]}{first}{between}{moved[1]}{second}{moved[2]}{last}"
+  expect parse(text).set == file.set.reordered(order)
+}
+
+test "a CR that isn't part of a line's ending moves with its task" {
+  expect parse("task a period 9: run 1\r\r\ntask b period 9: run 1 \r").text_in_order([1, 0])
+    == "task b period 9: run 1 \r\r\ntask a period 9: run 1\r"
+}

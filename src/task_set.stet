@@ -33,6 +33,11 @@ pub data TaskSet {
   spin_limit: Ticks = max_ticks,  // the longest wait that may spin
 }
 
+// An order lists the tasks' present positions, from its highest priority to its lowest.
+pub fn TaskSet.reordered(self, order: [Int]) -> TaskSet {
+  TaskSet { ..self, tasks: order.map(task => @tasks[task]) }
+}
+
 // One task has to have a higher priority than another. Both are positions in the file's order.
 pub data Keep { higher: Int, lower: Int }
 
