@@ -58,3 +58,7 @@ pub spec fn count_open_waits(set: TaskSet) -> Int {
     task.waits.count(wait => set.sleep_cost < wait.length.longest <= set.spin_limit)
   })
 }
+
+pub fn TaskSet.open_wait_count(self) -> Int {
+  @tasks.sum(task => task.waits.count(wait => @sleep_cost < wait.length.longest <= @spin_limit))
+}
