@@ -5,12 +5,13 @@ import cli
 import io
 import system
 import ./chooser
+import ./priorities
 import ./proofs/choices { can_be_all_safe }
 import ./report
 import ./search
 import ./simulator
 import ./task_file { TaskFile }
-import ./task_set { TaskSet, count_open_waits, shares_no_device }
+import ./task_set { Keep, TaskSet, count_open_waits, shares_no_device }
 import ./timeline
 
 // No simulated run goes unchecked.
@@ -30,11 +31,13 @@ data Options {
   full: Bool,  // list every job of the timeline, with its lengths and exact intervals
   segments: search.Budget = search.default_budget,  // simulate about N segments for each task
   seed: Int = 0,  // start the search's random choices from N
-}
+  order: Bool,  // print the file in an order of priorities that makes every task safe
+} where not order or (task is none and not full), "--order can't be used with --task or --full"
 
 Options is cli.Cli { file as "FILE", task as "--task NAME" }
 
 type BadInput { message: Text }
+type NoOrder { message: Text }
 
 fn read_text(file: cli.FileOrDash?) -> Text {
   bytes = io.reader_or_stdin(file?.path()).read_all() catch error {
@@ -78,8 +81,34 @@ fn answer(options: Options) -> Answer {
   if options.task is some(name) { requested = find_task(file.set, name) }
 
   // Every other mistake is reported before these.
-  _ = file.keeps() catch line { fail BadInput { message: invalid_line_message(line) } }
+  keeps = file.keeps() catch line { fail BadInput { message: invalid_line_message(line) } }
+  if options.order {
+    return Answer { text: in_working_order(file, keeps), is_all_safe: true }
+  }
+
   full_report(file.set, requested, options)
+}
+
+fn in_working_order(file: TaskFile, keeps: [Keep]) -> Text {
+  order = priorities.find_order(file.set, keeps) catch failure {
+    fail NoOrder {
+      message: match failure {
+        :hopeless(task) => "no order works: {file.set.tasks[task].name} isn't safe even at the top"
+        :impossible => "no order works"
+        :not_found => "no order found, but not every order was tried"
+      },
+    }
+  }
+
+  text = file.text_in_order(order)
+  if not reads_as(text, file.set.reordered(order)) { panic("the new file has to read back") }
+  text
+}
+
+fn reads_as(text: Str, set: TaskSet) -> Bool {
+  file = task_file.parse(text) catch _ { return false }
+  _ = file.keeps() catch _ { return false }
+  file.set == set
 }
 
 fn full_report(set: TaskSet, requested: Int?, options: Options) -> Answer {
@@ -103,7 +132,12 @@ fn report_error(exit_code: u8, message: Str) -> u8 {
 
 fn main() -> u8 {
   options = cli.read<Options>("midway") catch error { return cli.report(error) }
-  found = answer(options) catch error { return report_error(exit_bad_input, error.message) }
+  found = answer(options) catch error {
+    return match error {
+      BadInput(bad) => report_error(exit_bad_input, bad.message)
+      NoOrder(reason) => report_error(exit_not_safe, reason.message)
+    }
+  }
 
   io.with_stdout(print => print(found.text)) catch error {
     return report_error(exit_output_lost, "the output is incomplete: {error.text()}")

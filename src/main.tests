@@ -5,6 +5,8 @@ import ./samples { sample_text }
 
 const milking: [u8] = embed "../examples/milking.tasks"
 const milking_output: [u8] = embed "../examples/milking.out"
+const robot_tasks: [u8] = embed "../examples/robot.tasks"
+const robot_ordered: [u8] = embed "../examples/robot.ordered"
 const cases = embed "../test/cases/"
 const one_task = "task a period 10: run 2\n"
 
@@ -292,5 +294,81 @@ test "keep lines change nothing in the report" with scenarios {
   input = "keep vacuum above pulse\n{milking.utf8_lossy()}keep arm above meter\n"
   with_tool(() => {
     expect run_command("", input: input) == CommandResult { stdout: milking_output.utf8_lossy() }
+  })
+}
+
+test "--order mends the robot's example, which then passes and comes back unchanged"
+    with scenarios {
+  ordered = CommandResult { stdout: robot_ordered.utf8_lossy() }
+  with_tool(() => {
+    write_file("robot.tasks", robot_tasks)
+    expect run_command("--segments 99 robot.tasks").exit_code == 1
+    expect run_command("--order robot.tasks") == ordered
+    expect run_command("--order --seed 7 --segments 1 robot.tasks") == ordered
+    expect run_command("--segments 99", input: ordered.stdout).exit_code == 0
+    expect run_command("--order", input: ordered.stdout) == ordered
+  })
+}
+
+fn ordering(input: Str) -> CommandResult { run_command("--order", input: input) }
+
+fn no_order(message: Str) -> CommandResult {
+  CommandResult { exit_code: 1, stderr: "midway: {message}\n" }
+}
+
+test "--order makes the fewest changes that the keep lines allow" with scenarios {
+  belt = "task belt period 20: run 6"
+  gate = "task gate period 25 deadline 24: run 2"
+  log = "task log period 135 deadline 90: run 1"
+  cup = "task cup period 35 deadline 30: run 3, wait 2, run 2, wait 12, run 2"
+  heading = "keep belt above gate\nspin_limit 0"
+  with_tool(() => {
+    expect ordering("spin_limit 0\r\n{belt}\r\n{gate}\r\n{log}\r\n{cup}")
+      == CommandResult { stdout: "spin_limit 0\r\n{gate}\r\n{log}\r\n{cup}\r\n{belt}" }
+    expect ordering("{heading}\n{belt}\n{gate}\n{cup}\n{log}\n")
+      == CommandResult { stdout: "{heading}\n{cup}\n{belt}\n{gate}\n{log}\n" }
+  })
+}
+
+test "--order chooses the waits afresh, and says so if no order works" with scenarios {
+  gate = "task gate period 25: run 1, wait 9, run 5\n"
+  arm = "task arm period 40 deadline 28: run 2, wait 9, run 5\n"
+  log = "task log period 80: run 2\n"
+  input = "sleep_cost 3\n{gate}{arm}{log}"
+  with_tool(() => {
+    expect ordering(input) == CommandResult { stdout: "sleep_cost 3\n{arm}{gate}{log}" }
+    expect ordering("{input}keep gate above arm\n") == no_order("no order works")
+    expect ordering("{input}task slow period 9: run 10\n")
+      == no_order("no order works: slow isn't safe even at the top")
+  })
+}
+
+test "--order refuses bad input, and the options that are about a timeline" with scenarios {
+  clash = refusal("--order can't be used with --task or --full (see --help)")
+  waiting = "period 9: run 1, wait 1 cam, run 1"
+  with_tool(() => {
+    expect run_command("one --order --task a") == clash
+    expect run_command("one --order --full") == clash
+    expect ordering("") == refusal("the input has no tasks")
+    expect ordering("task a {waiting}\ntask b {waiting}") == shared_device_refusal(2, "cam", "a")
+    expect ordering("{one_task}keep a above b")
+      == refusal("line 2: both names have to be those of tasks")
+  })
+}
+
+test "what --order prints has the same lines, and passes when it's run" (seed: Int) with scenarios {
+  // A sample is likeliest to pass in the order that it's drawn, so this turns it upside down.
+  lines = sample_text(seed, 5, 9).lines().map(line => Text(line))
+  input = (lines.reversed() + ["keep t1 above t0"]).join("\n")
+  with_tool(() => {
+    run = ordering(input)
+    if run.exit_code == 0 {
+      expect run.stdout.lines().sorted() == input.lines().sorted()
+      expect run_command("--segments 20", input: run.stdout).exit_code == 0
+    } else {
+      expect run.exit_code == 1 and run.stdout.is_empty()
+      expect run.stderr.starts_with("midway: no order works")
+      expect run_command("--segments 20", input: input).exit_code == 1
+    }
   })
 }

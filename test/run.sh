@@ -29,6 +29,7 @@ expect_text out late
 if [ -w /dev/full ]; then
   expect_exit 3 sh -c '"$PROGRAM" one > /dev/full'
   expect_text err 'the output is incomplete'
+  expect_exit 3 sh -c '"$PROGRAM" --order one > /dev/full'
 fi
 
 expect_exit 2 "$PROGRAM" missing
