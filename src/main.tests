@@ -343,6 +343,25 @@ test "--order chooses the waits afresh, and says so if no order works" with scen
   })
 }
 
+test "with nine tasks, --order tries the slack order, and admits to not trying all" with scenarios {
+  var plain = ""
+  for index, deadline in [50, 60, 70, 75, 80, 85, 90] {
+    plain.add("task {"abcdefg"[index..index + 1]} period 100 deadline {deadline}: run 5\n")
+  }
+
+  waiting = """
+    task cup period 200 deadline 95: run 1, wait 90, run 1
+    task teat period 200 deadline 96: run 1, wait 92, run 1
+
+    """
+  input = "spin_limit 0\n{plain}{waiting}"
+  with_tool(() => {
+    expect ordering(input) == CommandResult { stdout: "spin_limit 0\n{waiting}{plain}" }
+    expect ordering("{input}keep a above cup\n")
+      == no_order("no order found, but not every order was tried")
+  })
+}
+
 test "--order refuses bad input, and the options that are about a timeline" with scenarios {
   clash = refusal("--order can't be used with --task or --full (see --help)")
   waiting = "period 9: run 1, wait 1 cam, run 1"

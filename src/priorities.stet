@@ -1,6 +1,8 @@
 // Finds the order of priorities that makes every task safe and is closest to the file's.
 import ./chooser { choose }
-import ./orders { Order, all_orders, count_reversed_pairs, file_order, obeys }
+import ./orders {
+  Order, all_orders, count_reversed_pairs, file_order, obeys, single_moves, slack_order,
+}
 import ./task_set { Keep, Task, TaskSet }
 
 // Every order is considered for a file that's within both of these.
@@ -18,7 +20,7 @@ pub fn find_order(set: TaskSet, keeps: [Keep]) -> Order {
   if set.tasks.size <= max_tasks and set.open_wait_count() <= max_open_waits {
     best_working(all_orders(set.tasks.size), set, keeps) else fail Failure.impossible
   } else {
-    best_working([file_order(set.tasks.size)], set, keeps) else fail Failure.not_found
+    best_nearby(set, keeps) else fail Failure.not_found
   }
 }
 
@@ -32,9 +34,22 @@ fn is_hopeless(task: Task, set: TaskSet) -> Bool {
   response > min(task.deadline, task.period)
 }
 
+// Considers the file's order and the slack order, each with any one task moved.
+fn best_nearby(set: TaskSet, keeps: [Keep]) -> Order? {
+  starts = [file_order(set.tasks.size), slack_order(set.tasks, keeps)]
+  moves = single_moves(starts)
+  for equally_far in moves.chunks_by(move => move.reversed_pairs) {
+    orders = equally_far.map(move => move.applied_to(starts))
+    if best_working(orders, set, keeps) is some(order) { return order }
+  }
+
+  none
+}
+
 fn best_working(take orders: List<Order>, set: TaskSet, keeps: [Keep]) -> Order? {
   // The sort is stable, so orders that tie stay in the order of the first place where they differ.
   orders.sort()
+  orders.dedup()
   orders.sort_by_int(order => count_reversed_pairs(order))
   for order in take orders {
     if obeys(order, keeps) and is_all_safe(set.reordered(order)) { return order }

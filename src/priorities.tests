@@ -17,8 +17,18 @@ fn outcome_for(text: Str) -> Outcome {
 
 // The ticket's rules, as plainly as they can be put. It shares only `choose` with the search.
 fn model_outcome(set: TaskSet, keeps: [Keep]) -> Outcome {
+  as_filed = List.filled_by(set.tasks.size, task => task)
+  lengths = set.tasks.flat_map(task => task.waits.map(wait => wait.length.longest))
+  open_waits = lengths.count(length => length > set.sleep_cost and length <= set.spin_limit)
+  considers_all = set.tasks.size <= 8 and open_waits <= 16
+  considered = if considers_all {
+    permutations(as_filed)
+  } else {
+    with_one_moved(as_filed) + with_one_moved(by_slack(set, keeps))
+  }
+
   var best: (Int, List<Int>)? = none
-  for order in permutations(List.filled_by(set.tasks.size, task => task)) {
+  for order in considered {
     place_of = List.filled_by(order.size, task => order.find(task) else panic("a task is lost"))
     if keeps.any(keep => place_of[keep.higher] > place_of[keep.lower]) { continue }
     var reversed = 0
@@ -42,7 +52,7 @@ fn model_outcome(set: TaskSet, keeps: [Keep]) -> Outcome {
     if not alone.all_pass() { return :failed(:hopeless(index)) }
   }
 
-  :failed(:impossible)
+  :failed(if considers_all { :impossible } else { :not_found })
 }
 
 fn permutations(items: [Int]) -> List<List<Int>> {
@@ -50,6 +60,32 @@ fn permutations(items: [Int]) -> List<List<Int>> {
   items.flat_map(first => {
     permutations(items.filter(item => item != first)).map(rest => [first] + rest)
   })
+}
+
+fn with_one_moved(order: [Int]) -> List<List<Int>> {
+  order.flat_map(moved => {
+    others = order.filter(task => task != moved)
+    List.filled_by(order.size, place => others[..place] + [moved] + others[place..])
+  })
+}
+
+fn by_slack(set: TaskSet, keeps: [Keep]) -> List<Int> {
+  var order = List<Int>()
+  for _ in set.tasks {
+    var least: (Int, Int)? = none
+    for index, task in set.tasks {
+      is_held_back = keeps.any(keep => keep.lower == index and not order.has(keep.higher))
+      if order.has(index) or is_held_back { continue }
+      var slack = Int(task.deadline)
+      for wait in task.waits { slack -= wait.length.longest }
+      if least is some(earlier) and earlier.0 <= slack { continue }
+      least = (slack, index)
+    }
+
+    order.push((least else panic("the keeps hold in the file")).1)
+  }
+
+  order
 }
 
 // Shuffles a sample, cuts one deadline now and then, and draws a few keeps that hold.
@@ -72,6 +108,41 @@ fn shuffled_sample(seed: Int, most_tasks: Int) -> (TaskSet, List<Keep>) {
 test "agrees with trying every order" (seed: Int) {
   (set, keeps) = shuffled_sample(seed, 5)
   expect outcome_of(set, keeps) == model_outcome(set, keeps)
+}
+
+test "agrees with trying every single move, if there are too many open waits" (seed: Int) {
+  var (set, keeps) = shuffled_sample(seed, 5)
+  set.spin_limit = max(set.spin_limit, set.sleep_cost + 1)
+  waits = ", wait {set.sleep_cost + 1}, run 1".repeat(17)
+  set.tasks.extend(task_file.parse("task idle period 99999: run 1{waits}").set.tasks)
+  expect outcome_of(set, keeps) == model_outcome(set, keeps)
+}
+
+test "agrees with trying every single move, if there are too many tasks" (seed: Int) {
+  var (set, keeps) = shuffled_sample(seed, 5)
+  while set.tasks.size < 9 {
+    set.tasks.extend(task_file.parse("task idle period 99999: run 1").set.tasks)
+  }
+
+  expect outcome_of(set, keeps) == model_outcome(set, keeps)
+}
+
+test "every order is considered for up to 8 tasks and 16 open waits, and the others don't count" {
+  (task_count, open_waits) = each((8, 0), (9, 0), (4, 16), (4, 17))
+  var text = """
+    sleep_cost 1
+    spin_limit 2
+    task a period 999: run 1, wait 1, run 1, wait 3, run 1{", wait 2, run 1".repeat(open_waits)}
+    task b period 999 deadline 1: run 1
+    keep a above b
+
+    """
+  for index in 2..task_count {
+    text.add("task t{index} period 999: run 1\nkeep b above t{index}\n")
+  }
+
+  considers_all = task_count <= 8 and open_waits <= 16
+  expect outcome_for(text) == :failed(if considers_all { :impossible } else { :not_found })
 }
 
 test "of two orders that tie, it takes the one that follows the file for longer" {
