@@ -195,9 +195,12 @@ fn work_within(sources: [Source], window: Ticks) -> Int {
   claim result == total_work(sources, window)
 
   var total = 0
-  for source in sources {
-    total += (window + source.jitter + source.period - 1) / source.period * source.execution
-  }
-
+  for source in sources { total += source.work_within(window) }
   total
+}
+
+pub fn Source.work_within(self, window: Ticks) -> Int {
+  claim result == work_of(self, window)
+
+  (window + @jitter + @period - 1) / @period * @execution
 }
