@@ -213,7 +213,7 @@ test "saves all of the task sets that spinning can save" {
 }
 
 // Fits the deadlines to the bounds of a drawn choice, so that it's one of few that are safe.
-fn set_with_safe_choice(seed: Int) -> TaskSet {
+pub fn set_with_safe_choice(seed: Int) -> TaskSet {
   var set = sample_set(seed, 5, 8)
   set.spin_limit = max(set.spin_limit, 16)
   for index, bounds in bounds_with(set, sample_modes(seed, set)) {

@@ -11,7 +11,7 @@ import ./score { Score }
 import ./task_set { Mode, PositiveTicks, Task, TaskSet, Wait, count_open_waits }
 
 // Each one more can double the time that the search takes.
-const max_open_waits = 16
+pub const max_open_waits = 16
 
 // The combinations that start with some picks. A wait that's still undecided is none, and counts as
 // a sleep of no length. That's lighter than either mode, so none of them has a lower bound than

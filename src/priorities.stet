@@ -1,13 +1,14 @@
 // Finds the order of priorities that makes every task safe and is closest to the file's.
 import ./chooser { choose }
+import ./combinations { max_open_waits }
 import ./orders {
   Order, all_orders, count_reversed_pairs, file_order, obeys, single_moves, slack_order,
 }
+import ./shortlist { may_be_all_safe }
 import ./task_set { Keep, Task, TaskSet }
 
-// Every order is considered for a file that's within both of these.
+// Every order is considered for this many tasks, unless they have too many open waits.
 const max_tasks = 8
-const max_open_waits = 16
 
 // A `hopeless` task isn't safe even at the top. It's `not_found` if not every order was tried.
 pub type Failure = hopeless(Int) | impossible | not_found
@@ -58,4 +59,4 @@ fn best_working(take orders: List<Order>, set: TaskSet, keeps: [Keep]) -> Order?
   none
 }
 
-fn is_all_safe(take set: TaskSet) -> Bool { choose(set).plan.all_pass() }
+fn is_all_safe(take set: TaskSet) -> Bool { may_be_all_safe(set) and choose(set).plan.all_pass() }
