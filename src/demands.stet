@@ -1,53 +1,29 @@
 // Finds out if some task is sure to miss its deadline, when each could still have one of several
 // loads. It follows the analysis, but takes each higher task in the way that delays a job least.
 import ./analysis { Load }
-import ./interference { Interference, Source }
+import ./interference { Source }
+import ./rivals { Delay, Rivals }
 import ./task_set { PositiveTicks, Ticks }
-
-// A floor is still a floor if its iteration is cut short, which keeps a full processor quick.
-const max_steps = 32
 
 // A task, with the loads that it could have.
 pub data Demand { period: PositiveTicks, deadline: PositiveTicks, loads: List<Load> }
 
-// The two ways in which a higher task may delay a job least. One that has to sleep only has the
-// first. Spinning through just some waits is no better, since that lengthens the job's window by at
-// least as much as it takes off the jitter.
-data Rival { asleep: Source, spinning: Source? }
-
 // Takes the demands with the highest priority first. If each has one load, this agrees with the
 // analysis.
 pub fn may_meet_deadlines(demands: [Demand]) -> Bool {
-  var rivals = List<Rival>()
-  var punctual = Interference.new(), jittery = Interference.new(), blocking = 0
+  var blocking = Rivals.new(), jittery = Rivals.new()
   for demand in demands {
     shortest = demand.loads.min_by(load => length_of(load)) else return false
     own = length_of(shortest)
     limit = min(demand.period, demand.deadline)
-    as_blocking = punctual.smallest_window(own + blocking, limit)
-    as_jitter = jitter_floor(jittery, rivals, own, as_blocking else limit)
-    response = as_jitter else as_blocking else return false
+    as_blocking = blocking.floor(own, limit)
+    response = jittery.floor(own, as_blocking else limit) else as_blocking else return false
 
-    // A load that's longer than the shortest makes the response longer by at least as much.
-    var execution = shortest.execution
-    for load in demand.loads {
-      if response - own + length_of(load) <= limit { execution = min(execution, load.execution) }
-    }
-
-    blocking += min(execution, own - execution)
-    source = Source { period: demand.period, execution, jitter: 0 }
-    rival = Rival {
-      asleep: Source { ..source, jitter: response - execution },
-      spinning: if demand.loads.any(load => load.suspension == 0) {
-        Source { ..source, execution: own }
-      } else {
-        none
-      },
-    }
-
-    punctual.add(source)
-    jittery.add(rival.below_both())
-    rivals.push(rival)
+    // Higher tasks hold a job up for at least this long, whichever load it has.
+    held_up = response - own
+    in_time = demand.loads.filter(load => held_up + length_of(load) <= limit)
+    blocking.add(in_time.map(load => as_blocking_delay(load)))
+    jittery.add(in_time.map(load => as_jitter_delay(load, held_up)))
   }
 
   true
@@ -55,26 +31,12 @@ pub fn may_meet_deadlines(demands: [Demand]) -> Bool {
 
 fn length_of(load: Load) -> Int { load.execution + load.suspension }
 
-fn Rival.below_both(self) -> Source {
-  if @spinning is none { @asleep } else { Source { ..@asleep, jitter: 0 } }
+fn as_blocking_delay(load: Load) -> Delay {
+  source = Source { period: load.period, execution: load.execution, jitter: 0 }
+  Delay { blocking: min(load.execution, load.suspension), source }
 }
 
-// Returns a floor for the bound as jitter, or none if that's sure to be over the limit. It starts
-// from the answer for `below`, whose sources do no more work than the rivals.
-fn jitter_floor(below: Interference, rivals: [Rival], own: Int, limit: Ticks) -> Ticks? {
-  var window = try below.smallest_window(own, limit)
-  for _ in 0..max_steps {
-    var needed = own
-    for rival in rivals { needed += rival.least_work(window) }
-    if needed <= window { break }
-    if needed > limit { return none }
-    window = needed
-  }
-
-  window
-}
-
-fn Rival.least_work(self, window: Ticks) -> Int {
-  work = @asleep.work_within(window)
-  if @spinning is some(source) { min(work, source.work_within(window)) } else { work }
+fn as_jitter_delay(load: Load, held_up: Ticks) -> Delay {
+  jitter = if load.suspension == 0 { 0 } else { held_up + load.suspension }
+  Delay { blocking: 0, source: Source { period: load.period, execution: load.execution, jitter } }
 }
