@@ -37,7 +37,11 @@ fn is_hopeless(task: Task, set: TaskSet) -> Bool {
 
 // Considers the file's order and the slack order, each with any one task moved.
 fn best_nearby(set: TaskSet, keeps: [Keep]) -> Order? {
-  starts = [file_order(set.tasks.size), slack_order(set.tasks, keeps)]
+  // The moves take a lot of memory if there are thousands of tasks, so this comes first.
+  as_filed = file_order(set.tasks.size)
+  if best_working([as_filed], set, keeps) is some(order) { return order }
+
+  starts = [as_filed, slack_order(set.tasks, keeps)]
   moves = single_moves(starts)
   for equally_far in moves.chunks_by(move => move.reversed_pairs) {
     orders = equally_far.map(move => move.applied_to(starts))
