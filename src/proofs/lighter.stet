@@ -160,13 +160,13 @@ proof fn delays_are_no_longer(
   }
 }
 
-proof fn work_grows(source: Source, heavier: Source, window: Int, longer: Int) {
+pub proof fn work_grows(source: Source, heavier: Source, window: Int, longer: Int) {
   require source.period == heavier.period, source.execution <= heavier.execution
   require source.jitter <= heavier.jitter, 0 <= window <= longer
   claim work_of(source, window) <= work_of(heavier, longer)
 }
 
-proof fn adds_one_task(loads: [Load], all: [Bounds], task: Int, window: Int) {
+pub proof fn adds_one_task(loads: [Load], all: [Bounds], task: Int, window: Int) {
   require 0 <= task < loads.size, all.size == loads.size
 
   spec source = jittery_source(loads[task], all[task])
