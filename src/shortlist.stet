@@ -1,15 +1,33 @@
 // Rules out a task set that no choice of waits makes safe. That takes far less time than looking
 // for the best choice does, since only a few of each task's choices have to be considered.
-import ./analysis { Load }
+part proofs/longest
+
+import ./analysis { Load, is_load_of }
 import ./combinations { max_open_waits }
-import ./demands { Demand, may_meet_deadlines }
-import ./task_set { Task, TaskSet }
+import ./demands { Demand, may_meet_deadlines, meets_demands, stands_for }
+import ./proofs/choices { Combination, can_be_all_safe }
+import ./proofs/lighter { Analysis }
+import ./task_set { Mode, Task, TaskSet }
 
 // Returns false only if no choice is safe. With too many open waits, it only takes a first look.
 pub fn may_be_all_safe(set: TaskSet) -> Bool {
+  claim if can_be_all_safe(set) { result }
+
   demands = set.tasks.map(task => {
     Demand { period: task.period, deadline: task.deadline, loads: shortlist(task, set) }
   })
+
+  prove every choice: Combination {
+    if choice.is_safe_for(set) { meets_demands(choice.analysis, demands) }
+  } by {
+    prove every index, task in set.tasks {
+      demands[index].allows(choice.analysis.loads[index])
+    } by {
+      prove TaskChoice { modes: choice.modes[index], load: choice.analysis.loads[index] }.is_of(
+        task, set,
+      )
+    }
+  }
 
   if set.open_wait_count() > max_open_waits {
     may_meet_deadlines(demands)
@@ -18,9 +36,28 @@ pub fn may_be_all_safe(set: TaskSet) -> Bool {
   }
 }
 
+// The modes of one task's waits, with the load that follows from them.
+spec data TaskChoice { modes: List<Mode>, load: Load }
+
+spec fn TaskChoice.is_of(self, task: Task, set: TaskSet) -> Bool {
+  keep_spin_limit(@modes, task, set) and is_load_of(@load, task, @modes, set.sleep_cost)
+}
+
+spec fn keep_spin_limit(modes: [Mode], task: Task, set: TaskSet) -> Bool {
+  modes.size == task.waits.size and every wait, mode in modes {
+    mode is :sleep or task.waits[wait].length.longest <= set.spin_limit
+  }
+}
+
 // Returns a load for each number of open waits that could sleep, from none to all. Any choice of
 // that many makes a job equally long, and lower tasks are delayed least if the longest ones sleep.
 fn shortlist(task: Task, set: TaskSet) -> List<Load> {
+  claim every choice: TaskChoice {
+    if choice.is_of(task, set) {
+      any load in result { stands_for(load, choice.load) }
+    }
+  }
+
   var load = Load {
     period: task.period,
     execution: task.runs.sum(run => run.longest),
@@ -28,7 +65,11 @@ fn shortlist(task: Task, set: TaskSet) -> List<Load> {
   }
 
   var open = List<Int>()
-  for wait in task.waits {
+  for at, wait in task.waits {
+    invariant load.period == task.period and open == open_lengths(task, set, at)
+    invariant load.execution == task.runs.sum(run => run.longest) + first_execution(task, set, at)
+    invariant load.suspension == first_suspension(task, set, at)
+
     length = wait.length.longest
     if length > set.spin_limit {
       load.execution += set.sleep_cost
@@ -41,10 +82,21 @@ fn shortlist(task: Task, set: TaskSet) -> List<Load> {
 
   var loads: List<Load> = [load]
   open.sort()
-  for length in reverse open {
+  for at, length in reverse open {
+    invariant loads.size == open.size - at + 1 and load == loads[loads.size - 1]
+    invariant every sleeps, each in loads { has_sleeps(each, sleeps, open, task, set) }
+
     load.execution -= length - set.sleep_cost
     load.suspension += length
     loads.push(load)
+  }
+
+  prove every choice: TaskChoice {
+    if choice.is_of(task, set) {
+      any each in loads { stands_for(each, choice.load) }
+    }
+  } by {
+    one_stands_for(loads, open, task, set, choice)
   }
 
   loads
@@ -52,12 +104,38 @@ fn shortlist(task: Task, set: TaskSet) -> List<Load> {
 
 // Decides one task at a time, from the top.
 fn explore(demands: [Demand]) -> Bool {
+  claim every real: Analysis {
+    if meets_demands(real, demands) { result }
+  }
+
   if not may_meet_deadlines(demands) { return false }
 
   task = demands.find_where(demand => demand.loads.size > 1) else return true
   var decided = copy demands
-  for load in reverse demands[task].loads {
+  for at, load in reverse demands[task].loads {
+    invariant decided.size == demands.size
+    invariant every other, demand in decided {
+      demand
+        == if other == task {
+          Demand { ..demands[task], loads: demand.loads }
+        } else {
+          demands[other]
+        }
+    }
+
+    invariant every real: Analysis {
+      if meets_demands(real, demands) {
+        every tried in demands[task].loads[at..] { not stands_for(tried, real.loads[task]) }
+      }
+    }
+
     decided[task].loads = [load]
+    prove every real: Analysis {
+      if meets_demands(real, demands) and stands_for(load, real.loads[task]) {
+        meets_demands(real, decided)
+      }
+    }
+
     if explore(decided) { return true }
   }
 
