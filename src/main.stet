@@ -90,6 +90,10 @@ fn answer(options: Options) -> Answer {
 }
 
 fn in_working_order(file: TaskFile, keeps: [Keep]) -> Text {
+  claim if succeeds {
+    task_file.parse(result) returns printed and chooser.choose(printed.set).plan.is_all_safe()
+  }
+
   order = priorities.find_order(file.set, keeps) catch failure {
     fail NoOrder {
       message: match failure {

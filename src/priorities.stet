@@ -1,11 +1,17 @@
 // Finds the order of priorities that makes every task safe and is closest to the file's.
+part proofs/reordering
+
+import ./analysis { Load, is_load_of, jittery_sources, punctual_sources, response_of }
 import ./chooser { choose }
 import ./combinations { max_open_waits }
 import ./orders {
-  Order, all_orders, count_reversed_pairs, file_order, obeys, single_moves, slack_order,
+  Order, all_orders, count_reversed_pairs, file_order, is_allowed, is_order, obeys, single_moves,
+  slack_order,
 }
+import ./proofs/choices { Combination, can_be_all_safe }
+import ./proofs/safety { work_is_not_negative }
 import ./shortlist { may_be_all_safe }
-import ./task_set { Keep, Task, TaskSet }
+import ./task_set { Keep, Mode, Task, TaskSet, count_open_waits }
 
 // Every order is considered for this many tasks, unless they have too many open waits.
 const max_tasks = 8
@@ -13,8 +19,27 @@ const max_tasks = 8
 // A `hopeless` task isn't safe even at the top. It's `not_found` if not every order was tried.
 pub type Failure = hopeless(Int) | impossible | not_found
 
+// No choice of waits that keeps to the spin limit makes every task safe in this order.
+pub spec fn cannot_be_safe(set: TaskSet, order: [Int]) -> Bool {
+  every reordered: TaskSet {
+    if reordered.is_reordering(set, order) { not can_be_all_safe(reordered) }
+  }
+}
+
+pub spec fn no_order_works(set: TaskSet, keeps: [Keep]) -> Bool {
+  every order: Order {
+    if is_allowed(order, set.tasks.size, keeps) { cannot_be_safe(set, order) }
+  }
+}
+
 pub fn find_order(set: TaskSet, keeps: [Keep]) -> Order {
+  claim if succeeds { is_allowed(result, set.tasks.size, keeps) }
+  claim if succeeds { choose(set.reordered(result)).plan.is_all_safe() }
+  claim if fails Failure.hopeless(_) | Failure.impossible { no_order_works(set, keeps) }
+  claim if fails Failure.not_found { set.tasks.size > 8 or count_open_waits(set) > 16 }
+
   if set.tasks.find_where(task => is_hopeless(task, set)) is some(task) {
+    proof hopeless_task_fails_anywhere(set, keeps, task)
     fail Failure.hopeless(task)
   }
 
@@ -28,6 +53,8 @@ pub fn find_order(set: TaskSet, keeps: [Keep]) -> Order {
 // A task with the processor to itself only has to fit its own job, in which just the long waits pay
 // for a sleep. It has no bound if that's longer than its period.
 fn is_hopeless(task: Task, set: TaskSet) -> Bool {
+  claim result == (shortest_job(task, set) > min(task.deadline, task.period))
+
   sleeps = task.waits.count(wait => wait.length.longest > set.spin_limit)
   response = task.runs.sum(run => run.longest)
     + task.waits.sum(wait => wait.length.longest)
@@ -37,6 +64,9 @@ fn is_hopeless(task: Task, set: TaskSet) -> Bool {
 
 // Considers the file's order and the slack order, each with any one task moved.
 fn best_nearby(set: TaskSet, keeps: [Keep]) -> Order? {
+  claim if result is some(order) { is_allowed(order, set.tasks.size, keeps) }
+  claim if result is some(order) { choose(set.reordered(order)).plan.is_all_safe() }
+
   // The moves take a lot of memory if there are thousands of tasks, so this comes first.
   as_filed = file_order(set.tasks.size)
   if best_working([as_filed], set, keeps) is some(order) { return order }
@@ -52,15 +82,39 @@ fn best_nearby(set: TaskSet, keeps: [Keep]) -> Order? {
 }
 
 fn best_working(take orders: List<Order>, set: TaskSet, keeps: [Keep]) -> Order? {
+  proved require every order in orders { is_order(order, set.tasks.size) }
+  claim if result is some(order) { is_allowed(order, set.tasks.size, keeps) }
+  claim if result is some(order) { choose(set.reordered(order)).plan.is_all_safe() }
+  claim if result is none and count_open_waits(set) <= 16 {
+    every order in old orders {
+      if is_allowed(order, set.tasks.size, keeps) { cannot_be_safe(set, order) }
+    }
+  }
+
   // The sort is stable, so orders that tie stay in the order of the first place where they differ.
   orders.sort()
   orders.dedup()
   orders.sort_by_int(order => count_reversed_pairs(order))
-  for order in take orders {
+  prove every order in old orders { orders.has(order) }
+  prove every order in orders { is_order(order, set.tasks.size) }
+  for at, order in orders {
+    invariant if count_open_waits(set) <= 16 {
+      every tried in orders[..at] {
+        if is_allowed(tried, set.tasks.size, keeps) { cannot_be_safe(set, tried) }
+      }
+    }
+
+    proof permutation_size(order, range_list(0, set.tasks.size))
+    proof reordering_keeps_open_waits(set, order)
     if obeys(order, keeps) and is_all_safe(set.reordered(order)) { return order }
   }
 
   none
 }
 
-fn is_all_safe(take set: TaskSet) -> Bool { may_be_all_safe(set) and choose(set).plan.all_pass() }
+fn is_all_safe(take set: TaskSet) -> Bool {
+  claim if result { choose(old set).plan.is_all_safe() }
+  claim if count_open_waits(old set) <= 16 and can_be_all_safe(old set) { result }
+
+  may_be_all_safe(set) and choose(set).plan.all_pass()
+}

@@ -35,7 +35,16 @@ pub data TaskSet {
 
 // An order lists the tasks' present positions, from its highest priority to its lowest.
 pub fn TaskSet.reordered(self, order: [Int]) -> TaskSet {
+  claim result.is_reordering(self, order)
+
   TaskSet { ..self, tasks: order.map(task => @tasks[task]) }
+}
+
+pub spec fn TaskSet.is_reordering(self, set: TaskSet, order: [Int]) -> Bool {
+  @sleep_cost == set.sleep_cost
+    and @spin_limit == set.spin_limit
+    and @tasks.size == order.size
+    and every place, task in order { set.tasks.get(task) == @tasks[place] }
 }
 
 // One task has to have a higher priority than another. Both are positions in the file's order.
@@ -60,5 +69,7 @@ pub spec fn count_open_waits(set: TaskSet) -> Int {
 }
 
 pub fn TaskSet.open_wait_count(self) -> Int {
+  claim result == count_open_waits(self)
+
   @tasks.sum(task => task.waits.count(wait => @sleep_cost < wait.length.longest <= @spin_limit))
 }
