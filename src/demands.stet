@@ -7,7 +7,7 @@ import ./analysis {
   total_blocking,
 }
 import ./interference { Source, total_work, work_of }
-import ./proofs/lighter { Analysis, adds_one_task }
+import ./proofs/lighter { Analysis }
 import ./proofs/safety { work_is_not_negative }
 import ./rivals { Delay, Rivals, is_floor, least_total, total_grows }
 import ./task_set { PositiveTicks, Ticks }
@@ -56,7 +56,6 @@ pub fn may_meet_deadlines(demands: [Demand]) -> Bool {
     as_blocking = blocking.floor(own, limit)
     floor = jittery.floor(own, as_blocking else limit) else as_blocking
     spec least = floor else limit + 1
-    prove is_floor(least, own, blocking.ways) and is_floor(least, own, jittery.ways)
     prove every real: Analysis {
       if meets_demands(real, demands) {
         least - own <= response_of(real.all[task], real.loads[task]) - length_of(real.loads[task])
@@ -79,7 +78,6 @@ pub fn may_meet_deadlines(demands: [Demand]) -> Bool {
       }
     } by {
       if demand.loads.first_where(load => stands_for(load, real.loads[task])) is some(load) {
-        prove in_time.has(load)
         prove undercuts(as_blocking_delay(load), real_blocking(real, task))
         prove undercuts(as_jitter_delay(load, held_up), real_jitter(real, task))
       }

@@ -37,20 +37,14 @@ pub fn all_orders(task_count: Size) -> List<Order> {
   without_last = all_orders(last)
   var orders = List<Order>()
   for at, shorter in without_last {
-    invariant every order in orders { is_order(order, task_count) }
     invariant every done in without_last[..at] { has_insertions(orders, done, last, task_count) }
 
-    prove shorter.size == last by { permutation_size(shorter, range_list(0, last)) }
     for place in 0..task_count {
       invariant every order in orders { is_order(order, task_count) }
       invariant every done in without_last[..at] { has_insertions(orders, done, last, task_count) }
-      invariant has_insertions(orders, shorter, last, place)
 
       var order = copy shorter
       order.insert(place, last)
-      prove order == shorter[..place] + [last] + shorter[place..]
-      prove range_list(0, task_count) == range_list(0, last) + [last]
-      prove is_order(order, task_count)
       orders.push(order)
     }
   }
@@ -58,14 +52,10 @@ pub fn all_orders(task_count: Size) -> List<Order> {
   prove every order: Order {
     if is_order(order, task_count) { orders.has(order) }
   } by {
-    prove range_list(0, task_count) == range_list(0, last) + [last]
-    permutation_size(order, range_list(0, task_count))
-    prove order.has(last)
     if order.find_where(task => task == last) is some(place) {
       shorter = order[..place] + order[place + 1..]
       prove order == shorter[..place] + [last] + shorter[place..]
       prove is_order(shorter, last)
-      prove without_last.has(shorter)
       prove has_insertions(orders, shorter, last, task_count)
     }
   }
@@ -147,10 +137,8 @@ pub fn obeys(order: [Int], keeps: [Keep]) -> Bool {
   proved require is_order(order, order.size)
   claim result == is_allowed(order, order.size, keeps)
 
-  proof permutation_distinct(order, range_list(0, order.size), task => task)
   var place_of = List.filled(order.size, 0)
   for place, task in order {
-    invariant place_of.size == order.size
     invariant every done in 0..place { place_of[order[done]] == done }
 
     place_of[task] = place

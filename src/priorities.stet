@@ -1,7 +1,7 @@
 // Finds the order of priorities that makes every task safe and is closest to the file's.
 part proofs/reordering
 
-import ./analysis { Load, is_load_of, jittery_sources, punctual_sources, response_of }
+import ./analysis { jittery_sources, punctual_sources, response_of }
 import ./chooser { choose }
 import ./combinations { max_open_waits }
 import ./orders {
@@ -95,7 +95,6 @@ fn best_working(take orders: List<Order>, set: TaskSet, keeps: [Keep]) -> Order?
   orders.sort()
   orders.dedup()
   orders.sort_by_int(order => count_reversed_pairs(order))
-  prove every order in old orders { orders.has(order) }
   prove every order in orders { is_order(order, set.tasks.size) }
   for at, order in orders {
     invariant if count_open_waits(set) <= 16 {

@@ -131,10 +131,6 @@ pub proof fn total_grows(all: [List<Delay>], window: Int, longer: Int) {
 
   if all.last() is some(ways) {
     total_grows(all[..all.size - 1], window, longer)
-    prove every way in ways { 0 <= way.at(window) <= way.at(longer) } by {
-      work_grows(way.source, way.source, window, longer)
-    }
-
-    prove 0 <= least_delay(ways, window) <= least_delay(ways, longer)
+    prove every way in ways { 0 <= way.at(window) <= way.at(longer) }
   }
 }

@@ -5,7 +5,7 @@ part proofs/longest
 import ./analysis { Load, is_load_of }
 import ./combinations { max_open_waits }
 import ./demands { Demand, may_meet_deadlines, meets_demands, stands_for }
-import ./proofs/choices { Combination, can_be_all_safe }
+import ./proofs/choices { can_be_all_safe }
 import ./proofs/lighter { Analysis }
 import ./task_set { Mode, Task, TaskSet }
 
@@ -16,18 +16,6 @@ pub fn may_be_all_safe(set: TaskSet) -> Bool {
   demands = set.tasks.map(task => {
     Demand { period: task.period, deadline: task.deadline, loads: shortlist(task, set) }
   })
-
-  prove every choice: Combination {
-    if choice.is_safe_for(set) { meets_demands(choice.analysis, demands) }
-  } by {
-    prove every index, task in set.tasks {
-      demands[index].allows(choice.analysis.loads[index])
-    } by {
-      prove TaskChoice { modes: choice.modes[index], load: choice.analysis.loads[index] }.is_of(
-        task, set,
-      )
-    }
-  }
 
   if set.open_wait_count() > max_open_waits {
     may_meet_deadlines(demands)
@@ -84,7 +72,6 @@ fn shortlist(task: Task, set: TaskSet) -> List<Load> {
   open.sort()
   for at, length in reverse open {
     invariant loads.size == open.size - at + 1 and load == loads[loads.size - 1]
-    invariant every sleeps, each in loads { has_sleeps(each, sleeps, open, task, set) }
 
     load.execution -= length - set.sleep_cost
     load.suspension += length
@@ -113,16 +100,6 @@ fn explore(demands: [Demand]) -> Bool {
   task = demands.find_where(demand => demand.loads.size > 1) else return true
   var decided = copy demands
   for at, load in reverse demands[task].loads {
-    invariant decided.size == demands.size
-    invariant every other, demand in decided {
-      demand
-        == if other == task {
-          Demand { ..demands[task], loads: demand.loads }
-        } else {
-          demands[other]
-        }
-    }
-
     invariant every real: Analysis {
       if meets_demands(real, demands) {
         every tried in demands[task].loads[at..] { not stands_for(tried, real.loads[task]) }
@@ -130,12 +107,6 @@ fn explore(demands: [Demand]) -> Bool {
     }
 
     decided[task].loads = [load]
-    prove every real: Analysis {
-      if meets_demands(real, demands) and stands_for(load, real.loads[task]) {
-        meets_demands(real, decided)
-      }
-    }
-
     if explore(decided) { return true }
   }
 

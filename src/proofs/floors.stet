@@ -64,7 +64,6 @@ proof fn floor_is_below_bound(
   claim floor - own <= bound - real_own
 
   work_is_not_negative(punctual_sources(real.loads[..task]), bound)
-  work_is_not_negative(jittery_sources(real.loads[..task], real.all[..task]), bound)
   if floor - own > bound - real_own {
     floor_moves_with_own(blocking, floor, own, real_own - own)
     floor_moves_with_own(jittery, floor, own, real_own - own)
@@ -101,7 +100,6 @@ proof fn no_room_as_blocking(
     delay = real_blocking(real, last)
     takes_last_as_own(blocking, delay, own, window)
     no_room_as_blocking(real, blocking[..last], jittery[..last], own + delay.at(window), window)
-    adds_one_task(real.loads, real.all, last, window)
   }
 }
 
@@ -124,7 +122,6 @@ proof fn no_room_as_jitter(
     delay = real_jitter(real, last)
     takes_last_as_own(jittery, delay, own, window)
     no_room_as_jitter(real, blocking[..last], jittery[..last], own + delay.at(window), window)
-    adds_one_task(real.loads, real.all, last, window)
   }
 }
 
@@ -140,14 +137,12 @@ proof fn takes_last_as_own(all: [List<Delay>], real: Delay, own: Int, window: In
 
   if all[last].first_where(way => undercuts(way, real)) is some(way) {
     extra = extra_jitter(way, real)
-    delays_less(way, real, 0, window)
     prove every shorter in 0..window + 1 {
       own + real.at(window) + least_total(all[..last], shorter) > shorter
     } by {
       moved = max(shorter - extra, 0)
       total_grows(all[..last], moved, shorter)
       delays_less(way, real, moved, window)
-      prove least_total(all, moved) <= least_total(all[..last], moved) + way.at(moved)
     }
   }
 }
@@ -161,7 +156,5 @@ proof fn delays_less(way: Delay, real: Delay, moved: Int, window: Int) {
 
   jobs = (window + real.source.jitter).ceil_div(real.source.period)
   saved = real.source.execution - way.source.execution
-  prove jobs >= 1
   prove jobs * way.source.execution + saved <= jobs * real.source.execution
-  prove if moved + extra <= window { work_of(way.source, moved) <= jobs * way.source.execution }
 }

@@ -166,7 +166,7 @@ pub proof fn work_grows(source: Source, heavier: Source, window: Int, longer: In
   claim work_of(source, window) <= work_of(heavier, longer)
 }
 
-pub proof fn adds_one_task(loads: [Load], all: [Bounds], task: Int, window: Int) {
+proof fn adds_one_task(loads: [Load], all: [Bounds], task: Int, window: Int) {
   require 0 <= task < loads.size, all.size == loads.size
 
   spec source = jittery_source(loads[task], all[task])

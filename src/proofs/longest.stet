@@ -69,15 +69,12 @@ proof fn one_stands_for(
   slept = slept_lengths(task, choice.modes, set, count)
   sleeps_add_up(task, choice.modes, set, count)
   sleeps_are_open(task, choice.modes, set, 0, count)
-  permutation_size(sorted, open_lengths(task, set, count))
   if slept.size > 0 {
     cutoff = sorted[sorted.size - slept.size]
     sleeps_are_open(task, choice.modes, set, cutoff, count)
-    permutation_sum(sorted, open_lengths(task, set, count), length => max(length - cutoff, 0))
     longest_have_the_excess(sorted, sorted.size - slept.size, cutoff)
   }
 
-  prove slept.sum() <= sorted[sorted.size - slept.size..].sum()
   prove stands_for(loads[slept.size], choice.load)
 }
 

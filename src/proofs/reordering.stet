@@ -27,8 +27,6 @@ proof fn hopeless_task_fails_anywhere(set: TaskSet, keeps: [Keep], task: Int) {
     if is_order(order, set.tasks.size) { cannot_be_safe(set, order) }
   } by {
     prove range_list(0, set.tasks.size)[task] == task
-    permutation_count_of(order, range_list(0, set.tasks.size), task)
-    prove order.has(task)
     if order.find_where(each => each == task) is some(place) {
       prove every reordered: TaskSet {
         if reordered.is_reordering(set, order) { not can_be_all_safe(reordered) }
@@ -55,8 +53,6 @@ proof fn safe_job_fits(set: TaskSet, place: Int) {
     long_waits_sleep(task, choice.modes[place], set, task.waits.size)
     work_is_not_negative(punctual_sources(loads[..place]), bound)
     work_is_not_negative(jittery_sources(loads[..place], all[..place]), bound)
-    prove shortest_job(task, set) <= loads[place].execution + loads[place].suspension
-    prove loads[place].execution + loads[place].suspension <= bound
   }
 }
 
