@@ -67,6 +67,7 @@ LF or CR LF, and a comment that has any other line ending inside it is refused.
 | `wait 2..9 [DEVICE]` | The job waits for a device, whose name needs a letter. Runs and waits alternate, with a run at each end. |
 | `sleep_cost N` | A job needs N more ticks of the processor each time that it wakes. It's 0 if it's left out. |
 | `spin_limit N` | Only a wait that lasts at most N may spin. Any may if it's left out. |
+| `keep A above B` | `--order` has to leave task A somewhere above task B. It's bad input if the file doesn't have it there already. |
 
 A file in which two tasks name the same device is refused, since it doesn't say how the device serves
 them. If tasks do share one, count the time that they may queue for it in their waits, and give the
@@ -82,11 +83,61 @@ It reads the named file, or standard input.
 | `--full` | Lists every job in the timeline, with its segments' lengths and its exact intervals. |
 | `--segments N` | Simulates about N segments in the search for each task. The default is 300000. |
 | `--seed N` | Makes other random choices in the search. The same seed gives the same output. |
+| `--order` | Prints the file in an order of priorities that works, and no report. See below. |
 
 A task is **safe** if its bound is within its deadline, **late** if it missed its deadline in a
 simulation, and otherwise it **may be late**. A dash means that there's no bound within the task's
 period. The exit code is 0 if all are safe, 1 if any isn't, 2 for bad input and 3 for lost output.
 A closed pipe gives 141, and a panic 101.
+
+## Finding an order of priorities
+The shortest deadline first is often wrong for tasks that wait. In examples/robot.tasks it leaves
+pulse with a bound of 26539, against a deadline of 26000. `--order` puts pulse above arm:
+
+    tmp/main --order examples/robot.tasks
+
+```text
+# A milking robot, in microseconds. The shortest deadline comes first.
+sleep_cost 12
+spin_limit 100
+
+task motor   period 1000 deadline 500: run 40, wait 8..20 adc, run 90..120, wait 10 pwm, run 15
+task vacuum  period 5000: run 60, wait 40..90 gauge, run 200
+# The slow ones.
+task pulse   period 50000 deadline 26000: run 200, wait 3000..5000 valve, run 300, wait 3000..5000 valve, run 200  # both sides
+task arm     period 25000: run 500, wait 4000..9000 camera, run 2500..3500, wait 50..80 spi, run 300
+task log     period 1000000: run 20000, wait 1000..100000 flash, run 10000
+keep motor above vacuum  # it's an interrupt
+```
+
+Save that under another name, or pipe it into `tmp/main` for the report. The task lines trade
+places, each with its own spacing and comment. Every other line stays where it is, and so do the
+endings.
+
+An order *works* if it obeys every `keep` line and the file would then get exit code 0, with its
+waits chosen afresh. With **at most 8 tasks and 16 open waits** (see below), every order is
+considered. Otherwise it's just the file's order and the *slack order*, each as it is and with any
+one task moved. A task's slack is its deadline less its waits' longest lengths. The slack order is
+built from the top, by taking the first task with the least slack of those that the `keep` lines
+allow next.
+
+Of those that work, it takes the one with the fewest pairs of tasks the other way round, so a file
+that works comes back unchanged. Of two that tie, it's the one whose task is earlier in the file at
+the highest place where they differ. If none works, it prints no file, exits with 1, and says why:
+
+| Message | Meaning |
+|-|-|
+| `no order works: NAME isn't safe even at the top` | That task fails with the processor to itself and every short wait spinning. |
+| `no order works` | Every order was considered. |
+| `no order found, but not every order was tried` | The file has more than 8 tasks or 16 open waits. |
+
+`--task` and `--full` are refused with `--order`, and `--seed` and `--segments` change nothing.
+
+It was timed on 57,000 drawn files with 16 open waits, many of them tuned to only just work or fail.
+The slowest of 8 tasks took 0.4 seconds, and **the slowest of 30 took 2.1 seconds**. Most take under
+0.2. No such limit holds for every file. With 60 open waits, 30 tasks have taken 7 seconds. If no
+order is found, the time grows with the fourth power of the tasks: 100 took 4 seconds, and 200 took
+45. Unless the file works already, the memory grows with their square, to 1.1 GB for 3,000.
 
 ## How it works
 For a job that's on the processor for C ticks and asleep for S, each bound is the smallest R that
@@ -114,6 +165,9 @@ for 5,000. Most combinations of 16 open waits can usually be ruled out together.
 On a processor that's nearly full, the iteration leaps over windows that can't have room. That has
 been quick on every set tried, but no exact method is known to be quick on all.
 
+`--order` only chooses an order's waits if it can't rule that order out first. For that it works out
+floors for the bounds, in which each higher task's waits go whichever way would delay a job least.
+
 ## What's proved
 - **The bounds are safe.** With the chosen waits, no job takes longer than either of its task's
   bounds, whenever jobs are released and however long their segments take within the file's limits.
@@ -132,6 +186,12 @@ been quick on every set tried, but no exact method is known to be quick on all.
   makes them so. Which of several safe choices is taken, and the exit code, are only tested.
 - A wait that can outlast the spin limit never spins. Any other that's no longer than the sleep cost
   always does.
+- The order that `--order` finds has each task once, obeys the `keep` lines, and makes every task
+  safe with the waits that are then chosen.
+- If `--order` says "no order works", then no order that obeys the `keep` lines makes every task
+  safe, with any choice of waits that keeps to the spin limit. With at most 8 tasks and 16 open
+  waits, it never gives up with "no order found". Reading the `keep` lines, which order it takes,
+  which task it names, the wording of the messages and the exit code are only tested.
 - The choice of waits comes to an end. How long it takes isn't proved.
 - A job's running, spinning, suspended and ready time add up exactly to its response time. That each
   tick goes under the right heading, and that the job ends when it should, is only tested.
@@ -144,6 +204,9 @@ anything is printed. They're about runs that don't panic, and it isn't proved th
 - **No simulated response exceeds a bound.** The simulator isn't proved, so each task's worst
   response in every run is checked, and the program would stop with a panic. It's proved that no run
   gets past that check, and a test shows that one tick too many sets it off.
+- **What `--order` prints has the same tasks and settings, in the order that was found.** It's read
+  back first, with its `keep` lines, and any difference would stop the program with a panic. It's
+  proved that every task is safe in a file that gets past that check.
 
 ## What's only tested
 - The simulator agrees with a model that goes tick by tick, and its timelines are among the
@@ -157,4 +220,7 @@ anything is printed. They're about runs that don't panic, and it isn't proved th
   trying each in exact fractions. In every other case, the earlier choice stays.
 - The bounds are found quickly on a processor that's nearly full, and so is the choice for 30 tasks
   with 16 open waits.
+- `--order` takes the closest of the orders that it should consider, with ties broken as above.
+  Tests compare it with choosing the waits for each of them. Every byte but the task lines stays in
+  place, and 8 or 30 tasks that miss by a tick are refused quickly.
 - Reading the file, printing the tables and the exit codes.
