@@ -1,9 +1,12 @@
 # Notes
 
 ## Open questions about the spec
-1. With more than 16 open waits and only 2 or 3 tasks, single moves may happen to reach every order.
-   Should `--order` then say `no order works`? It says `no order found, but not every order was
-   tried`: "all orders were considered" is read as the case of at most 8 tasks and 16 open waits.
+1. Should a `spin` line be able to make a task fail? The ticket says that every wait for its device
+   spins, but doesn't lift rule 2, which is also in SPEC.md, or rules 8 and 9. So a wait that would
+   cost a task its pass still sleeps, with the reason `spinning would make NAME fail`.
+2. Should a `spin` line override the spin limit? The ticket doesn't lift rule 6 either. So a wait
+   that's too long still sleeps, with the reason `it can outlast the spin limit`. In both cases the
+   firmware still needs that interrupt handler, and only the table of waits shows it.
 
 ## Rules that must always hold
 1. No simulated response exceeds a bound that's reported as safe.
@@ -18,6 +21,9 @@
 9. What `--order` prints has the same tasks and settings, obeys every `keep` line, and gets exit
    code 0 when it's run.
 10. `--order` never says "no order works" if one does.
+11. The bounds, verdicts and timeline are those of the choices that the report prints.
+12. A valid file with no `spin` line gets the same answer as it did before there were such lines,
+    byte for byte.
 
 ## Other rules
 - The scheduler is one processor with preemptive fixed priorities, and no locks.
@@ -29,13 +35,21 @@
   safe, however long its deadline. Nor is it always found to be late:
   `period 10 deadline 100: run 11` only "may be late".
 - A wait that's no longer than the sleep cost always spins, if the spin limit lets it.
-- Any other change has to improve, in this order: how many tasks pass, how many have a bound, and
-  the sum of each bound divided by its deadline. So a task that passes may lose some of its margin.
-  A tie is no improvement. The sum is rounded, so a gain below 2^-59 per task may be missed.
+- Any other change that no `spin` line asks for has to improve, in this order: how many tasks pass,
+  how many have a bound, and the sum of each bound divided by its deadline. So a task that passes
+  may lose some of its margin. A tie is no improvement. The sum is rounded, so a gain below 2^-59
+  per task may be missed.
+- `spin` lines are heeded once the waits have been chosen without them. All the short waits that
+  they ask for spin, and the others are improved again, stepwise. For rule 2 that's one change, so
+  it stands if every task that passed before it passes after it.
+- If it doesn't stand, the requests are tried from the first choice, in the order of the waits: a
+  task's all together, and then each alone. Each is granted if no task is lost. The other waits are
+  then improved, and the rest are tried again, until no more can be granted.
 - Among safe combinations of the open waits, the sum is rounded in the same way. So one ties with
   the best if the best isn't an improvement on it, and sums that are exactly equal always tie.
-- A wait's reason compares the final choice with changing just that wait. A spin whose gain was lost
-  to later changes stays, if sleeping would be no better or would make a task fail, and says which.
+- A spin that the file asks for says so, even if it would have spun anyway. Any other reason
+  compares the final choice with changing just that wait. A spin whose gain was lost to later
+  changes stays, if sleeping would be no better or would make a task fail, and says which.
 - The sleep cost counts as running time, in the run after the sleep. A sleep of 0 ticks pays it too.
   Other context switches are free, so their cost belongs in the runs.
 - A preempted spin counts as ready time, and so does the time behind an earlier job of the same task.
@@ -51,9 +65,12 @@
   can take at most 10^12 ticks.
 - A shared device is reported at the first task that names an earlier task's, and the message names
   that task's first such device. A mistake in the form of that line or an earlier one comes first.
-- A `keep` line that names no task, or that the file's order breaks, is reported after every other
-  mistake, even an unknown name after `--task`. The first such line is named. A task isn't above
-  itself, and a `keep` line may be repeated.
+- A `keep` line that names no task or that the file's order breaks, or a `spin` line whose device no
+  wait names, is reported after every other mistake, even an unknown name after `--task`. The first
+  such line of either kind is named. A task isn't above itself, and both kinds may be repeated.
+- Any one word after `spin` counts as a name, so `spin 5` is an unknown device, and isn't malformed.
+- With more than 16 open waits, `--order` fails with `no order found, but not every order was
+  tried`, however few the tasks, unless one isn't safe even at the top.
 - `--task` or `--full` with `--order` is refused before the file is read.
 - When task lines trade places, only LF and CR LF count as endings. Any other CR is spacing, and
   moves with its task.
