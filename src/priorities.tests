@@ -128,7 +128,7 @@ test "agrees with trying every single move, if there are too many tasks" (seed: 
 }
 
 test "every order is considered for up to 8 tasks and 16 open waits, and the others don't count" {
-  (task_count, open_waits) = each((8, 0), (9, 0), (4, 16), (4, 17))
+  (task_count, open_waits) = each((8, 0), (9, 0), (4, 16), (4, 17), (2, 16), (2, 17), (3, 17))
   var text = """
     sleep_cost 1
     spin_limit 2
