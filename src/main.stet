@@ -81,7 +81,7 @@ fn answer(options: Options) -> Answer {
   if options.task is some(name) { requested = find_task(file.set, name) }
 
   // Every other mistake is reported before these.
-  keeps = file.keeps() catch line { fail BadInput { message: invalid_line_message(line) } }
+  keeps = file.check_requests() catch line { fail BadInput { message: invalid_line_message(line) } }
   if options.order {
     return Answer { text: in_working_order(file, keeps), is_all_safe: true }
   }
@@ -111,7 +111,7 @@ fn in_working_order(file: TaskFile, keeps: [Keep]) -> Text {
 
 fn reads_as(text: Str, set: TaskSet) -> Bool {
   file = task_file.parse(text) catch _ { return false }
-  _ = file.keeps() catch _ { return false }
+  _ = file.check_requests() catch _ { return false }
   file.set == set
 }
 

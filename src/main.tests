@@ -275,18 +275,42 @@ test "a keep line that the file breaks is bad input" with scenarios {
   })
 }
 
-test "every other mistake is reported before a keep line's names" with scenarios {
-  keep = "keep a above b\n"
+test "every other mistake is reported before a keep or spin line's names" with scenarios {
+  request = each("keep a above b\n", "spin adc\n")
   mistake = each(
     "",
     "{one_task}keep a",
+    "{one_task}spin",
     "task a period 5: run 1, wait 1, run 1\nsleep_cost 999999999998",
     "task a period 9: run 1, wait 1 cam, run 1\ntask c period 9: run 1, wait 1 cam, run 1",
   )
   with_tool(() => {
-    without_keep = run_command("", input: "\n{mistake}")
-    expect without_keep.exit_code == 2 and run_command("", input: keep + mistake) == without_keep
-    expect run_command("--task c", input: keep + one_task) == refusal("there's no task named c")
+    alone = run_command("", input: "\n{mistake}")
+    expect alone.exit_code == 2 and run_command("", input: request + mistake) == alone
+    expect run_command("--task c", input: request + one_task) == refusal("there's no task named c")
+  })
+}
+
+test "of a bad spin line and a broken keep line, the first is named" with scenarios {
+  arguments = each("", "--order")
+  tasks = "task motor period 30: run 1, wait 5 adc, run 2\ntask log period 90: run 3\n"
+  with_tool(() => {
+    expect run_command(arguments, input: "{tasks}spin ADC\nkeep log above motor\n")
+      == refusal("line 3: no wait names this device")
+    expect run_command(arguments, input: "{tasks}keep log above motor\nspin ADC\n")
+      == refusal("line 3: the file has to have the first task above the second already")
+  })
+}
+
+test "a spin line with two devices is malformed" with scenarios {
+  input = """
+    spin camera
+    task motor period 30: run 1, wait 5 adc, run 2, wait 3 pwm, run 1
+    spin adc pwm
+    """
+  with_tool(() => {
+    expect run_command(each("", "--order"), input: input)
+      == refusal("line 3: expected `spin DEVICE`")
   })
 }
 
@@ -327,6 +351,15 @@ test "--order makes the fewest changes that the keep lines allow" with scenarios
       == CommandResult { stdout: "spin_limit 0\r\n{gate}\r\n{log}\r\n{cup}\r\n{belt}" }
     expect ordering("{heading}\n{belt}\n{gate}\n{cup}\n{log}\n")
       == CommandResult { stdout: "{heading}\n{cup}\n{belt}\n{gate}\n{log}\n" }
+  })
+}
+
+test "--order leaves spin lines where they are" with scenarios {
+  log = "task log period 90: run 9"
+  motor = "task motor period 30 deadline 10: run 1, wait 2..5 adc, run 2"
+  with_tool(() => {
+    expect ordering("sleep_cost 1\nspin adc\n{log}\nspin adc  # polled\n{motor}\n")
+      == CommandResult { stdout: "sleep_cost 1\nspin adc\n{motor}\nspin adc  # polled\n{log}\n" }
   })
 }
 

@@ -4,6 +4,7 @@
 //   spin_limit 10
 //   task arm period 100 deadline 80: run 5, wait 2..9 camera, run 7
 //   keep arm above log
+//   spin camera
 import unicode
 import ./task_set {
   Keep, PositiveTicks, RunSpan, Span, Task, TaskSet, Ticks, Wait, max_ticks, shares_no_device,
@@ -12,7 +13,7 @@ import ./task_set {
 const byte_order_mark = "\u{feff}"
 
 pub table Problem  | message: Str {
-  unknown_line     | "expected `task`, `keep`, `sleep_cost` or `spin_limit`"
+  unknown_line     | "expected `task`, `keep`, `spin`, `sleep_cost` or `spin_limit`"
   bad_line_ending  | "a line has to end with LF or CR LF"
   bad_setting      | "expected one number after the setting's name"
   repeated_setting | "this setting was already given"
@@ -29,6 +30,8 @@ pub table Problem  | message: Str {
   bad_keep         | "expected `keep NAME above NAME`"
   unknown_task     | "both names have to be those of tasks"
   broken_keep      | "the file has to have the first task above the second already"
+  bad_spin         | "expected `spin DEVICE`"
+  unknown_device   | "no wait names this device"
 }
 
 pub data InvalidLine { number: Int, problem: Problem }
@@ -39,10 +42,12 @@ pub type TaskFile {
   pub readonly set: TaskSet,
   text: Text,
   line_of_task: Map<Text, Int>,
-  keep_lines: List<KeepLine>,
+  request_lines: List<RequestLine>,
 }
 
-type KeepLine { number: Int, higher: Text, lower: Text }
+// A `keep` or `spin` line. Its names can only be checked once all of the tasks have been read.
+type RequestLine { number: Int, request: Request }
+type Request = keep(higher: Text, lower: Text) | spin(device: Text)
 
 // What has been read so far.
 type Draft {
@@ -51,7 +56,8 @@ type Draft {
   task_of_device: Map<Text, Int> = Map(),  // a position in `tasks`
   sleep_cost: Ticks? = none,
   spin_limit: Ticks? = none,
-  keep_lines: List<KeepLine> = [],
+  request_lines: List<RequestLine> = [],
+  spin_devices: Set<Text> = Set(),
 }
 
 // Every device that a task names is on record as that task's.
@@ -63,7 +69,7 @@ spec fn Draft.records_devices(self) -> Bool {
   }
 }
 
-// This only checks the form of a `keep` line, and leaves the rest to `keeps`.
+// This only checks the form of a `keep` or `spin` line, and leaves the rest to `check_requests`.
 pub fn parse(text: Str) -> TaskFile {
   claim if succeeds { shares_no_device(result.set.tasks) }
 
@@ -85,27 +91,42 @@ pub fn parse(text: Str) -> TaskFile {
     }
   }
 
+  tasks = draft.tasks.map(task => with_spin_requests(task, draft.spin_devices))
   TaskFile {
-    set: TaskSet { tasks: draft.tasks, sleep_cost, spin_limit: draft.spin_limit else max_ticks },
+    set: TaskSet { tasks, sleep_cost, spin_limit: draft.spin_limit else max_ticks },
     text,
     line_of_task: draft.line_of_task,
-    keep_lines: draft.keep_lines,
+    request_lines: draft.request_lines,
   }
 }
 
-// Returns what the `keep` lines ask for, without repeats. It fails at the first one that doesn't
-// hold already.
-pub fn TaskFile.keeps(self) -> List<Keep> {
+fn with_spin_requests(task: Task, devices: Set<Text>) -> Task {
+  waits = task.waits.map(wait => {
+    Wait { ..wait, is_spin_requested: wait.device is some(device) and devices.has(device) }
+  })
+
+  Task { ..task, waits }
+}
+
+// Fails at the first `keep` line that doesn't hold already, or `spin` line whose device no wait
+// names. Otherwise it returns what the `keep` lines ask for, without repeats.
+pub fn TaskFile.check_requests(self) -> List<Keep> {
   var position_of = Map<Text, Int>(), keeps = Set<Keep>()
   for position, task in @set.tasks { position_of[task.name] = position }
-  for line in @keep_lines {
-    (some(higher), some(lower)) = (position_of.get(line.higher), position_of.get(line.lower))
-      else fail InvalidLine { number: line.number, problem: :unknown_task }
-    if higher >= lower {
-      fail InvalidLine { number: line.number, problem: :broken_keep }
+  devices = Set.of(@set.tasks.flat_map(task => task.waits.filter_map(wait => wait.device)))
+  for line in @request_lines {
+    number = line.number
+    match line.request {
+      :keep(first, second) => {
+        (some(higher), some(lower)) = (position_of.get(first), position_of.get(second))
+          else fail InvalidLine { number, problem: :unknown_task }
+        if higher >= lower { fail InvalidLine { number, problem: :broken_keep } }
+        keeps.add(Keep { higher, lower })
+      }
+      :spin(device) => {
+        if not devices.has(device) { fail InvalidLine { number, problem: :unknown_device } }
+      }
     }
-
-    keeps.add(Keep { higher, lower })
   }
 
   keeps.keys()
@@ -136,8 +157,14 @@ fn Draft.add_line(edit self, number: Int, whole_line: Str) {
     ["sleep_cost", ..] => set_once(edit @sleep_cost, words[1..])
     ["spin_limit", ..] => set_once(edit @spin_limit, words[1..])
     ["task", ..] => @add_task(number, parse_task(line))
-    ["keep", higher, "above", lower] => @keep_lines.push(KeepLine { number, higher, lower })
+    ["keep", higher, "above", lower] =>
+      @request_lines.push(RequestLine { number, request: :keep(higher, lower) })
     ["keep", ..] => fail Problem.bad_keep
+    ["spin", device] => {
+      @request_lines.push(RequestLine { number, request: :spin(device) })
+      @spin_devices.add(device)
+    }
+    ["spin", ..] => fail Problem.bad_spin
     else => fail Problem.unknown_line
   }
 }

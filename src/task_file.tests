@@ -8,6 +8,7 @@ const every_part = """
   sleep_cost 2
   spin_limit 10
   keep arm above log
+  spin camera
   """
 
 fn span(shortest: Ticks, longest: Ticks) -> Span { Span { shortest, longest } }
@@ -18,7 +19,7 @@ test "reads every part of the format" {
     period: 100,
     deadline: 80,
     runs: [span(5, 5), span(1, 7)],
-    waits: [Wait { length: span(2, 9), device: "camera" }],
+    waits: [Wait { length: span(2, 9), device: "camera", is_spin_requested: true }],
   }
 
   log = Task {
@@ -82,6 +83,9 @@ test problem_with {
   "keep first above"                             => :bad_keep
   "keep first below a"                           => :bad_keep
   "keep first above a b"                         => :bad_keep
+  "spin"                                         => :bad_spin
+  "spin # adc"                                   => :bad_spin
+  "spin adc pwm"                                 => :bad_spin
 }
 
 test "a sleep cost that comes later counts toward a job's length" {
@@ -145,13 +149,14 @@ const three_tasks = "task a period 9: run 1\ntask above period 9: run 1\ntask c 
 
 test "a keep line may be anywhere, and may be repeated" {
   text = "keep a above c  # first\n{three_tasks} keep  above\tabove c\nkeep a above c"
-  expect parse(text).keeps() == [Keep { higher: 0, lower: 2 }, Keep { higher: 1, lower: 2 }]
+  expect parse(text).check_requests()
+    == [Keep { higher: 0, lower: 2 }, Keep { higher: 1, lower: 2 }]
 }
 
 // Returns what's wrong with a line that comes between a good keep line and two bad ones.
 fn problem_with_keep(line: Str) -> Problem {
   file = parse("keep a above c\n{line}\n{three_tasks}keep c above a\nkeep x above y")
-  _ = file.keeps() catch invalid {
+  _ = file.check_requests() catch invalid {
     expect invalid.number == 2
     return invalid.problem
   }
@@ -166,6 +171,23 @@ test problem_with_keep {
   "keep a above a" => :broken_keep
 }
 
+test "a spin line marks just the waits that name its device, wherever it is" {
+  tasks = """
+    task a period 99: run 1, wait 1 valve, run 1, wait 1 Valve, run 1, wait 1, run 1
+    task valve period 99: run 1, wait 1 adc, run 1, wait 1 valve2, run 1, wait 1 adc, run 1
+    """
+  file = parse("spin valve  # polled\n{tasks}\n spin\tadc\nspin valve")
+  expect file.check_requests().is_empty()
+  expect file.set.tasks.map(task => task.waits.map(wait => wait.is_spin_requested))
+    == [[true, false, false], [true, false, true]]
+}
+
+test "a spin line has to have a device's exact name" {
+  name = each("ADC", "ad", "adc,adc", "motor", "5")
+  file = parse("spin adc\nspin {name}\ntask motor period 9: run 1, wait 5 adc, run 1\nspin pwm")
+  expect file.check_requests() fails InvalidLine { number: 2, problem: :unknown_device }
+}
+
 test "task lines trade places, and every other byte stays where it is" {
   marks = each("", "\u{feff}", "\u{feff}\u{feff}")
   (first, second) = (each("\n", "\r\n"), each("\n", "\r\n"))
@@ -175,7 +197,7 @@ test "task lines trade places, and every other byte stays where it is" {
     " \ttask  b period 9:run 2  # caf\u{e9} ",
     "task c period 9: run 3\r ",
   ]
-  between = "# task x period 9: run 1\r\n\nsleep_cost 1 \n"
+  between = "# task x period 9: run 1\r\n\nsleep_cost 1 \n spin  adc\n"
   file = parse("{marks}{tasks[0]}{first}{between}{tasks[1]}{second}{tasks[2]}{last}")
   order = each([0, 1, 2], [1, 2, 0], [2, 0, 1], [2, 1, 0])
   moved = order.map(task => tasks[task])

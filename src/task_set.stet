@@ -11,7 +11,11 @@ pub data Span { shortest: Ticks, longest: Ticks } where shortest <= longest
 
 pub type RunSpan = Span where it.shortest >= 1
 
-pub data Wait { length: Span, device: Text? = none }
+pub data Wait {
+  length: Span,
+  device: Text? = none,
+  is_spin_requested: Bool = false,  // whether a `spin` line names its device
+}
 
 // A job that sleeps leaves the processor to lower tasks. One that spins keeps it from them, though
 // higher tasks still preempt it. The device takes the same time either way.
