@@ -1,5 +1,6 @@
 // Decides which waits spin. It makes one improvement at a time, until none is left, which is quick
 // but may miss the best combination. If that leaves a task that isn't safe, it searches them all.
+// The spins that the file asks for come last.
 import ./combinations { best_safe_modes }
 import ./plan { Plan, Refusal }
 import ./proofs/choices { can_be_all_safe }
@@ -9,7 +10,7 @@ import ./task_set { Mode, Task, TaskSet, count_open_waits }
 
 // A wait is `cheap` if it's no longer than a sleep costs. It `still_spins` if later changes took
 // away its gain, but it can't be changed back.
-pub type Decision = cheap | helps | still_spins(Refusal) | sleeps(Refusal)
+pub type Decision = requested | cheap | helps | still_spins(Refusal) | sleeps(Refusal)
 
 // The decisions go by task, and then by wait.
 pub data Choice { plan: Plan, decisions: List<List<Decision>> }
@@ -30,10 +31,39 @@ pub fn choose(take set: TaskSet) -> Choice {
     decisions = improve(edit plan)  // Nothing improves on the best, so this just gives the reasons.
   }
 
+  if plan.set.requests_spins() { decisions = grant_requests(edit plan) }
   Choice { plan, decisions }
 }
 
-fn improve(edit plan: Plan) -> List<List<Decision>> {
+// Grants each request that loses no task. Improving the other waits may make room for more.
+fn grant_requests(edit plan: Plan) -> List<List<Decision>> {
+  try_requests(edit plan)
+  loop {
+    decisions = improve(edit plan, keeps_requests: true)
+    before = copy plan.modes
+    try_requests(edit plan)
+    if plan.modes == before { return decisions }
+  }
+}
+
+fn try_requests(edit plan: Plan) {
+  for task in 0..plan.set.tasks.size {
+    // A task's jitter only goes away with its last sleep, so its spins may only fit together.
+    together = plan.requested_modes(task)
+    if together == plan.modes[task] { continue }
+    _ = plan.try_modes(task, together, _ => true)
+
+    for wait, mode in together {
+      if mode == plan.modes[task][wait] { continue }
+      var modes = copy plan.modes[task]
+      modes[wait] = :spin
+      _ = plan.try_modes(task, modes, _ => true)
+    }
+  }
+}
+
+// With `keeps_requests`, a spin that the file asks for isn't tried as a sleep.
+fn improve(edit plan: Plan, keeps_requests: Bool = false) -> List<List<Decision>> {
   claim plan.keeps_safe(old plan)
   claim if spins_cheap_waits(old plan) { spins_cheap_waits(plan) }
 
@@ -51,7 +81,7 @@ fn improve(edit plan: Plan) -> List<List<Decision>> {
       invariant plan.keeps_safe(old plan)
       invariant if spins_cheap_waits(old plan) { spins_cheap_waits(plan) }
 
-      decisions.push(improve_task(edit plan, task))
+      decisions.push(improve_task(edit plan, task, keeps_requests))
     }
 
     if plan.modes == before { return decisions }
@@ -100,11 +130,14 @@ fn modes_spinning_up_to(task: Task, limit: Int) -> List<Mode> {
   task.waits.map(wait => if wait.length.longest <= limit { Mode.spin } else { Mode.sleep })
 }
 
-fn improve_task(edit plan: Plan, task: Int) -> List<Decision> {
+fn improve_task(edit plan: Plan, task: Int, keeps_requests: Bool) -> List<Decision> {
   claim is_same_or_better(plan, old plan)
 
   var decisions = List<Decision>()
-  for wait in 0..plan.modes[task].size { decisions.push(improve_wait(edit plan, task, wait)) }
+  for wait in 0..plan.modes[task].size {
+    is_kept = keeps_requests and plan.is_requested(task, wait) and plan.modes[task][wait] is :spin
+    decisions.push(if is_kept { :requested } else { improve_wait(edit plan, task, wait) })
+  }
 
   // A task's jitter only goes away with its last sleep, which single changes may never reach.
   modes = modes_spinning_up_to(plan.set.tasks[task], plan.set.spin_limit)

@@ -1,3 +1,4 @@
+import random
 import ./analysis { Bounds, analyze, load_of }
 import ./samples { sample_modes, sample_set }
 import ./task_file
@@ -103,7 +104,13 @@ fn expect_true_reason(choice: Choice, task: Int, wait: Int) {
 
   expect (chosen[task][wait] is :sleep) == (decision is :sleeps(_))
   expect (decision is :sleeps(:too_long)) == (longest > set.spin_limit)
-  expect (decision is :cheap) == (longest <= set.sleep_cost and longest <= set.spin_limit)
+  if set.tasks[task].waits[wait].is_spin_requested {
+    expect decision is :requested | :sleeps(:too_long) | :sleeps(:would_fail(_))
+  } else {
+    expect decision is not :requested
+    expect (decision is :cheap) == (longest <= set.sleep_cost and longest <= set.spin_limit)
+  }
+
   if decision is :helps | :still_spins(_) {
     expect (decision is :helps) == (merit_with(set, chosen) > merit_with(set, other))
   }
@@ -299,4 +306,84 @@ test "up to 16 open waits are searched, and the other waits don't count" {
   set = task_file.parse(text).set
   expect choose(set).plan.all_pass() == (open_waits == 16)
   expect (choose(set) == improved_singly(set)) == (open_waits == 17)
+}
+
+test "a requested wait spins though it gains nothing, and says so even if it's cheap or it helps" {
+  cost = each(0, 1, 3)
+  text = "spin adc\nsleep_cost {cost}\ntask a period 50: run 1, wait 3 adc, run 1"
+  expect decisions_for(text) == [[:requested]]
+}
+
+test "a request doesn't lift the spin limit, but its device's short waits still spin" {
+  text = "spin_limit 3\nspin adc\ntask a period 50: run 1, wait 1..4 adc, run 1, wait 3 adc, run 1"
+  expect decisions_for(text) == [[:sleeps(:too_long), :requested]]
+}
+
+test "a request is refused just for the waits that would make a task fail" {
+  tasks = """
+    spin adc
+    task a period 50: run 1, wait 6 adc, run 1, wait 2 adc, run 1
+    task b period 50 deadline
+    """
+  expect decisions_for("{tasks} 12: run 1") == [[:requested, :requested], []]
+  expect decisions_for("{tasks} 11: run 1") == [[:requested, :sleeps(:would_fail(1))], []]
+  expect decisions_for("{tasks} 6: run 1") == [[:sleeps(:would_fail(1)), :requested], []]
+  expect decisions_for("{tasks} 4: run 1")
+    == [[:sleeps(:would_fail(1)), :sleeps(:would_fail(1))], []]
+}
+
+test "a request doesn't lose a task that only passes because of the first choice" {
+  text = """
+    sleep_cost 3
+    spin camera
+    task a period 26 deadline 23: run 3, wait 12 camera, run 3
+    task b period 53: run 4, wait 9, run 1, wait 6, run 3
+    """
+  expect decisions_for(text) == [[:sleeps(:would_fail(1))], [:helps, :helps]]
+}
+
+test "a task's requests are granted together if neither fits alone, though another is refused" {
+  text = """
+    task a period 24: run 2, wait 8 camera, run 4
+    task b period 44: run 3, wait 3 valve, run 3, wait 8 valve, run 3
+    task c period 40 deadline 33: run 1
+    spin camera
+    spin valve
+    """
+  expect decisions_for(text) == [[:sleeps(:would_fail(1))], [:requested, :requested], []]
+}
+
+test "a request that was refused is granted once a later one has made room" {
+  text = """
+    task a period 23: run 4, wait 8 adc, run 1, wait 3 adc, run 1
+    task b period 31: run 2, wait 1 gauge, run 2
+    task c period 29: run 4
+    spin adc
+    spin gauge
+    """
+  expect decisions_for(text) == [[:sleeps(:would_fail(2)), :requested], [:requested], []]
+}
+
+fn with_drawn_requests(take set: TaskSet, seed: Int) -> TaskSet {
+  var rng = random.stream(seed, 3)
+  for edit task in set.tasks {
+    for edit wait in task.waits { wait.is_spin_requested = rng.below(2) == 0 }
+  }
+
+  set
+}
+
+test "requests lose no task, and each reason is true of the final plan" (
+  seed: Int,
+  kind: Deadlines,
+) {
+  for set in [set_with_deadlines(seed, 6, kind), set_with_safe_choice(seed)] {
+    choice = choose(with_drawn_requests(set, seed))
+    before = passing_with(set, choose(set).plan.modes)
+    after = passing_with(set, choice.plan.modes)
+    for index, task in set.tasks {
+      expect after[index] or not before[index]
+      for wait in 0..task.waits.size { expect_true_reason(choice, index, wait) }
+    }
+  }
 }

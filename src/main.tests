@@ -154,8 +154,13 @@ test "prints exactly what each case in test/cases expects" with scenarios {
     "two_spins_save_it",
     "several_safe_choices",
     "sixteen_open_waits",
+    "spin_gains_nothing",
+    "spin_several_devices",
+    "spin_leads_to_another",
+    "spin_then_improve",
+    "spin_late_already",
   )
-  exit_code: u8 = if name == "no_safe_choice" { 1 } else { 0 }
+  exit_code: u8 = if name == "no_safe_choice" or name == "spin_late_already" { 1 } else { 0 }
   with_tool(() => {
     expect run_command("", input: case_file("{name}.tasks"))
       == CommandResult { exit_code, stdout: case_file("{name}.out") }

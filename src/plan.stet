@@ -106,6 +106,17 @@ pub fn Plan.is_short(self, task: Int, wait: Int) -> Bool {
   @set.tasks[task].waits[wait].length.longest <= @set.spin_limit
 }
 
+pub fn Plan.is_requested(self, task: Int, wait: Int) -> Bool {
+  @set.tasks[task].waits[wait].is_spin_requested
+}
+
+// Returns a task's modes, with a spin for each short wait that the file asks for.
+pub fn Plan.requested_modes(self, task: Int) -> List<Mode> {
+  List.filled_by(@modes[task].size, wait => {
+    if @is_requested(task, wait) and @is_short(task, wait) { Mode.spin } else { @modes[task][wait] }
+  })
+}
+
 // Why a change wasn't made. `would_fail` names a task that passes now, and then wouldn't.
 pub type Refusal = too_long | would_fail(Int) | not_wanted
 

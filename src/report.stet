@@ -31,6 +31,7 @@ fn waits_table(choice: Choice) -> Text {
 
 fn reason(set: TaskSet, decision: Decision) -> Text {
   match decision {
+    :requested => "the file asks for it"
     :cheap => "it's no longer than a sleep costs"
     :helps => "spinning improves the bounds"
     :still_spins(:would_fail(task)) => "sleeping would make {set.tasks[task].name} fail"

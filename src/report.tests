@@ -5,6 +5,7 @@ fn wording(decision: Decision) -> Text {
 }
 
 test wording {
+  :requested                   => "the file asks for it"
   :cheap                       => "it's no longer than a sleep costs"
   :helps                       => "spinning improves the bounds"
   :still_spins(:would_fail(1)) => "sleeping would make b fail"

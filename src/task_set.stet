@@ -51,6 +51,10 @@ pub spec fn TaskSet.is_reordering(self, set: TaskSet, order: [Int]) -> Bool {
     and every place, task in order { set.tasks.get(task) == @tasks[place] }
 }
 
+pub fn TaskSet.requests_spins(self) -> Bool {
+  @tasks.any(task => task.waits.any(wait => wait.is_spin_requested))
+}
+
 // One task has to have a higher priority than another. Both are positions in the file's order.
 pub data Keep { higher: Int, lower: Int }
 
