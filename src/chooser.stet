@@ -35,8 +35,16 @@ pub fn choose(take set: TaskSet) -> Choice {
   Choice { plan, decisions }
 }
 
-// Grants each request that loses no task. Improving the other waits may make room for more.
+// Improving the other waits may win back a task that the requested spins would lose by themselves.
+// So both are done on trial, and are then taken or refused as one change.
 fn grant_requests(edit plan: Plan) -> List<List<Decision>> {
+  var trial = plan.with_requested_spins()
+  decisions = improve(edit trial, keeps_requests: true)
+  if plan.try_plan(trial) { decisions } else { grant_some_requests(edit plan) }
+}
+
+// Grants each request that loses no task. Improving the other waits may make room for more.
+fn grant_some_requests(edit plan: Plan) -> List<List<Decision>> {
   try_requests(edit plan)
   loop {
     decisions = improve(edit plan, keeps_requests: true)

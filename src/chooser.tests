@@ -364,6 +364,17 @@ test "a request that was refused is granted once a later one has made room" {
   expect decisions_for(text) == [[:sleeps(:would_fail(2)), :requested], [:requested], []]
 }
 
+// Only one of a's waits can spin if b is to pass, and the first choice is the shorter one.
+test "a request is granted if improving the other waits wins back the task that it would lose" {
+  tasks = """
+    sleep_cost 1
+    task a period 19: run 3, wait 3 gauge, run 2, wait 5 adc, run 2
+    task b period 16: run 3
+    """
+  expect decisions_for(tasks) == [[:helps, :sleeps(:would_fail(1))], []]
+  expect decisions_for("{tasks}\nspin adc") == [[:sleeps(:would_fail(1)), :requested], []]
+}
+
 fn with_drawn_requests(take set: TaskSet, seed: Int) -> TaskSet {
   var rng = random.stream(seed, 3)
   for edit task in set.tasks {
@@ -386,4 +397,67 @@ test "requests lose no task, and each reason is true of the final plan" (
       for wait in 0..task.waits.size { expect_true_reason(choice, index, wait) }
     }
   }
+}
+
+// The ticket's steps in exact fractions, from the first choice on. A request keeps to the spin
+// limit.
+fn model_of_requests(set: TaskSet, take modes: List<List<Mode>>) -> List<List<Mode>> {
+  for index, task in set.tasks {
+    for at, wait in task.waits {
+      if wait.is_spin_requested and wait.length.longest <= set.spin_limit {
+        modes[index][at] = :spin
+      }
+    }
+  }
+
+  loop {
+    before = copy modes
+    for index, task in set.tasks {
+      for at, wait in task.waits {
+        is_open = set.sleep_cost < wait.length.longest <= set.spin_limit
+        if wait.is_spin_requested or not is_open { continue }
+        var other = copy modes
+        other[index][at] = if modes[index][at] is :spin { :sleep } else { :spin }
+        if is_improvement(set, other, modes) { modes = other }
+      }
+
+      var all_short = copy modes, changes = 0
+      for at, wait in task.waits {
+        if modes[index][at] is :spin or wait.length.longest > set.spin_limit { continue }
+        all_short[index][at] = :spin
+        changes += 1
+      }
+
+      if changes >= 2 and is_improvement(set, all_short, modes) { modes = all_short }
+    }
+
+    if modes == before { return modes }
+  }
+}
+
+fn loses_no_task(set: TaskSet, modes: [List<Mode>], earlier: [List<Mode>]) -> Bool {
+  passing = passing_with(set, modes)
+  every task, passed in passing_with(set, earlier) { passing[task] or not passed }
+}
+
+fn is_improvement(set: TaskSet, modes: [List<Mode>], earlier: [List<Mode>]) -> Bool {
+  loses_no_task(set, modes, earlier) and merit_with(set, modes) > merit_with(set, earlier)
+}
+
+test "the ticket's steps are followed exactly, whenever they lose no task" {
+  var followed = 0, clashes = 0
+  for seed in 0..1000 {
+    plain = if seed % 2 == 0 { sample_set(seed, 5, 8) } else { set_with_safe_choice(seed) }
+    set = with_drawn_requests(plain, seed)
+    first = choose(plain).plan.modes
+    expected = model_of_requests(set, first)
+    if loses_no_task(set, expected, first) {
+      expect choose(set).plan.modes == expected
+      followed += Int(expected != first)
+    } else {
+      clashes += 1
+    }
+  }
+
+  expect followed >= 100 and clashes >= 100
 }

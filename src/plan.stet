@@ -117,6 +117,13 @@ pub fn Plan.requested_modes(self, task: Int) -> List<Mode> {
   })
 }
 
+// Returns a separate plan, in which a task may fail that passes in this one.
+pub fn Plan.with_requested_spins(self) -> Plan {
+  modes = List.filled_by(@modes.size, task => @requested_modes(task))
+  loads = List.filled_by(modes.size, at => load_of(@set.tasks[at], modes[at], @set.sleep_cost))
+  Plan { set: @set, modes, bounds: analyze(loads), loads }
+}
+
 // Why a change wasn't made. `would_fail` names a task that passes now, and then wouldn't.
 pub type Refusal = too_long | would_fail(Int) | not_wanted
 
@@ -158,6 +165,18 @@ pub fn Plan.try_modes(
   @loads = loads
   @bounds = bounds
   none
+}
+
+// Takes all of another plan's modes, unless that would make a task fail. Returns whether it did.
+pub fn Plan.try_plan(edit self, take other: Plan) -> Bool {
+  proved require other.set == @set
+
+  for task in 0..@set.tasks.size {
+    if @passes(task) and not other.passes(task) { return false }
+  }
+
+  self = other
+  true
 }
 
 // Changes the waits of all tasks at once. No task is lost by that, since all of them end up safe.

@@ -5,8 +5,9 @@ fn plan_with(b_deadline: Int, spin_limit: Int) -> Plan {
   text = """
     sleep_cost 1
     spin_limit {spin_limit}
-    task a period 100: run 1, wait 2..6, run 1
+    task a period 100: run 1, wait 2..6 adc, run 1
     task b period 100 deadline {b_deadline}: run 10
+    spin adc
     """
   Plan.all_sleeping(task_file.parse(text).set)
 }
@@ -37,6 +38,15 @@ test "a change that's refused leaves the plan as it was" {
   expect refusal_of(plan_with(17, 6), true) == :would_fail(1)
   expect refusal_of(plan_with(18, 5), true) == :too_long
   expect refusal_of(plan_with(18, 6), false) == :not_wanted
+}
+
+test "a plan with the requested spins is only taken if it loses no task" {
+  b_deadline = each(12, 17, 18)
+  var plan = plan_with(b_deadline, 6)
+  trial = plan.with_requested_spins()
+  expect trial.modes == [[:spin], []] and best_bounds(trial) == [8, 18]
+  expect plan.try_plan(trial) == (b_deadline != 17)
+  expect plan == if b_deadline == 17 { plan_with(17, 6) } else { trial }
 }
 
 test "the waits of several tasks can change at once" {
