@@ -1,7 +1,9 @@
 // These tests run the real main on a simulated machine.
 import server/scenarios { CommandResult, run_command, start_command, write_file }
-import ./printout { expect_shortened, expect_true_timeline, job_lines, number_in, rows_of }
-import ./samples { sample_text }
+import ./printout {
+  expect_shortened, expect_true_bounds, expect_true_timeline, job_lines, number_in, rows_of,
+}
+import ./samples { sample_text, with_spin_lines }
 
 const milking: [u8] = embed "../examples/milking.tasks"
 const milking_output: [u8] = embed "../examples/milking.out"
@@ -248,6 +250,26 @@ test "the printed timeline could really happen, and its chart shows the same job
   })
 }
 
+test "with spin lines, the bounds, verdicts and timeline are those of the printed choices" (
+  seed: Int,
+) with scenarios {
+  sample = sample_text(seed, 5, 9)
+  input = with_spin_lines(sample, seed)
+  set = task_file.parse(input).set
+  with_tool(() => {
+    run = run_command("--segments 200 --full", input: input)
+    expect_true_timeline(run.stdout, set, none)
+    expect_true_bounds(run.stdout, set)
+
+    rows = rows_of(run.stdout, "verdict")
+    expect run.exit_code == if rows.all(row => row[7] == "safe") { 0 } else { 1 }
+    for task, plain in rows_of(run_command("--segments 20", input: sample).stdout, "verdict") {
+      expect rows[task][2] == plain[2]  // This is the column "if all slept".
+      if plain[7] == "safe" { expect rows[task][7] == "safe" }
+    }
+  })
+}
+
 type WaitCounts = List<u8> where 1 <= it.size <= 3
 
 test "a job's row has little padding, however long the other jobs are" (wait_counts: WaitCounts)
@@ -368,6 +390,24 @@ test "--order leaves spin lines where they are" with scenarios {
   })
 }
 
+// There are too many open waits to search, and single changes miss that b's have to spin.
+test "--order counts the spins that the file asks for when it judges an order" with scenarios {
+  input = """
+    sleep_cost 3
+    task a period 26 deadline 23: run 3, wait 12, run 3
+    task b period 53: run 4, wait 9 valve, run 1, wait 6 valve, run 3
+    task c period 9999: run 1{", wait 4, run 1".repeat(14)}
+    keep a above b
+    keep b above c
+
+    """
+  with_tool(() => {
+    expect ordering(input) == no_order("no order found, but not every order was tried")
+    expect ordering("{input}spin valve") == CommandResult { stdout: "{input}spin valve" }
+    expect run_command("--segments 20", input: "{input}spin valve").exit_code == 0
+  })
+}
+
 test "--order chooses the waits afresh, and says so if no order works" with scenarios {
   gate = "task gate period 25: run 1, wait 9, run 5\n"
   arm = "task arm period 40 deadline 28: run 2, wait 9, run 5\n"
@@ -413,9 +453,14 @@ test "--order refuses bad input, and the options that are about a timeline" with
   })
 }
 
-test "what --order prints has the same lines, and passes when it's run" (seed: Int) with scenarios {
+test "what --order prints has the same lines, and passes when it's run" (
+  seed: Int,
+  has_spin_lines: Bool,
+) with scenarios {
   // A sample is likeliest to pass in the order that it's drawn, so this turns it upside down.
-  lines = sample_text(seed, 5, 9).lines().map(line => Text(line))
+  var sample = sample_text(seed, 5, 9)
+  if has_spin_lines { sample = with_spin_lines(sample, seed) }
+  lines = sample.lines().map(line => Text(line))
   input = (lines.reversed() + ["keep t1 above t0"]).join("\n")
   with_tool(() => {
     run = ordering(input)

@@ -1,5 +1,6 @@
 // Checks what the tool printed against the task file, using nothing else that the tool worked out.
 import ./account { Activity }
+import ./analysis { analyze, load_of }
 import ./task_set { Mode, TaskSet }
 import ./tick_model { ModelJob, expect_allowed_by_file, play_by_ticks }
 
@@ -51,6 +52,19 @@ pub fn expect_true_timeline(output: Str, set: TaskSet, requested: Int?) {
   expect_chart(output, set, jobs, worst)
 }
 
+// Analyzes the printed choices afresh.
+pub fn expect_true_bounds(output: Str, set: TaskSet) {
+  modes = printed_modes(output, set)
+  loads = List.filled_by(modes.size, at => load_of(set.tasks[at], modes[at], set.sleep_cost))
+  rows = rows_of(output, "verdict")
+  for task, bounds in analyze(loads) {
+    expected = [bounds.as_blocking, bounds.as_jitter, bounds.best()]
+    expect rows[task][3..6].map(cell => cell.to_int())
+      == expected.map(bound => bound.map(ticks => Int(ticks)))
+    expect (rows[task][7] == "safe") == bounds.meets(set.tasks[task].deadline)
+  }
+}
+
 pub fn job_lines(output: Str) -> List<Str> {
   output.cut_text("+ ready").1.map(rest => rest.lines().split_off(1)) else panic("there's no table")
 }
@@ -59,8 +73,10 @@ fn printed_modes(output: Str, set: TaskSet) -> List<List<Mode>> {
   if set.tasks.all(task => task.waits.is_empty()) { return set.tasks.map(_ => []) }
   rows = rows_of(output, "why")
   set.tasks.map(task => rows.filter(row => row[0] == task.name).map(row => {
-    mode = Mode.from_name(row[3]) else panic("there's no such mode")
-    expect mode is :sleep or task.waits[number_in(row[1]) - 1].length.longest <= set.spin_limit
+    wait = task.waits[number_in(row[1]) - 1]
+    choice = if wait.device is none { row[3] } else { row[4] }
+    mode = Mode.from_name(choice) else panic("there's no such mode")
+    expect mode is :sleep or wait.length.longest <= set.spin_limit
     mode
   }))
 }

@@ -30,6 +30,17 @@ pub fn sample_text(seed: Int, max_tasks: Int, scale: Int, crowding: Int = 1) -> 
   text
 }
 
+// Gives each task of a sample a device, and asks for about half of them to spin.
+pub fn with_spin_lines(sample: Str, seed: Int) -> Text {
+  var rng = random.stream(seed, 4), text = ""
+  for index, line in sample.lines() {
+    text.add("{line.replace(", run", " device{index}, run")}\n")
+    if line.contains("wait") and rng.below(2) == 0 { text.add("spin device{index}\n") }
+  }
+
+  text
+}
+
 pub fn sample_set(seed: Int, max_tasks: Int, scale: Int) -> TaskSet {
   task_file.parse(sample_text(seed, max_tasks, scale)).set catch _ {
     panic("a sample is always valid")
