@@ -1,6 +1,8 @@
 // Decides which waits spin. It makes one improvement at a time, until none is left, which is quick
 // but may miss the best combination. If that leaves a task that isn't safe, it searches them all.
 // The spins that the file asks for come last.
+part proofs/requests
+
 import ./combinations { best_safe_modes }
 import ./plan { Plan, Refusal }
 import ./proofs/choices { can_be_all_safe }
@@ -17,6 +19,23 @@ pub data Choice { plan: Plan, decisions: List<List<Decision>> }
 
 pub fn choose(take set: TaskSet) -> Choice {
   claim result.plan.keeps_safe(Plan.all_sleeping(old set))
+  claim result.plan.keeps_safe(first_choice(old set).plan)
+  claim spins_cheap_waits(result.plan)
+  claim grants_what_it_can(result.plan)
+  claim if count_open_waits(old set) <= 16 and can_be_all_safe(old set) {
+    result.plan.is_all_safe()
+  }
+
+  claim terminates
+
+  var choice = first_choice(set)
+  if choice.plan.set.requests_spins() { choice.decisions = grant_requests(edit choice.plan) }
+  choice
+}
+
+// Chooses as if the file had no `spin` lines.
+fn first_choice(take set: TaskSet) -> Choice {
+  claim result.plan.keeps_safe(Plan.all_sleeping(old set))
   claim spins_cheap_waits(result.plan)
   claim if count_open_waits(old set) <= 16 and can_be_all_safe(old set) {
     result.plan.is_all_safe()
@@ -31,13 +50,15 @@ pub fn choose(take set: TaskSet) -> Choice {
     decisions = improve(edit plan)  // Nothing improves on the best, so this just gives the reasons.
   }
 
-  if plan.set.requests_spins() { decisions = grant_requests(edit plan) }
   Choice { plan, decisions }
 }
 
 // Improving the other waits may win back a task that the requested spins would lose by themselves.
 // So both are done on trial, and are then taken or refused as one change.
 fn grant_requests(edit plan: Plan) -> List<List<Decision>> {
+  claim plan.keeps_safe(old plan), grants_what_it_can(plan)
+  claim if spins_cheap_waits(old plan) { spins_cheap_waits(plan) }
+
   var trial = plan.with_requested_spins()
   decisions = improve(edit trial, keeps_requests: true)
   if plan.try_plan(trial) { decisions } else { grant_some_requests(edit plan) }
@@ -45,28 +66,60 @@ fn grant_requests(edit plan: Plan) -> List<List<Decision>> {
 
 // Grants each request that loses no task. Improving the other waits may make room for more.
 fn grant_some_requests(edit plan: Plan) -> List<List<Decision>> {
+  claim plan.keeps_safe(old plan), grants_what_it_can(plan)
+  claim if spins_cheap_waits(old plan) { spins_cheap_waits(plan) }
+
   try_requests(edit plan)
   loop {
+    invariant plan.keeps_safe(old plan)
+    invariant if spins_cheap_waits(old plan) { spins_cheap_waits(plan) }
+    decreases count_refused(plan, plan.modes.size)
+
+    spec earlier = plan
     decisions = improve(edit plan, keeps_requests: true)
+    spec improved = plan
     before = copy plan.modes
     try_requests(edit plan)
     if plan.modes == before { return decisions }
+    proof fewer_are_refused(improved, earlier, plan.modes.size)
+    proof fewer_are_refused(plan, improved, plan.modes.size)
   }
 }
 
 fn try_requests(edit plan: Plan) {
-  for task in 0..plan.set.tasks.size {
-    // A task's jitter only goes away with its last sleep, so its spins may only fit together.
-    together = plan.requested_modes(task)
-    if together == plan.modes[task] { continue }
-    _ = plan.try_modes(task, together, _ => true)
+  claim plan.keeps_safe(old plan), plan.only_adds_requested_spins(old plan)
+  claim if plan.modes == old plan.modes { grants_what_it_can(plan) }
 
-    for wait, mode in together {
-      if mode == plan.modes[task][wait] { continue }
-      var modes = copy plan.modes[task]
-      modes[wait] = :spin
-      _ = plan.try_modes(task, modes, _ => true)
+  for task in 0..plan.set.tasks.size {
+    invariant plan.keeps_safe(old plan), plan.only_adds_requested_spins(old plan)
+    invariant if plan.modes == old plan.modes {
+      plan == old plan and every done in 0..task { grants_what_it_can_of(plan, done) }
     }
+
+    try_task_requests(edit plan, task)
+  }
+}
+
+fn try_task_requests(edit plan: Plan, task: Int) {
+  require 0 <= task < plan.modes.size
+  claim plan.keeps_safe(old plan), plan.only_adds_requested_spins(old plan)
+  claim if plan.modes == old plan.modes { plan == old plan and grants_what_it_can_of(plan, task) }
+
+  // A task's jitter only goes away with its last sleep, so its spins may only fit together.
+  together = plan.requested_modes(task)
+  if together == plan.modes[task] { return }
+  _ = plan.try_modes(task, together, _ => true)
+
+  for wait, mode in together {
+    invariant plan.keeps_safe(old plan), plan.only_adds_requested_spins(old plan)
+    invariant if plan.modes == old plan.modes {
+      plan == old plan and every done in 0..wait { is_granted_if_it_can_be(plan, task, done) }
+    }
+
+    if mode is :sleep or plan.modes[task][wait] is :spin { continue }
+    var modes = copy plan.modes[task]
+    modes[wait] = :spin
+    _ = plan.try_modes(task, modes, _ => true)
   }
 }
 
@@ -74,11 +127,13 @@ fn try_requests(edit plan: Plan) {
 fn improve(edit plan: Plan, keeps_requests: Bool = false) -> List<List<Decision>> {
   claim plan.keeps_safe(old plan)
   claim if spins_cheap_waits(old plan) { spins_cheap_waits(plan) }
+  claim if keeps_requests { keeps_requested_spins(plan, old plan) }
 
   // The last round changes nothing, so its reasons hold for the final plan.
   loop {
     invariant plan.keeps_safe(old plan)
     invariant if spins_cheap_waits(old plan) { spins_cheap_waits(plan) }
+    invariant if keeps_requests { keeps_requested_spins(plan, old plan) }
     decreases (rank(plan).failing, rank(plan).unbounded, rank(plan).pressure)
 
     spec earlier = plan
@@ -88,6 +143,7 @@ fn improve(edit plan: Plan, keeps_requests: Bool = false) -> List<List<Decision>
       invariant is_same_or_better(plan, earlier)
       invariant plan.keeps_safe(old plan)
       invariant if spins_cheap_waits(old plan) { spins_cheap_waits(plan) }
+      invariant if keeps_requests { keeps_requested_spins(plan, old plan) }
 
       decisions.push(improve_task(edit plan, task, keeps_requests))
     }
@@ -140,9 +196,15 @@ fn modes_spinning_up_to(task: Task, limit: Int) -> List<Mode> {
 
 fn improve_task(edit plan: Plan, task: Int, keeps_requests: Bool) -> List<Decision> {
   claim is_same_or_better(plan, old plan)
+  claim plan.keeps_safe(old plan)
+  claim if keeps_requests { keeps_requested_spins(plan, old plan) }
 
   var decisions = List<Decision>()
   for wait in 0..plan.modes[task].size {
+    invariant is_same_or_better(plan, old plan)
+    invariant plan.keeps_safe(old plan)
+    invariant if keeps_requests { keeps_requested_spins(plan, old plan) }
+
     is_kept = keeps_requests and plan.is_requested(task, wait) and plan.modes[task][wait] is :spin
     decisions.push(if is_kept { :requested } else { improve_wait(edit plan, task, wait) })
   }

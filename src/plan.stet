@@ -60,6 +60,26 @@ pub spec fn Plan.keeps_safe(self, earlier: Plan) -> Bool {
   }
 }
 
+pub spec fn Plan.only_adds_requested_spins(self, earlier: Plan) -> Bool {
+  @set == earlier.set and every task, modes in @modes {
+    every wait, mode in modes {
+      mode == earlier.modes[task][wait]
+        or (mode is :spin and @set.tasks[task].waits[wait].is_spin_requested)
+    }
+  }
+}
+
+// Whether a task that's safe now wouldn't be, if one task's waits had these modes.
+pub spec fn Plan.would_lose_a_task(self, task: Int, modes: [Mode]) -> Bool {
+  0 <= task < @modes.size and any other: Combination {
+    other.modes == @modes.with_item_at(task, modes)
+      and other.is_of(@set)
+      and any lost, bounds in other.analysis.all {
+        @is_safe(lost) and not bounds.meets(@set.tasks[lost].deadline)
+      }
+  }
+}
+
 // In any schedule at all, a job is done by the time that it's as old as either of its task's
 // bounds. So a task that's safe meets every deadline.
 pub proof fn no_job_outlasts_its_bound(plan: Plan, schedule: [List<State>], task: Int) {
@@ -119,6 +139,13 @@ pub fn Plan.requested_modes(self, task: Int) -> List<Mode> {
 
 // Returns a separate plan, in which a task may fail that passes in this one.
 pub fn Plan.with_requested_spins(self) -> Plan {
+  claim result.only_adds_requested_spins(self)
+  claim every task, modes in result.modes {
+    every wait, mode in modes {
+      if @is_requested(task, wait) and @is_short(task, wait) { mode is :spin }
+    }
+  }
+
   modes = List.filled_by(@modes.size, task => @requested_modes(task))
   loads = List.filled_by(modes.size, at => load_of(@set.tasks[at], modes[at], @set.sleep_cost))
   Plan { set: @set, modes, bounds: analyze(loads), loads }
@@ -141,6 +168,7 @@ pub fn Plan.try_modes(
   spec is_cheap =
     adds_cheap_spins(old modes, (old @modes)[task], (old @set).tasks[task], old @set.sleep_cost)
   claim if is_cheap { result is not :would_fail(_) }
+  claim if result is :would_fail(_) { @would_lose_a_task(task, old modes) }
 
   for wait, mode in modes {
     if mode is :spin and not @is_short(task, wait) { return :too_long }
@@ -156,6 +184,8 @@ pub fn Plan.try_modes(
   is_liked = is_wanted(bounds)
   for other in 0..bounds.size {
     if @passes(other) and not bounds[other].meets(@set.tasks[other].deadline) {
+      spec analysis = Analysis { loads, all: bounds }
+      prove Combination { modes: @modes.with_item_at(task, modes), analysis }.is_of(@set)
       return :would_fail(other)
     }
   }
@@ -170,6 +200,8 @@ pub fn Plan.try_modes(
 // Takes all of another plan's modes, unless that would make a task fail. Returns whether it did.
 pub fn Plan.try_plan(edit self, take other: Plan) -> Bool {
   proved require other.set == @set
+  claim result == (old other).keeps_safe(old self)
+  claim self == if result { old other } else { old self }
 
   for task in 0..@set.tasks.size {
     if @passes(task) and not other.passes(task) { return false }
