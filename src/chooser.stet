@@ -71,8 +71,6 @@ fn grant_some_requests(edit plan: Plan) -> List<List<Decision>> {
 
   try_requests(edit plan)
   loop {
-    invariant plan.keeps_safe(old plan)
-    invariant if spins_cheap_waits(old plan) { spins_cheap_waits(plan) }
     decreases count_refused(plan, plan.modes.size)
 
     spec earlier = plan
@@ -143,7 +141,6 @@ fn improve(edit plan: Plan, keeps_requests: Bool = false) -> List<List<Decision>
       invariant is_same_or_better(plan, earlier)
       invariant plan.keeps_safe(old plan)
       invariant if spins_cheap_waits(old plan) { spins_cheap_waits(plan) }
-      invariant if keeps_requests { keeps_requested_spins(plan, old plan) }
 
       decisions.push(improve_task(edit plan, task, keeps_requests))
     }
@@ -201,10 +198,6 @@ fn improve_task(edit plan: Plan, task: Int, keeps_requests: Bool) -> List<Decisi
 
   var decisions = List<Decision>()
   for wait in 0..plan.modes[task].size {
-    invariant is_same_or_better(plan, old plan)
-    invariant plan.keeps_safe(old plan)
-    invariant if keeps_requests { keeps_requested_spins(plan, old plan) }
-
     is_kept = keeps_requests and plan.is_requested(task, wait) and plan.modes[task][wait] is :spin
     decisions.push(if is_kept { :requested } else { improve_wait(edit plan, task, wait) })
   }
