@@ -74,3 +74,14 @@ expect_run 1 '^last +4774415645 .* 4774415646 +[0-9]+  (may be )?late$'
   echo "task b period 100000 deadline 954: run 1"
 } > in
 expect_run 0 '^b +954 .* 954 +[0-9]+  safe$'
+
+# One task with 10,000 devices that are all asked to spin. The task below can only bear half of them.
+seconds=50
+awk 'BEGIN {
+  printf "task a period 1000000: run 1"
+  for (i = 1; i <= 10000; i++) printf ", wait 1..5 d%d, run 2", i
+  print "\ntask b period 1000000 deadline 45002: run 1"
+  for (i = 1; i <= 10000; i++) print "spin d" i
+}' > in
+expect_run 0 '^a +5000 d5000 +1\.\.5 +spin +the file asks for it$'
+grep -qE '^a +5001 d5001 +1\.\.5 +sleep +spinning would make b fail$' out
