@@ -68,11 +68,40 @@ LF or CR LF, and a comment that has any other line ending inside it is refused.
 | `sleep_cost N` | A job needs N more ticks of the processor each time that it wakes. It's 0 if it's left out. |
 | `spin_limit N` | Only a wait that lasts at most N may spin. Any may if it's left out. |
 | `keep A above B` | `--order` has to leave task A somewhere above task B. It's bad input if the file doesn't have it there already. |
+| `spin DEVICE` | The waits for this device should spin, even if that doesn't improve the bounds. It's bad input if no wait names it. See below. |
 
 A file in which two tasks name the same device is refused, since it doesn't say how the device serves
 them. If tasks do share one, count the time that they may queue for it in their waits, and give the
 devices different names or none. Names are compared exactly, so `valve` and `Valve` differ. A task
 may name its own device as often as it likes, and waits with no device never clash.
+
+## Asking for a spin
+A sleep needs an interrupt handler, where a spin only needs a polling loop. Here motor's wait would
+sleep, to save the lower tasks four ticks that they don't need. The last line has it spin:
+
+```text
+sleep_cost 1
+spin_limit 8
+task motor period 30: run 1, wait 2..5 adc, run 2
+task arm period 60: run 2, wait 4..12 camera, run 4
+task log period 90 deadline 40: run 5
+spin adc
+```
+
+```text
+Waits
+task   wait      length  choice  why
+motor  1 adc       2..5  spin    the file asks for it
+arm    1 camera   4..12  sleep   it can outlast the spin limit
+```
+
+A `spin` line names one device, and there may be any number of them, anywhere in the file. The waits
+are first chosen without them. Then the named devices' waits spin, and the others are improved
+again. The bounds, the verdicts and the timeline are those of the final choice.
+
+**A request can be refused, so read the table of waits before you drop a handler.** A wait still
+sleeps if `it can outlast the spin limit`, or if `spinning would make NAME fail`, where that task
+passes otherwise. The device's other waits still spin if they can.
 
 ## Options and results
 It reads the named file, or standard input.
@@ -160,7 +189,8 @@ so only a bound is a guarantee. 100 tasks take about half a second. The choice g
 of their number, and 1,000 take a minute and a half. It also grows with the square of one task's
 waits, and 40,000 take 14 seconds. The search's memory grows with the square of the tasks, to 760 MB
 for 5,000. Most combinations of 16 open waits can usually be ruled out together. Where they can't,
-30 tasks have taken up to 3 seconds, 100 took 4, and 300 took half a minute.
+30 tasks have taken up to 3 seconds, 100 took 4, and 300 took half a minute. With `spin` lines, some
+of which were refused, large files have taken two or three times as long as without.
 
 On a processor that's nearly full, the iteration leaps over windows that can't have room. That has
 been quick on every set tried, but no exact method is known to be quick on all.
@@ -181,7 +211,12 @@ floors for the bounds, in which each higher task's waits go whichever way would 
   if its formula has no answer within the period, or a higher task has no bound. S is the longest
   lengths of the waits that sleep, and C is the rest: the runs, the spins and the sleep costs.
 - A wait is changed to spinning only if every task that passed still passes. That holds for each
-  change, and from the start to the final choice.
+  change, and from the start to the final choice. The requested spins and the improvements after
+  them may count as one change, and they lose no task that passed in the first choice. That the
+  first choice takes no notice of `spin` lines is only tested.
+- A wait that's asked to spin only sleeps if it can outlast the spin limit, or if changing just that
+  wait in the final choice would make a task fail that passes. Finding the waits that a `spin` line
+  names, and what becomes of the other waits, are only tested.
 - With at most 16 open waits, every task ends up safe if any choice that keeps to the spin limit
   makes them so. Which of several safe choices is taken, and the exit code, are only tested.
 - A wait that can outlast the spin limit never spins. Any other that's no longer than the sleep cost
@@ -218,6 +253,8 @@ anything is printed. They're about runs that don't panic, and it isn't proved th
   compared with exact fractions.
 - The combination that saves a set is the best one, with ties broken as above. Tests compare it with
   trying each in exact fractions. In every other case, the earlier choice stays.
+- With `spin` lines, the choice is exactly as "Asking for a spin" says, whenever that loses no task.
+  The printed bounds, verdicts and timeline are checked against the printed choices.
 - The bounds are found quickly on a processor that's nearly full, and so is the choice for 30 tasks
   with 16 open waits.
 - `--order` takes the closest of the orders that it should consider, with ties broken as above.
