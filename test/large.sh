@@ -75,7 +75,7 @@ expect_run 1 '^last +4774415645 .* 4774415646 +[0-9]+  (may be )?late$'
 } > in
 expect_run 0 '^b +954 .* 954 +[0-9]+  safe$'
 
-# One task with 10,000 devices that are all asked to spin. The task below can only bear half of them.
+# One task with 10,000 devices that are all asked to spin. The task below can only bear half.
 seconds=50
 awk 'BEGIN {
   printf "task a period 1000000: run 1"
