@@ -199,46 +199,59 @@ been quick on every set tried, but no exact method is known to be quick on all.
 floors for the bounds, in which each higher task's waits go whichever way would delay a job least.
 
 ## What's proved
-- **The bounds are safe.** With the chosen waits, no job takes longer than either of its task's
-  bounds, whenever jobs are released and however long their segments take within the file's limits.
-  So a task that passes the analysis never misses a deadline. This is proved for every schedule that
-  src/schedule.stet allows: whole ticks, one processor, preemptive fixed priorities, spins that can
-  be preempted, no locks, no queue for a device, and no overhead but the sleep cost. Whether your
-  hardware is like that is for you to judge.
-- No file in which two tasks name one device gets a verdict. Picking the names out of a line, the
-  message, and that no other file is refused for this, are only tested.
+Here a task *passes* if it has a bound within its deadline, and otherwise it *fails*, even if it
+would never really be late.
+
+Apart from the rule on devices, the proofs start once the file has been read, and stop before
+anything is printed. So reading the tasks and the `keep` and `spin` lines is only tested, and so are
+the tables, the messages and the exit code. It isn't proved that the program never panics.
+
+**The bounds**
+- **The bounds are safe.** If the waits sleep and spin as chosen, no job takes longer than either of
+  its task's bounds, whenever jobs are released and however long their segments take within the
+  file's limits. So a task that passes never misses a deadline. This is proved for every schedule
+  that src/schedule.stet allows: whole ticks, one processor, preemptive fixed priorities, spins that
+  can be preempted, no locks, no queue for a device, and no overhead but the sleep cost. Whether
+  your hardware is like that is for you to judge.
 - Each bound is the smallest that its formula allows for the chosen waits. A bound is only left out
   if its formula has no answer within the period, or a higher task has no bound. S is the longest
   lengths of the waits that sleep, and C is the rest: the runs, the spins and the sleep costs.
-- A wait is changed to spinning only if every task that passed still passes. That holds for each
-  change, and from the start to the final choice. The requested spins and the improvements after
-  them may count as one change, and they lose no task that passed in the first choice. That the
-  first choice takes no notice of `spin` lines is only tested.
-- A wait that's asked to spin only sleeps if it can outlast the spin limit, or if changing just that
-  wait in the final choice would make a task fail that passes. Finding the waits that a `spin` line
-  names, and what becomes of the other waits, are only tested.
-- With at most 16 open waits, every task ends up safe if any choice that keeps to the spin limit
-  makes them so. Which of several safe choices is taken, and the exit code, are only tested.
+- No file in which two tasks name one device gets a verdict. Picking the names out of a line, and
+  that no other file is refused for this, are only tested.
+
+**The choice of waits**
+- A wait is changed to spinning only if every task that passed still passes. So a task that passes
+  with every wait asleep also passes in the end. The requested spins and the improvements after them
+  may count as one change.
 - A wait that can outlast the spin limit never spins. Any other that's no longer than the sleep cost
   always does.
-- The order that `--order` finds has each task once, obeys the `keep` lines, and makes every task
-  safe with the waits that are then chosen.
-- If `--order` says "no order works", then no order that obeys the `keep` lines makes every task
-  safe, with any choice of waits that keeps to the spin limit. With at most 8 tasks and 16 open
-  waits, it never gives up with "no order found". Reading the `keep` lines, which order it takes,
-  which task it names, the wording of the messages and the exit code are only tested.
+- With at most 16 open waits, every task passes in the end if any choice that keeps to the spin
+  limit makes them all pass. Which of several such choices is taken is only tested.
+- A task that passes before the `spin` lines are heeded still passes afterwards. That they're
+  ignored until then is only tested.
+- A wait that's asked to spin only sleeps if it can outlast the spin limit, or if spinning it would
+  make a passing task fail while every other wait stays as chosen. So it may be refused even though
+  changing other waits too would make room for it. How the other waits are improved is only tested.
 - The choice of waits comes to an end. How long it takes isn't proved.
-- A job's running, spinning, suspended and ready time add up exactly to its response time. That each
-  tick goes under the right heading, and that the job ends when it should, is only tested.
-- The task that's picked as most pressed for time has the largest simulated share of its deadline.
 
-Apart from the rule on devices, the proofs start once the file has been read. They stop before
-anything is printed. They're about runs that don't panic, and it isn't proved that none does.
+**`--order`**
+- The order that it finds has each task once, obeys the `keep` lines, and makes every task pass with
+  the waits that are then chosen. That order may still have a `spin` line refused, even if another
+  order wouldn't. Which order it takes is only tested.
+- If it says "no order works", then no order that obeys the `keep` lines makes every task pass, with
+  any choice of waits that keeps to the spin limit. Which task it names is only tested.
+- With at most 8 tasks and 16 open waits, it never gives up with "no order found".
+
+**The timeline**
+- A job's running, spinning, suspended and ready time add up exactly to its response time. That each
+  tick goes under the right heading, and that the job ends when it should, are only tested.
+- The task that's picked as most pressed for time is one whose simulated response takes the largest
+  share of its deadline.
 
 ## What's checked at run time
 - **No simulated response exceeds a bound.** The simulator isn't proved, so each task's worst
-  response in every run is checked, and the program would stop with a panic. It's proved that no run
-  gets past that check, and a test shows that one tick too many sets it off.
+  response in every run is checked, and one over its bound would stop the program with a panic. It's
+  proved that no run skips that check, and a test shows that one tick too many sets it off.
 - **What `--order` prints has the same tasks and settings, in the order that was found.** It's read
   back first, with its `keep` lines, and any difference would stop the program with a panic. It's
   proved that every task is safe in a file that gets past that check.
