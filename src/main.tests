@@ -100,6 +100,17 @@ test "a file is refused just if two tasks name one device" (tasks: WaitsByTask) 
   })
 }
 
+test "a pasted no-break space doesn't hide a shared device" with scenarios {
+  input = """
+    task a period 100: run 1, wait 20 cam\u{a0}, run 1
+    task b period 100 deadline 30: run 1, wait 20 cam, run 1
+    """
+  with_tool(() => {
+    expect run_command(each("", "--order"), input: input)
+      == refusal("line 1: a device's name has U+00A0, which is neither ASCII nor a letter")
+  })
+}
+
 test "a reader that goes away ends the tool with 141" with scenarios {
   with_tool(() => {
     process = start_command("one")
