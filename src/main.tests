@@ -1,4 +1,5 @@
 // These tests run the real main on a simulated machine.
+import unicode
 import server/scenarios { CommandResult, run_command, start_command, write_file }
 import ./printout {
   expect_shortened, expect_true_bounds, expect_true_timeline, job_lines, number_in, rows_of,
@@ -18,6 +19,12 @@ fn with_tool(scene: fn()) {
 
 fn refusal(message: Str) -> CommandResult {
   CommandResult { exit_code: 2, stderr: "midway: {message}\n" }
+}
+
+// Returns why a file is bad input, or none if it isn't.
+fn message_for(text: Str) -> Text? {
+  _ = parse(text) catch bad { return bad.message }
+  none
 }
 
 test "reads a file or standard input" with scenarios {
@@ -109,6 +116,29 @@ test "a pasted no-break space doesn't hide a shared device" with scenarios {
     expect run_command(each("", "--order"), input: input)
       == refusal("line 1: a device's name has U+00A0, which is neither ASCII nor a letter")
   })
+}
+
+// Drawn characters are seldom invisible, so some that are come with each.
+test "only ASCII or a letter can tell two devices apart" (drawn: Char, position: u8) {
+  invisible = "\u{a0}\u{ad}\u{301}\u{200b}\u{2060}\u{3000}\u{fe0f}\u{feff}\u{e0020}"
+  at = Int(position) % 4
+  for char in invisible.char_list() + [drawn] {
+    if Int(char) < 128 { continue }
+    name = "{"cam"[..at]}{char}{"cam"[at..]}"
+    text = """
+      task a period 99: run 1, wait 9 cam, run 1
+      task b period 99: run 1, wait 9 {name}, run 1
+      """
+    refused = message_for(text) else {
+      expect unicode.is_letter(char)
+      continue
+    }
+
+    expect not unicode.is_letter(char) and refused.starts_with("line 2: ")
+    if char.is_unsafe_to_print() { continue }
+    digits = (refused.cut_text("U+").1 else panic("it gives no code point")).cut(',').0
+    expect digits.parse_digits(16) == u64(Int(char))
+  }
 }
 
 test "a reader that goes away ends the tool with 141" with scenarios {
