@@ -75,6 +75,11 @@ them. If tasks do share one, count the time that they may queue for it in their 
 devices different names or none. Names are compared exactly, so `valve` and `Valve` differ. A task
 may name its own device as often as it likes, and waits with no device never clash.
 
+Each character of a device's name has to be ASCII or a letter, so that a pasted no-break space can't
+hide a shared device. Any other is refused, and the message gives its code point, such as `U+00A0`.
+That includes an accent that's typed as a character of its own. **Letters that look alike, or look
+blank, still differ,** such as the Latin and the Cyrillic `a`, or the Hangul filler, U+3164.
+
 ## Asking for a spin
 A sleep needs an interrupt handler, where a spin only needs a polling loop. Here motor's wait would
 sleep, to save the lower tasks four ticks that they don't need. The last line has it spin:

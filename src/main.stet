@@ -53,6 +53,7 @@ fn parse(text: Str) -> TaskFile {
       message: match error {
         task_file.InvalidLine(line) => invalid_line_message(line)
         task_file.SharedDevice(shared) => shared_device_message(shared)
+        task_file.StrayChar(stray) => stray_char_message(stray)
         task_file.NoTasks(_) => "the input has no tasks"
       },
     }
@@ -66,6 +67,11 @@ fn invalid_line_message(line: task_file.InvalidLine) -> Text {
 fn shared_device_message(shared: task_file.SharedDevice) -> Text {
   "line {shared.line}: task {shared.earlier_task} also names the device {shared.device}; "
     + "count the queueing in the waits, and give the devices different names or none"
+}
+
+fn stray_char_message(stray: task_file.StrayChar) -> Text {
+  code_point = "U+{Int(stray.char).hex(4).upper_ascii()}"
+  "line {stray.line}: a device's name has {code_point}, which is neither ASCII nor a letter"
 }
 
 fn find_task(set: TaskSet, name: Str) -> Int {

@@ -36,6 +36,7 @@ pub table Problem  | message: Str {
 
 pub data InvalidLine { number: Int, problem: Problem }
 pub data SharedDevice { line: Int, device: Text, earlier_task: Text }
+pub data StrayChar { line: Int, char: Char }  // It's in a device's name.
 pub data NoTasks {}
 
 pub type TaskFile {
@@ -156,7 +157,7 @@ fn Draft.add_line(edit self, number: Int, whole_line: Str) {
     [] => {}
     ["sleep_cost", ..] => set_once(edit @sleep_cost, words[1..])
     ["spin_limit", ..] => set_once(edit @spin_limit, words[1..])
-    ["task", ..] => @add_task(number, parse_task(line))
+    ["task", ..] => @add_task(number, parse_task(number, line))
     ["keep", higher, "above", lower] =>
       @request_lines.push(RequestLine { number, request: :keep(higher, lower) })
     ["keep", ..] => fail Problem.bad_keep
@@ -209,7 +210,7 @@ fn set_once(edit setting: Ticks?, values: [Str]) {
   setting = parse_ticks(value)
 }
 
-fn parse_task(line: Str) -> Task {
+fn parse_task(number: Int, line: Str) -> Task {
   (heading, some(segments)) = line.cut(':') else fail Problem.bad_heading
   (name, period, deadline) = match heading.words().list() {
     ["task", word, "period", every] => (word, every, every)
@@ -223,7 +224,7 @@ fn parse_task(line: Str) -> Task {
     if runs.size == waits.size {
       runs.push(parse_run(words))
     } else {
-      waits.push(parse_wait(words))
+      waits.push(parse_wait(number, words))
     }
   }
 
@@ -242,18 +243,28 @@ fn parse_run(words: [Str]) -> RunSpan {
   RunSpan.of(parse_span(length)) else fail Problem.zero_time
 }
 
-fn parse_wait(words: [Str]) -> Wait {
+fn parse_wait(line: Int, words: [Str]) -> Wait {
   match words {
     ["wait", length] => Wait { length: parse_span(length) }
-    ["wait", length, device] => Wait { length: parse_span(length), device: parse_device(device) }
+    ["wait", length, device] => Wait {
+      length: parse_span(length),
+      device: parse_device(line, device),
+    }
     else => fail Problem.expected_wait
   }
 }
 
-// A word with no letter may be the rest of the length, as in `wait 2 ..90`.
-fn parse_device(word: Str) -> Text {
+fn parse_device(line: Int, word: Str) -> Text {
   name = parse_name(word)
+
+  // A word with no letter may be the rest of the length, as in `wait 2 ..90`.
   if not name.chars.any(unicode.is_letter) { fail Problem.bad_device }
+
+  // Any other character may be invisible, and make one device pass for two.
+  for char in name.chars {
+    if not (char is '\0'..='\u{7f}' or unicode.is_letter(char)) { fail StrayChar { line, char } }
+  }
+
   name
 }
 

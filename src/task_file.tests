@@ -62,6 +62,8 @@ test problem_with {
   "task a deadline 5: run 1"                     => :bad_heading
   "task a\u{1b}[2J period 5: run 1"              => :bad_name
   "task a period 5: run 1, wait 1 \u{7}, run 1"  => :bad_name
+  "task a period 5: run 1, wait 1 \u{a0}a\u{202e}, run 1" => :bad_name
+  "task a\u{a0} period 5: run 1"                 => none
   "task first period 5: run 1"                   => :repeated_name
   "task a period -5: run 1"                      => :bad_number
   "task a period 5: run 1.5"                     => :bad_number
@@ -100,8 +102,8 @@ test "the rest of a wait's length isn't taken for its device" {
   expect problem_with("task a period 99: run 1, wait {length}, run 1") == :bad_device
 }
 
-test "a device's name may start with anything, and be in any script" {
-  device = each("3d_camera", "0x48", "/dev/ttyS0", "valve2", "\u{9600}")
+test "a device's name may start with any ASCII, and be in any script" {
+  device = each("3d_camera", "0x48", "/dev/ttyS0", "valve2", "\u{9600}", "mj\u{f6}lk")
   expect parse("task a period 9: run 1, wait 2 {device}, run 1").set.tasks[0].waits[0].device
     == device
 }
@@ -183,7 +185,7 @@ test "a spin line marks just the waits that name its device, wherever it is" {
 }
 
 test "a spin line has to have a device's exact name" {
-  name = each("ADC", "ad", "adc,adc", "motor", "5")
+  name = each("ADC", "ad", "adc,adc", "motor", "5", "adc\u{a0}")
   file = parse("spin adc\nspin {name}\ntask motor period 9: run 1, wait 5 adc, run 1\nspin pwm")
   expect file.check_requests() fails InvalidLine { number: 2, problem: :unknown_device }
 }
