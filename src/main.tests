@@ -147,6 +147,17 @@ test "only ASCII or a letter can tell two devices apart" (drawn: Char, position:
   }
 }
 
+test "a unit isn't read as a device" with scenarios {
+  (input, line) = each(
+    ("# In microseconds.\ntask valve period 10000 deadline 2000: run 100, wait 5 ms, run 100\n", 2),
+    ("task arm period 500: run 10, wait 2 ..90uS, run 10\n", 1),
+  )
+  with_tool(() => {
+    expect run_command(each("", "--order"), input: input)
+      == refusal("line {line}: times are in ticks, and a unit can't be a device's name")
+  })
+}
+
 test "a reader that goes away ends the tool with 141" with scenarios {
   with_tool(() => {
     process = start_command("one")
