@@ -132,6 +132,31 @@ test "a stray space is refused or ignored, and never changes a time" (seed: Int)
   }
 }
 
+test "a time with a unit is refused, wherever it is and however it's spaced" (
+  seed: Int,
+  capitals: [Bool; 4],
+) {
+  unit = each("s", "ms", "us", "\u{b5}s", "\u{3bc}s", "ns", "sec", "msec", "usec")
+  var written = ""
+  for at, char in unit.char_list() {
+    written.push_char(if capitals[at] { char.upper_ascii() } else { char })
+  }
+
+  text = sample_text(seed, 2, 200)
+  for end in 1..text.size {
+    if not text[end - 1].is_digit() or text[end] is not ' ' | ',' | ':' | '\n' { continue }
+    start = (text[..end].find_last(' ') else panic("a word comes first")) + 1
+    if not text[start].is_digit() { continue }  // It's a task's name.
+
+    // The space may also fall inside the time, as in `2 ..90ms`.
+    for space in start..=end {
+      expect parse("{text[..space]} {text[space..end]}{written}{text[end..]}") fails InvalidLine {
+        ..,
+      }
+    }
+  }
+}
+
 // These are all of Unicode's line endings, and one that converting a file twice can leave.
 test "no line is lost, however the line before it ends" {
   ending = each("\n", "\r\n", "\r", "\u{b}", "\u{c}", "\u{85}", "\u{2028}", "\u{2029}", "\r\r\n")
