@@ -70,8 +70,9 @@
   such line of either kind is named. A task isn't above itself, and both kinds may be repeated.
 - Any one word after `spin` counts as a name, so `spin 5` is an unknown device, and isn't malformed.
   So is a name that no wait could have.
-- A device's name is checked for control characters, then for having a letter, and then for a
-  character that's neither ASCII nor a letter. A task's name is only checked for the first.
+- A device's name is checked for control characters, then for having a letter, then for a character
+  that's neither ASCII nor a letter, and then for being a unit. A task's name is only checked for
+  the first.
 - With more than 16 open waits, `--order` fails with `no order found, but not every order was
   tried`, however few the tasks, unless one isn't safe even at the top.
 - `--task` or `--full` with `--order` is refused before the file is read.

@@ -80,6 +80,11 @@ hide a shared device. Any other is refused, and the message gives its code point
 That includes an accent that's typed as a character of its own. **Letters that look alike, or look
 blank, still differ,** such as the Latin and the Cyrillic `a`, or the Hangul filler, U+3164.
 
+Times have no units, so `wait 5 ms` is refused, and so is `wait 2 ..90uS`. That goes for any name
+that, from its first letter on, is just `s`, `ms`, `us`, `µs` (with either mu), `ns`, `sec`, `msec`
+or `usec`, ignoring ASCII case. `s1` and `rms` are devices, **and so is any other unit,** such as
+`min` or `seconds`.
+
 ## Asking for a spin
 A sleep needs an interrupt handler, where a spin only needs a polling loop. Here motor's wait would
 sleep, to save the lower tasks four ticks that they don't need. The last line has it spin:

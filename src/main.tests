@@ -119,7 +119,11 @@ test "a pasted no-break space doesn't hide a shared device" with scenarios {
 }
 
 test "the first stray character is named, with as many digits as it needs" {
-  (name, code_point) = each(("mjo\u{308}lk\u{a0}", "U+0308"), ("\u{1f404}cam\u{b2}", "U+1F404"))
+  (name, code_point) = each(
+    ("mjo\u{308}lk\u{a0}", "U+0308"),
+    ("\u{1f404}cam\u{b2}", "U+1F404"),
+    ("\u{2026}90ms", "U+2026"),
+  )
   expect message_for("task a period 9: run 1, wait 1 {name}, run 1")
     == "line 1: a device's name has {code_point}, which is neither ASCII nor a letter"
 }

@@ -12,6 +12,9 @@ import ./task_set {
 
 const byte_order_mark = "\u{feff}"
 
+// The micro sign and the Greek mu look the same.
+const units: List<Text> = ["s", "ms", "us", "\u{b5}s", "\u{3bc}s", "ns", "sec", "msec", "usec"]
+
 pub table Problem  | message: Str {
   unknown_line     | "expected `task`, `keep`, `spin`, `sleep_cost` or `spin_limit`"
   bad_line_ending  | "a line has to end with LF or CR LF"
@@ -20,6 +23,7 @@ pub table Problem  | message: Str {
   bad_heading      | "expected `task NAME period TICKS [deadline TICKS]: SEGMENTS`"
   bad_name         | "a name can't have control characters"
   bad_device       | "a wait's length can't have a space, and a device's name needs a letter"
+  unit_as_device   | "times are in ticks, and a unit can't be a device's name"
   repeated_name    | "an earlier task has this name"
   bad_number       | "expected a whole number of ticks, at most 1000000000000"
   zero_time        | "a period, a deadline or a run has to be at least 1 tick"
@@ -258,13 +262,15 @@ fn parse_device(line: Int, word: Str) -> Text {
   name = parse_name(word)
 
   // A word with no letter may be the rest of the length, as in `wait 2 ..90`.
-  if not name.chars.any(unicode.is_letter) { fail Problem.bad_device }
+  (_, from_first_letter) = unicode.split_prefix_where(name, char => not unicode.is_letter(char))
+  if from_first_letter.is_empty() { fail Problem.bad_device }
 
   // Any other character may be invisible, and make one device pass for two.
   for char in name.chars {
     if not (char is '\0'..='\u{7f}' or unicode.is_letter(char)) { fail StrayChar { line, char } }
   }
 
+  if units.has(from_first_letter.lower_ascii()) { fail Problem.unit_as_device }
   name
 }
 

@@ -108,6 +108,12 @@ test "a device's name may start with any ASCII, and be in any script" {
     == device
 }
 
+test "a device's name may contain a unit, and a task may be named for one" {
+  device = each("s1", "rms", "ms.", "a5ms", "secs", "\u{39c}s")
+  expect parse("task ms period 9: run 1, wait 2 {device}, run 1").set.tasks[0].waits[0].device
+    == device
+}
+
 test "a comment that ends with a bare CR doesn't hide the next task" {
   expect problem_with("task a period 10: run 2  # urgent\rtask b period 10: run 9")
     == :bad_line_ending
@@ -210,7 +216,7 @@ test "a spin line marks just the waits that name its device, wherever it is" {
 }
 
 test "a spin line has to have a device's exact name" {
-  name = each("ADC", "ad", "adc,adc", "motor", "5", "adc\u{a0}")
+  name = each("ADC", "ad", "adc,adc", "motor", "5", "ms", "adc\u{a0}")
   file = parse("spin adc\nspin {name}\ntask motor period 9: run 1, wait 5 adc, run 1\nspin pwm")
   expect file.check_requests() fails InvalidLine { number: 2, problem: :unknown_device }
 }
