@@ -213,6 +213,7 @@ fn case_file(name: Str) -> Text {
 test "prints exactly what each case in test/cases expects" with scenarios {
   name = each(
     "own_devices",
+    "unusual_devices",
     "safe_already",
     "no_safe_choice",
     "two_spins_save_it",
