@@ -232,6 +232,16 @@ test "prints exactly what each case in test/cases expects" with scenarios {
   })
 }
 
+test "a refused spin line doesn't look like success" with scenarios {
+  with_tool(() => {
+    expect run_command("", input: case_file("spin_refused.tasks")) == CommandResult {
+      exit_code: 4,
+      stdout: case_file("spin_refused.out"),
+      stderr: "midway: task a, wait 1: adc sleeps, since spinning would make b fail\n",
+    }
+  })
+}
+
 test "--task picks the timeline, and --full gives its exact intervals" with scenarios {
   input = "task a period 9: run 1, wait 2, run 1\ntask b period 2: run 1"
   timeline = """
@@ -450,6 +460,18 @@ test "--order leaves spin lines where they are" with scenarios {
   with_tool(() => {
     expect ordering("sleep_cost 1\nspin adc\n{log}\nspin adc  # polled\n{motor}\n")
       == CommandResult { stdout: "sleep_cost 1\nspin adc\n{motor}\nspin adc  # polled\n{log}\n" }
+  })
+}
+
+test "--order prints an order that works, and then says which spins are refused" with scenarios {
+  pulse = "task pulse period 90: run 5, wait 4 valve, run 2, wait 9 valve, run 2"
+  motor = "task motor period 30 deadline 4: run 3"
+  with_tool(() => {
+    expect ordering("spin_limit 8\n{pulse}\n{motor}\nspin valve\n") == CommandResult {
+      exit_code: 4,
+      stdout: "spin_limit 8\n{motor}\n{pulse}\nspin valve\n",
+      stderr: "midway: task pulse, wait 2: valve sleeps, since it can outlast the spin limit\n",
+    }
   })
 }
 
