@@ -2,7 +2,8 @@
 import unicode
 import server/scenarios { CommandResult, run_command, start_command, write_file }
 import ./printout {
-  expect_shortened, expect_true_bounds, expect_true_timeline, job_lines, number_in, rows_of,
+  expect_shortened, expect_true_bounds, expect_true_timeline, job_lines, number_in, refusals_in,
+  rows_of,
 }
 import ./samples { sample_text, with_spin_lines }
 
@@ -323,7 +324,15 @@ test "the printed timeline could really happen, and its chart shows the same job
   })
 }
 
-test "with spin lines, the bounds, verdicts and timeline are those of the printed choices" (
+// Checks the exit code and the messages against the two tables.
+fn expect_true_ending(run: CommandResult, input: Str) {
+  refusals = refusals_in(run.stdout, input)
+  is_all_safe = rows_of(run.stdout, "verdict").all(row => row[7] == "safe")
+  expect run.stderr == refusals
+  expect run.exit_code == if not is_all_safe { 1 } else if refusals.is_empty() { 0 } else { 4 }
+}
+
+test "with spin lines, all that's printed and the exit code follow from the printed choices" (
   seed: Int,
 ) with scenarios {
   sample = sample_text(seed, 5, 9)
@@ -335,7 +344,7 @@ test "with spin lines, the bounds, verdicts and timeline are those of the printe
     expect_true_bounds(run.stdout, set)
 
     rows = rows_of(run.stdout, "verdict")
-    expect run.exit_code == if rows.all(row => row[7] == "safe") { 0 } else { 1 }
+    expect_true_ending(run, input)
     for task, plain in rows_of(run_command("--segments 20", input: sample).stdout, "verdict") {
       expect rows[task][2] == plain[2]  // This is the column "if all slept".
       if plain[7] == "safe" { expect rows[task][7] == "safe" }
@@ -538,7 +547,7 @@ test "--order refuses bad input, and the options that are about a timeline" with
   })
 }
 
-test "what --order prints has the same lines, and passes when it's run" (
+test "what --order prints has the same lines, and is safe and ends alike when it's run" (
   seed: Int,
   has_spin_lines: Bool,
 ) with scenarios {
@@ -549,11 +558,13 @@ test "what --order prints has the same lines, and passes when it's run" (
   input = (lines.reversed() + ["keep t1 above t0"]).join("\n")
   with_tool(() => {
     run = ordering(input)
-    if run.exit_code == 0 {
+    if run.exit_code != 1 {
       expect run.stdout.lines().sorted() == input.lines().sorted()
-      expect run_command("--segments 20", input: run.stdout).exit_code == 0
+      rerun = run_command("--segments 20", input: run.stdout)
+      expect_true_ending(rerun, input)
+      expect (run.exit_code, run.stderr) == (rerun.exit_code, rerun.stderr)
     } else {
-      expect run.exit_code == 1 and run.stdout.is_empty()
+      expect run.stdout.is_empty()
       expect run.stderr.starts_with("midway: no order works")
       expect run_command("--segments 20", input: input).exit_code == 1
     }

@@ -65,6 +65,19 @@ pub fn expect_true_bounds(output: Str, set: TaskSet) {
   }
 }
 
+// What standard error has to say: each row of the table of waits that a `spin` line names in vain.
+pub fn refusals_in(output: Str, input: Str) -> Text {
+  if not output.contains("why\n") { return "" }
+  var messages = ""
+  for row in rows_of(output, "why") {
+    if input.lines().has("spin {row[2]}") and row[4] != "spin" {
+      messages.add("midway: task {row[0]}, wait {row[1]}: {row[2]} sleeps, since {row[5..].join(" ")}\n")
+    }
+  }
+
+  messages
+}
+
 pub fn job_lines(output: Str) -> List<Str> {
   output.cut_text("+ ready").1.map(rest => rest.lines().split_off(1)) else panic("there's no table")
 }
