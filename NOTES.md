@@ -1,12 +1,7 @@
 # Notes
 
 ## Open questions about the spec
-1. Should a `spin` line be able to make a task fail? The ticket says that every wait for its device
-   spins, but doesn't lift rule 2, which is also in SPEC.md, or rules 8 and 9. So a wait that would
-   cost a task its pass still sleeps, with the reason `spinning would make NAME fail`.
-2. Should a `spin` line override the spin limit? The ticket doesn't lift rule 6 either. So a wait
-   that's too long still sleeps, with the reason `it can outlast the spin limit`. In both cases the
-   firmware still needs that interrupt handler, and only the table of waits shows it.
+None.
 
 ## Rules that must always hold
 1. No simulated response exceeds a bound that's reported as safe.
@@ -18,12 +13,14 @@
 7. No file in which two tasks name one device gets a verdict.
 8. With at most 16 open waits, the exit code is 1 only if no allowed choice of waits makes every
    task safe. A choice is allowed if it keeps rule 6.
-9. What `--order` prints has the same tasks and settings, obeys every `keep` line, and gets exit
-   code 0 when it's run.
+9. What `--order` prints has the same tasks and settings, obeys every `keep` line, and has every
+   task safe when it's run. It then gets the same messages and exit code.
 10. `--order` never says "no order works" if one does.
 11. The bounds, verdicts and timeline are those of the choices that the report prints.
 12. A valid file with no `spin` line gets the same answer as it did before there were such lines,
     byte for byte.
+13. A `spin` line never makes a passing task fail, and never overrides the spin limit.
+14. Exit code 0 means that every task is safe, and that every wait that's asked to spin does.
 
 ## Other rules
 - The scheduler is one processor with preemptive fixed priorities, and no locks.
@@ -50,6 +47,7 @@
 - A spin that the file asks for says so, even if it would have spun anyway. Any other reason
   compares the final choice with changing just that wait. A spin whose gain was lost to later
   changes stays, if sleeping would be no better or would make a task fail, and says which.
+- The messages about refused waits come after the output. If that's lost, only the loss is reported.
 - The sleep cost counts as running time, in the run after the sleep. A sleep of 0 ticks pays it too.
   Other context switches are free, so their cost belongs in the runs.
 - A preempted spin counts as ready time, and so does the time behind an earlier job of the same task.

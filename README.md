@@ -109,9 +109,11 @@ A `spin` line names one device, and there may be any number of them, anywhere in
 are first chosen without them. Then the named devices' waits spin, and the others are improved
 again. The bounds, the verdicts and the timeline are those of the final choice.
 
-**A request can be refused, so read the table of waits before you drop a handler.** A wait still
-sleeps if `it can outlast the spin limit`, or if `spinning would make NAME fail`, where that task
-passes otherwise. The device's other waits still spin if they can.
+**A request can be refused.** A wait still sleeps if `it can outlast the spin limit`, or if
+`spinning would make NAME fail`, where that task passes otherwise. The device's other waits still
+spin if they can. Each refused wait gets a line on standard error, and the exit code isn't 0:
+
+    midway: task a, wait 1: adc sleeps, since spinning would make b fail
 
 ## Options and results
 It reads the named file, or standard input.
@@ -126,8 +128,16 @@ It reads the named file, or standard input.
 
 A task is **safe** if its bound is within its deadline, **late** if it missed its deadline in a
 simulation, and otherwise it **may be late**. A dash means that there's no bound within the task's
-period. The exit code is 0 if all are safe, 1 if any isn't, 2 for bad input and 3 for lost output.
-A closed pipe gives 141, and a panic 101.
+period.
+
+| Exit code | Meaning |
+|-|-|
+| 0 | Every task is safe, and every wait that's asked to spin does. |
+| 1 | A task isn't safe, or `--order` found no order. |
+| 2 | The input is bad. |
+| 3 | Output was lost. A closed pipe gives 141. |
+| 4 | Every task is safe, but a wait that's asked to spin sleeps. |
+| 101 | The program panicked. |
 
 ## Finding an order of priorities
 The shortest deadline first is often wrong for tasks that wait. In examples/robot.tasks it leaves
@@ -153,8 +163,9 @@ Save that under another name, or pipe it into `tmp/main` for the report. The tas
 places, each with its own spacing and comment. Every other line stays where it is, and so do the
 endings.
 
-An order *works* if it obeys every `keep` line and the file would then get exit code 0, with its
-waits chosen afresh. With **at most 8 tasks and 16 open waits** (see below), every order is
+An order *works* if it obeys every `keep` line and every task would then be safe, with the waits
+chosen afresh. A `spin` line may still be refused, so the messages and the exit code are those that
+the printed file would get. With **at most 8 tasks and 16 open waits** (see below), every order is
 considered. Otherwise it's just the file's order and the *slack order*, each as it is and with any
 one task moved. A task's slack is its deadline less its waits' longest lengths. The slack order is
 built from the top, by taking the first task with the least slack of those that the `keep` lines

@@ -4,7 +4,7 @@
 import cli
 import io
 import system
-import ./chooser
+import ./chooser { Choice }
 import ./priorities
 import ./proofs/choices { can_be_all_safe }
 import ./report
@@ -20,6 +20,7 @@ claim never uses simulator.Simulator.play except [search.play_checked]
 const exit_not_safe = 1
 const exit_bad_input = 2
 const exit_output_lost = 3
+const exit_spin_refused = 4
 
 // Chooses which waits spin, bounds each task's response time, and looks for the worst timeline.
 // It reads FILE or standard input, with a line like this for each task, highest priority first:
@@ -79,7 +80,21 @@ fn find_task(set: TaskSet, name: Str) -> Int {
     else fail BadInput { message: "there's no task named {name}" }
 }
 
-data Answer { text: Text, is_all_safe: Bool }
+data Answer { text: Text, refusals: List<Text>, exit_code: u8 }
+
+// The choice is that of the tasks that the text is about.
+fn Answer.new(take text: Text, choice: Choice) -> Answer {
+  claim result.text == old text, is_exit_code_for(result.exit_code, choice)
+
+  refusals = report.refusals(choice)
+  if not choice.plan.all_pass() { return Answer { text, refusals, exit_code: exit_not_safe } }
+  Answer { text, exit_code: if refusals.is_empty() { 0 } else { exit_spin_refused }, refusals }
+}
+
+spec fn is_exit_code_for(code: u8, choice: Choice) -> Bool {
+  (code == 0) == (choice.plan.is_all_safe() and choice.plan.spins_as_asked())
+    and (code == 1) == not choice.plan.is_all_safe()
+}
 
 fn answer(options: Options) -> Answer {
   file = parse(read_text(options.file))
@@ -89,18 +104,20 @@ fn answer(options: Options) -> Answer {
   // Every other mistake is reported before these.
   keeps = file.check_requests() catch line { fail BadInput { message: invalid_line_message(line) } }
   if options.order {
-    return Answer { text: in_working_order(file, keeps), is_all_safe: true }
+    in_working_order(file, keeps)
+  } else {
+    full_report(file.set, requested, options)
   }
-
-  full_report(file.set, requested, options)
 }
 
-fn in_working_order(file: TaskFile, keeps: [Keep]) -> Text {
+fn in_working_order(file: TaskFile, keeps: [Keep]) -> Answer {
   claim if succeeds {
-    task_file.parse(result) returns printed and chooser.choose(printed.set).plan.is_all_safe()
+    task_file.parse(result.text) returns printed
+      and chooser.choose(printed.set).plan.is_all_safe()
+      and is_exit_code_for(result.exit_code, chooser.choose(printed.set))
   }
 
-  order = priorities.find_order(file.set, keeps) catch failure {
+  found = priorities.find_order(file.set, keeps) catch failure {
     fail NoOrder {
       message: match failure {
         :hopeless(task) => "no order works: {file.set.tasks[task].name} isn't safe even at the top"
@@ -110,9 +127,9 @@ fn in_working_order(file: TaskFile, keeps: [Keep]) -> Text {
     }
   }
 
-  text = file.text_in_order(order)
-  if not reads_as(text, file.set.reordered(order)) { panic("the new file has to read back") }
-  text
+  text = file.text_in_order(found.order)
+  if not reads_as(text, file.set.reordered(found.order)) { panic("the new file has to read back") }
+  Answer(text, found.choice)
 }
 
 fn reads_as(text: Str, set: TaskSet) -> Bool {
@@ -123,17 +140,15 @@ fn reads_as(text: Str, set: TaskSet) -> Bool {
 
 fn full_report(set: TaskSet, requested: Int?, options: Options) -> Answer {
   proved require shares_no_device(set.tasks)
-  claim if count_open_waits(set) <= 16 and can_be_all_safe(set) { result.is_all_safe }
+  claim is_exit_code_for(result.exit_code, chooser.choose(set))
+  claim if count_open_waits(set) <= 16 and can_be_all_safe(set) { result.exit_code != 1 }
 
   choice = chooser.choose(set)
   findings = search.find_worst(choice.plan, options.segments, options.seed)
   shown = requested else timeline.most_pressed(set.tasks, findings)
   outcome = search.replay(choice.plan, options.segments, findings[shown])
   tables = report.render(choice, findings)
-  Answer {
-    text: "{tables}\n{timeline.render(set.tasks, shown, outcome, options.full)}",
-    is_all_safe: choice.plan.all_pass(),
-  }
+  Answer("{tables}\n{timeline.render(set.tasks, shown, outcome, options.full)}", choice)
 }
 
 fn report_error(exit_code: u8, message: Str) -> u8 {
@@ -153,5 +168,6 @@ fn main() -> u8 {
     return report_error(exit_output_lost, "the output is incomplete: {error.text()}")
   }
 
-  if found.is_all_safe { 0 } else { exit_not_safe }
+  for refusal in found.refusals { io.print_error("midway: {refusal}") }
+  found.exit_code
 }

@@ -243,6 +243,26 @@ test "a refused spin line doesn't look like success" with scenarios {
   })
 }
 
+test "each refused wait is named in the table's order, even if a task isn't safe" with scenarios {
+  input = """
+    spin valve
+    spin adc
+    spin_limit 10
+    task a period 100: run 1, wait 10 adc, run 1, wait 1 adc, run 1, wait 11 adc, run 1
+    task b period 100 deadline 10: run 2
+    task c period 100 deadline 10: run 1, wait 20, run 1, wait 20 valve, run 1
+    """
+  with_tool(() => {
+    run = run_command("--segments 20", input: input)
+    expect run.exit_code == 1
+    expect run.stderr.lines() == [
+      "midway: task a, wait 1: adc sleeps, since spinning would make b fail",
+      "midway: task a, wait 3: adc sleeps, since it can outlast the spin limit",
+      "midway: task c, wait 2: valve sleeps, since it can outlast the spin limit",
+    ]
+  })
+}
+
 test "--task picks the timeline, and --full gives its exact intervals" with scenarios {
   input = "task a period 9: run 1, wait 2, run 1\ntask b period 2: run 1"
   timeline = """

@@ -46,6 +46,14 @@ pub spec fn Plan.is_all_safe(self) -> Bool {
   every task in 0..@set.tasks.size { @is_safe(task) }
 }
 
+pub spec fn Plan.spins_as_asked(self) -> Bool {
+  every task, modes in @modes {
+    every wait, mode in modes {
+      if @set.tasks[task].waits[wait].is_spin_requested { mode is :spin }
+    }
+  }
+}
+
 spec fn is_within(bound: Int?, deadline: Int) -> Bool { bound is some(ticks) and ticks <= deadline }
 
 // Whether a response exceeds neither of a task's bounds.

@@ -71,7 +71,9 @@ pub fn refusals_in(output: Str, input: Str) -> Text {
   var messages = ""
   for row in rows_of(output, "why") {
     if input.lines().has("spin {row[2]}") and row[4] != "spin" {
-      messages.add("midway: task {row[0]}, wait {row[1]}: {row[2]} sleeps, since {row[5..].join(" ")}\n")
+      messages.add(
+        "midway: task {row[0]}, wait {row[1]}: {row[2]} sleeps, since {row[5..].join(" ")}\n"
+      )
     }
   }
 

@@ -2,7 +2,7 @@
 part proofs/reordering
 
 import ./analysis { jittery_sources, punctual_sources, response_of }
-import ./chooser { choose }
+import ./chooser { Choice, choose }
 import ./combinations { max_open_waits }
 import ./orders {
   Order, all_orders, count_reversed_pairs, file_order, is_allowed, is_order, obeys, single_moves,
@@ -19,6 +19,10 @@ const max_tasks = 8
 // A `hopeless` task isn't safe even at the top. It's `not_found` if not every order was tried.
 pub type Failure = hopeless(Int) | impossible | not_found
 
+// An order, with the waits that are then chosen. Choosing them again could take as long as the
+// whole search.
+pub data Ordering { order: Order, choice: Choice }
+
 // No choice of waits that keeps to the spin limit makes every task safe in this order.
 pub spec fn cannot_be_safe(set: TaskSet, order: [Int]) -> Bool {
   every reordered: TaskSet {
@@ -32,9 +36,10 @@ pub spec fn no_order_works(set: TaskSet, keeps: [Keep]) -> Bool {
   }
 }
 
-pub fn find_order(set: TaskSet, keeps: [Keep]) -> Order {
-  claim if succeeds { is_allowed(result, set.tasks.size, keeps) }
-  claim if succeeds { choose(set.reordered(result)).plan.is_all_safe() }
+pub fn find_order(set: TaskSet, keeps: [Keep]) -> Ordering {
+  claim if succeeds { is_allowed(result.order, set.tasks.size, keeps) }
+  claim if succeeds { result.choice == choose(set.reordered(result.order)) }
+  claim if succeeds { result.choice.plan.is_all_safe() }
   claim if fails Failure.hopeless(_) | Failure.impossible { no_order_works(set, keeps) }
   claim if fails Failure.not_found { set.tasks.size > 8 or count_open_waits(set) > 16 }
 
@@ -63,28 +68,30 @@ fn is_hopeless(task: Task, set: TaskSet) -> Bool {
 }
 
 // Considers the file's order and the slack order, each with any one task moved.
-fn best_nearby(set: TaskSet, keeps: [Keep]) -> Order? {
-  claim if result is some(order) { is_allowed(order, set.tasks.size, keeps) }
-  claim if result is some(order) { choose(set.reordered(order)).plan.is_all_safe() }
+fn best_nearby(set: TaskSet, keeps: [Keep]) -> Ordering? {
+  claim if result is some(found) { is_allowed(found.order, set.tasks.size, keeps) }
+  claim if result is some(found) { found.choice == choose(set.reordered(found.order)) }
+  claim if result is some(found) { found.choice.plan.is_all_safe() }
 
   // The moves take a lot of memory if there are thousands of tasks, so this comes first.
   as_filed = file_order(set.tasks.size)
-  if best_working([as_filed], set, keeps) is some(order) { return order }
+  if best_working([as_filed], set, keeps) is some(found) { return found }
 
   starts = [as_filed, slack_order(set.tasks, keeps)]
   moves = single_moves(starts)
   for equally_far in moves.chunks_by(move => move.reversed_pairs) {
     orders = equally_far.map(move => move.applied_to(starts))
-    if best_working(orders, set, keeps) is some(order) { return order }
+    if best_working(orders, set, keeps) is some(found) { return found }
   }
 
   none
 }
 
-fn best_working(take orders: List<Order>, set: TaskSet, keeps: [Keep]) -> Order? {
+fn best_working(take orders: List<Order>, set: TaskSet, keeps: [Keep]) -> Ordering? {
   proved require every order in orders { is_order(order, set.tasks.size) }
-  claim if result is some(order) { is_allowed(order, set.tasks.size, keeps) }
-  claim if result is some(order) { choose(set.reordered(order)).plan.is_all_safe() }
+  claim if result is some(found) { is_allowed(found.order, set.tasks.size, keeps) }
+  claim if result is some(found) { found.choice == choose(set.reordered(found.order)) }
+  claim if result is some(found) { found.choice.plan.is_all_safe() }
   claim if result is none and count_open_waits(set) <= 16 {
     every order in old orders {
       if is_allowed(order, set.tasks.size, keeps) { cannot_be_safe(set, order) }
@@ -105,15 +112,19 @@ fn best_working(take orders: List<Order>, set: TaskSet, keeps: [Keep]) -> Order?
 
     proof permutation_size(order, range_list(0, set.tasks.size))
     proof reordering_keeps_open_waits(set, order)
-    if obeys(order, keeps) and is_all_safe(set.reordered(order)) { return order }
+    if obeys(order, keeps) and safe_choice(set.reordered(order)) is some(choice) {
+      return Ordering { order, choice }
+    }
   }
 
   none
 }
 
-fn is_all_safe(take set: TaskSet) -> Bool {
-  claim if result { choose(old set).plan.is_all_safe() }
-  claim if count_open_waits(old set) <= 16 and can_be_all_safe(old set) { result }
+fn safe_choice(take set: TaskSet) -> Choice? {
+  claim if result is some(choice) { choice == choose(old set) and choice.plan.is_all_safe() }
+  claim if count_open_waits(old set) <= 16 and can_be_all_safe(old set) { result is not none }
 
-  may_be_all_safe(set) and choose(set).plan.all_pass()
+  if not may_be_all_safe(set) { return none }
+  choice = choose(set)
+  if choice.plan.all_pass() { choice } else { none }
 }

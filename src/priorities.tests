@@ -7,7 +7,7 @@ import ./task_set { Mode }
 type Outcome = found(List<Int>) | failed(Failure)
 
 fn outcome_of(set: TaskSet, keeps: [Keep]) -> Outcome {
-  :found(find_order(set, keeps) catch failure { return :failed(failure) })
+  :found(find_order(set, keeps).order catch failure { return :failed(failure) })
 }
 
 fn outcome_for(text: Str) -> Outcome {

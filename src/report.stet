@@ -29,6 +29,24 @@ fn waits_table(choice: Choice) -> Text {
   unicode.format_table(rows, [:left, :left, :right])
 }
 
+// Returns a message for each wait that sleeps although the file asks for a spin.
+pub fn refusals(choice: Choice) -> List<Text> {
+  claim result.is_empty() == choice.plan.spins_as_asked()
+
+  set = choice.plan.set
+  var messages = List<Text>()
+  for index, task in set.tasks {
+    for position, wait in task.waits {
+      if not wait.is_spin_requested or choice.plan.modes[index][position] is :spin { continue }
+      device = wait.device else panic("a request names a device")
+      why = reason(set, choice.decisions[index][position])
+      messages.push("task {task.name}, wait {position + 1}: {device} sleeps, since {why}")
+    }
+  }
+
+  messages
+}
+
 fn reason(set: TaskSet, decision: Decision) -> Text {
   match decision {
     :requested => "the file asks for it"

@@ -83,5 +83,7 @@ awk 'BEGIN {
   print "\ntask b period 1000000 deadline 45002: run 1"
   for (i = 1; i <= 10000; i++) print "spin d" i
 }' > in
-expect_run 0 '^a +5000 d5000 +1\.\.5 +spin +the file asks for it$'
+expect_run 4 '^a +5000 d5000 +1\.\.5 +spin +the file asks for it$' 2> err
 grep -qE '^a +5001 d5001 +1\.\.5 +sleep +spinning would make b fail$' out
+seq 5001 10000 | sed 's/.*/midway: task a, wait &: d& sleeps, since spinning would make b fail/' |
+  cmp - err
