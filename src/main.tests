@@ -217,6 +217,7 @@ test "prints exactly what each case in test/cases expects" with scenarios {
     "unusual_devices",
     "safe_already",
     "no_safe_choice",
+    "one_more_saved",
     "two_spins_save_it",
     "several_safe_choices",
     "sixteen_open_waits",
@@ -226,7 +227,12 @@ test "prints exactly what each case in test/cases expects" with scenarios {
     "spin_then_improve",
     "spin_late_already",
   )
-  exit_code: u8 = if name == "no_safe_choice" or name == "spin_late_already" { 1 } else { 0 }
+  exit_code: u8 = if name is "no_safe_choice" | "one_more_saved" | "spin_late_already" {
+    1
+  } else {
+    0
+  }
+
   with_tool(() => {
     expect run_command("", input: case_file("{name}.tasks"))
       == CommandResult { exit_code, stdout: case_file("{name}.out") }
