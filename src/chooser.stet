@@ -22,6 +22,7 @@ pub fn choose(take set: TaskSet) -> Choice {
   claim result.plan.keeps_safe(first_choice(old set).plan)
   claim spins_cheap_waits(result.plan)
   claim grants_what_it_can(result.plan)
+  claim if count_open_waits(old set) <= 16 { not result.plan.can_gain_a_task() }
   claim if count_open_waits(old set) <= 16 and can_be_all_safe(old set) {
     result.plan.is_all_safe()
   }

@@ -242,6 +242,34 @@ test "every task is safe if some choice makes it so" (seed: Int) {
   }
 }
 
+// Some of its tasks can't pass, wherever they are, and the others only just can.
+fn set_with_hopeless_tasks(seed: Int) -> TaskSet {
+  var set = set_with_safe_choice(seed), rng = random.stream(seed, 5)
+  for edit task in set.tasks {
+    if rng.below(4) == 0 { task.deadline = rng.between(1, task.deadline) }
+  }
+
+  if rng.below(2) == 0 {
+    set.tasks.extend(
+      task_file.parse("task last period {rng.between(9, 500)} deadline 1: run 2").set.tasks
+    )
+  }
+
+  set
+}
+
+fn gains_a_task(set: TaskSet, modes: [List<Mode>], earlier: [List<Mode>]) -> Bool {
+  loses_no_task(set, modes, earlier) and passing_with(set, modes) != passing_with(set, earlier)
+}
+
+test "no choice makes another task pass without losing one" (seed: Int) {
+  for offset in 0..20 {
+    set = set_with_hopeless_tasks(seed +% offset)
+    chosen = choose(set).plan.modes
+    expect not all_choices(set).any(modes => gains_a_task(set, modes, chosen))
+  }
+}
+
 // Compares in exact fractions. Returns none if no choice is safe.
 fn best_safe_choice(set: TaskSet) -> List<List<Mode>>? {
   var best: List<List<Mode>>? = none

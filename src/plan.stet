@@ -88,6 +88,24 @@ pub spec fn Plan.would_lose_a_task(self, task: Int, modes: [Mode]) -> Bool {
   }
 }
 
+// Whether each task that's safe now would be with these bounds too.
+pub spec fn Plan.is_kept_by(self, all: [Bounds]) -> Bool {
+  all.size == @set.tasks.size and every task, bounds in all {
+    if @is_safe(task) { bounds.meets(@set.tasks[task].deadline) }
+  }
+}
+
+// Whether some choice that keeps to the spin limit makes another task safe, and loses none.
+pub spec fn Plan.can_gain_a_task(self) -> Bool {
+  any other: Combination { other.is_of(@set) and @gains_a_task_by(other.analysis.all) }
+}
+
+pub spec fn Plan.gains_a_task_by(self, all: [Bounds]) -> Bool {
+  @is_kept_by(all) and any task, bounds in all {
+    not @is_safe(task) and bounds.meets(@set.tasks[task].deadline)
+  }
+}
+
 // In any schedule at all, a job is done by the time that it's as old as either of its task's
 // bounds. So a task that's safe meets every deadline.
 pub proof fn no_job_outlasts_its_bound(plan: Plan, schedule: [List<State>], task: Int) {
