@@ -11,14 +11,14 @@ None.
 5. A printed timeline could really happen: it keeps to the periods, the lengths and the priorities.
 6. A wait that's longer than the spin limit never spins.
 7. No file in which two tasks name one device gets a verdict.
-8. With at most 16 open waits, the exit code is 1 only if no allowed choice of waits makes every
-   task safe. A choice is allowed if it keeps rule 6.
+8. With at most 16 open waits, no allowed choice of waits makes another task pass without losing
+   one. So the exit code is 1 only if none makes every task safe. A choice is allowed if it keeps
+   rule 6.
 9. What `--order` prints has the same tasks and settings, obeys every `keep` line, and has every
    task safe when it's run. It then gets the same messages and exit code.
 10. `--order` never says "no order works" if one does.
 11. The bounds, verdicts and timeline are those of the choices that the report prints.
-12. A valid file with no `spin` line gets the same answer as it did before there were such lines,
-    byte for byte.
+12. The rules for `spin` lines change nothing in the answer for a file that has none.
 13. A `spin` line never makes a passing task fail, and never overrides the spin limit.
 14. Exit code 0 means that every task is safe, and that every wait that's asked to spin does.
 
@@ -42,7 +42,7 @@ None.
 - If it doesn't stand, the requests are tried from the first choice, in the order of the waits: a
   task's all together, and then each alone. Each is granted if no task is lost. The other waits are
   then improved, and the rest are tried again, until no more can be granted.
-- Among safe combinations of the open waits, the sum is rounded in the same way. So one ties with
+- Among combinations of the open waits, the sum is rounded in the same way. So one ties with
   the best if the best isn't an improvement on it, and sums that are exactly equal always tie.
 - A spin that the file asks for says so, even if it would have spun anyway. Any other reason
   compares the final choice with changing just that wait. A spin whose gain was lost to later

@@ -200,9 +200,10 @@ smaller of the two.
 Every wait starts out asleep, and short ones are changed for as long as that improves the bounds. A
 wait is *open* if its longest length is more than the sleep cost and within the spin limit. If those
 changes leave a task that isn't safe, and the file has **at most 16 open waits**, every combination
-of them is considered. Of those that make every task safe, the one with the smallest sum of each
-bound divided by its deadline is taken. Of two that tie, it's the one that sleeps at the first wait
-where they differ. If none is safe, the earlier choice stays. With more than 16 open waits, a safe
+of them is considered in which the safe tasks stay safe, and at least one more is. The best is
+taken: that with the most safe tasks, then the most that have a bound, and then the smallest sum of
+each bound divided by its deadline. Of two that tie, it's the one that sleeps at the first wait
+where they differ. If there's none, the earlier choice stays. With more than 16 open waits, such a
 combination may be missed.
 
 The search for the worst timeline varies the releases and the lengths, and may miss the worst case,
@@ -246,8 +247,9 @@ the tables, the messages and the exit code. It isn't proved that the program nev
   may count as one change.
 - A wait that can outlast the spin limit never spins. Any other that's no longer than the sleep cost
   always does.
-- With at most 16 open waits, every task passes in the end if any choice that keeps to the spin
-  limit makes them all pass. Which of several such choices is taken is only tested.
+- With at most 16 open waits, no choice that keeps to the spin limit makes another task pass without
+  losing one that passes in the end. So every task passes if any such choice makes them all pass.
+  Which of several choices is taken is only tested.
 - A task that passes before the `spin` lines are heeded still passes afterwards. That they're
   ignored until then is only tested.
 - A wait that's asked to spin only sleeps if it can outlast the spin limit, or if spinning it would
@@ -285,7 +287,7 @@ the tables, the messages and the exit code. It isn't proved that the program nev
   it tick by tick, and compare each job and each column of the chart.
 - Each wait's reason is true, and changes follow the order of improvement in NOTES.md. Both are
   compared with exact fractions.
-- The combination that saves a set is the best one, with ties broken as above. Tests compare it with
+- The combination that saves a task is the best one, with ties broken as above. Tests compare it with
   trying each in exact fractions. In every other case, the earlier choice stays.
 - With `spin` lines, the choice is exactly as "Asking for a spin" says, whenever that loses no task.
   The printed bounds, verdicts and timeline are checked against the printed choices.

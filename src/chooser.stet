@@ -3,8 +3,8 @@
 // The spins that the file asks for come last.
 part proofs/requests
 
-import ./combinations { best_safe_modes }
-import ./plan { Plan, Refusal }
+import ./combinations { best_gain }
+import ./plan { Plan, Refusal, safe_choice_is_a_gain, spins_cheap_waits, spins_cheap_waits_of }
 import ./proofs/choices { can_be_all_safe }
 import ./proofs/lighter { adds_cheap_spins }
 import ./score { Rank, Score, rank_of }
@@ -31,6 +31,7 @@ pub fn choose(take set: TaskSet) -> Choice {
 
   var choice = first_choice(set)
   if choice.plan.set.requests_spins() { choice.decisions = grant_requests(edit choice.plan) }
+  proof safe_choice_is_a_gain(choice.plan)
   choice
 }
 
@@ -38,16 +39,13 @@ pub fn choose(take set: TaskSet) -> Choice {
 fn first_choice(take set: TaskSet) -> Choice {
   claim result.plan.keeps_safe(Plan.all_sleeping(old set))
   claim spins_cheap_waits(result.plan)
-  claim if count_open_waits(old set) <= 16 and can_be_all_safe(old set) {
-    result.plan.is_all_safe()
-  }
-
+  claim if count_open_waits(old set) <= 16 { not result.plan.can_gain_a_task() }
   claim terminates
 
   var plan = with_cheap_spins(set)
   var decisions = improve(edit plan)
-  if not plan.all_pass() and best_safe_modes(plan.set) is some(modes) {
-    plan.set_safe_modes(modes)
+  if best_gain(plan) is some(best) {
+    plan = best
     decisions = improve(edit plan)  // Nothing improves on the best, so this just gives the reasons.
   }
 
@@ -171,19 +169,6 @@ fn with_cheap_spins(take set: TaskSet) -> Plan {
   }
 
   plan
-}
-
-spec fn spins_cheap_waits(plan: Plan) -> Bool {
-  every task in 0..plan.modes.size { spins_cheap_waits_of(plan, task) }
-}
-
-spec fn spins_cheap_waits_of(plan: Plan, task: Int) -> Bool {
-  require 0 <= task < plan.modes.size
-
-  every wait, mode in plan.modes[task] {
-    longest = plan.set.tasks[task].waits[wait].length.longest
-    if longest <= plan.set.sleep_cost and longest <= plan.set.spin_limit { mode is :spin }
-  }
 }
 
 fn longest_cheap_wait(set: TaskSet) -> Int { min(set.sleep_cost, set.spin_limit) }

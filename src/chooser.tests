@@ -1,5 +1,6 @@
 import random
 import ./analysis { Bounds, analyze, load_of }
+import ./combinations { best_safe_modes }
 import ./samples { sample_modes, sample_set }
 import ./task_file
 import ./task_set { PositiveTicks, Ticks }
@@ -270,10 +271,10 @@ test "no choice makes another task pass without losing one" (seed: Int) {
   }
 }
 
-// Compares in exact fractions. Returns none if no choice is safe.
-fn best_safe_choice(set: TaskSet) -> List<List<Mode>>? {
+// Compares in exact fractions. Returns none if there are no choices.
+fn best_of(choices: [List<List<Mode>>], set: TaskSet) -> List<List<Mode>>? {
   var best: List<List<Mode>>? = none
-  for modes in safe_choices(set) {
+  for modes in choices {
     has_cheap_sleep = not every task, each in set.tasks {
       every at, wait in each.waits {
         modes[task][at] is :spin or wait.length.longest > min(set.sleep_cost, set.spin_limit)
@@ -288,6 +289,13 @@ fn best_safe_choice(set: TaskSet) -> List<List<Mode>>? {
   best
 }
 
+fn best_gaining_choice(plan: Plan) -> List<List<Mode>>? {
+  best_of(
+    all_choices(plan.set).filter(modes => gains_a_task(plan.set, modes, plan.modes)),
+    plan.set,
+  )
+}
+
 fn improved_singly(set: TaskSet) -> Choice {
   var plan = with_cheap_spins(set)
   decisions = improve(edit plan)
@@ -299,18 +307,31 @@ test "the search finds the best safe choice, and the first of any that tie" (
   kind: Deadlines,
 ) {
   set = set_with_deadlines(seed, 4, kind)
-  expect best_safe_modes(set) == best_safe_choice(set)
+  expect best_safe_modes(set) == best_of(safe_choices(set), set)
+}
+
+// With every wait asleep there's most often a task to gain.
+test "the search finds the best choice that gains a task, and the first of any that tie" (
+  seed: Int,
+  kind: Deadlines,
+) {
+  for set in [set_with_deadlines(seed, 4, kind), set_with_hopeless_tasks(seed)] {
+    plan = Plan.all_sleeping(set)
+    expect best_gain(plan)?.modes == best_gaining_choice(plan)
+  }
 }
 
 test "the search only decides when single changes leave a task that it can save" (seed: Int) {
   for offset in 0..20 {
     drawn = seed +% offset
-    set = if offset % 10 == 0 { sample_set(drawn, 5, 8) } else { set_with_safe_choice(drawn) }
-    singly = improved_singly(set)
-    if not singly.plan.all_pass() and best_safe_choice(set) is some(modes) {
-      expect expect_sound_choice(set).plan.modes == modes
-    } else {
-      expect choose(set) == singly
+    plain = if offset % 10 == 0 { sample_set(drawn, 5, 8) } else { set_with_safe_choice(drawn) }
+    for set in [plain, set_with_hopeless_tasks(drawn)] {
+      singly = improved_singly(set)
+      if not singly.plan.all_pass() and best_gaining_choice(singly.plan) is some(modes) {
+        expect expect_sound_choice(set).plan.modes == modes
+      } else {
+        expect choose(set) == singly
+      }
     }
   }
 }
@@ -320,6 +341,20 @@ test "shares that tie exactly still tie once they're rounded" {
   period = each(20..40)
   text = "sleep_cost 1\ntask a period {period}: run 1, wait 2, run 1\ntask b period {period}: run 4"
   expect best_safe_modes(task_file.parse(text).set) == [[:sleep], []]
+}
+
+// Spinning takes a's bound from 9 to 8, and b's from 11 to 12.
+test "and so they do if a task is gained while another goes on failing" {
+  period = each(20..40)
+  text = """
+    sleep_cost 1
+    task gained period 99 deadline 4: run 1, wait 2, run 1
+    task a period {period}: run 1, wait 2, run 1
+    task b period {period}: run 4
+    task hopeless period 5: run 6
+    """
+  expect best_gain(Plan.all_sleeping(task_file.parse(text).set))?.modes
+    == [[:spin], [:sleep], [], []]
 }
 
 test "up to 16 open waits are searched, and the other waits don't count" {

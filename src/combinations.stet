@@ -1,13 +1,17 @@
-// Finds the best combination of the open waits that makes every task safe. It decides one wait at a
-// time, and drops a branch once even the least that its tasks could need is too much.
-part proofs/branches, proofs/picks
+// Finds the best combination of the open waits that makes more tasks pass, and loses none. It
+// decides one wait at a time, and drops a branch once even the least that its tasks could need is
+// too much.
+part proofs/branches, proofs/gains, proofs/picks
 
 import ./analysis { Bounds, Load, analyze, analyze_heavier, is_analysis_of, is_load_of }
+import ./plan { Plan, spins_cheap_waits }
 import ./proofs/choices {
-  Combination, can_be_all_safe, is_safe_choice, lighter_loads_meet_deadlines, meets_deadlines,
+  Combination, can_be_all_safe, count_failing, deadlines_of, fewer_fail, keeps_passing,
+  lighter_loads_keep_passing,
 }
 import ./proofs/lighter { Analysis, is_lighter }
 import ./score { Score }
+import ./shortlist { may_be_all_safe }
 import ./task_set { Mode, PositiveTicks, Task, TaskSet, Wait, count_open_waits }
 
 // Each one more can double the time that the search takes.
@@ -20,43 +24,101 @@ type Branch { picks: List<List<Mode?>>, loads: List<Load>, bounds: List<Bounds> 
 
 type Place { task: Int, wait: Int }
 
-// A safe combination that's the best so far, or ties with it.
+// A combination that's the best so far, or ties with it.
 type Leader { branch: Branch, score: Score }
 
-// Returns none if no combination is safe, or if there are too many open waits to search.
-pub fn best_safe_modes(set: TaskSet) -> List<List<Mode>>? {
-  claim if result is some(modes) { is_safe_choice(modes, set) }
+// A combination has to lose none of the plan's tasks, and leave fewer than `too_many` failing.
+type Goal { plan: read Plan, too_many: Int, deadlines: List<PositiveTicks> }
 
-  // The cheap waits spin.
-  claim if result is some(modes) {
-    modes.size == set.tasks.size and every index, task in set.tasks {
-      modes[index].size == task.waits.size and every at, wait in task.waits {
-        if wait.length.longest <= min(set.sleep_cost, set.spin_limit) { modes[index][at] is :spin }
-      }
+// Returns none if no combination gains a task without losing one, or if there are too many open
+// waits to search.
+pub fn best_gain(plan: Plan) -> Plan? {
+  claim if result is some(best) { best.keeps_safe(plan) and spins_cheap_waits(best) }
+  claim if result is some(best) { not best.can_gain_a_task() }
+  claim if result is none and count_open_waits(plan.set) <= max_open_waits {
+    not plan.can_gain_a_task()
+  }
+
+  claim terminates
+
+  if plan.all_pass() or plan.set.open_wait_count() > max_open_waits { return none }
+
+  // The second search would find the same, but this one drops a branch as soon as any task fails.
+  if may_be_all_safe(plan.set) and search(plan, too_many: 1) is some(best) { return best }
+  if not may_gain_a_task(plan) { return none }
+  proof gains_leave_fewer_failing(plan)
+  search(plan, too_many: plan.score().failing)
+}
+
+// A search that just misses can drop next to nothing, so it's far quicker to ask this first.
+fn may_gain_a_task(plan: Plan) -> Bool {
+  claim if plan.can_gain_a_task() { result }
+  claim terminates
+
+  root = Branch.root(plan.set)
+  for task, bounds in root.bounds {
+    invariant every done in 0..task { plan.is_safe(done) or not can_gain(plan, done) }
+
+    proof branch_does_no_worse(root, plan.set)
+    if plan.passes(task) or not bounds.meets(plan.set.tasks[task].deadline) { continue }
+    needed = needed_to_gain(plan, task)
+    proof gain_makes_needed_safe(plan, task, needed)
+    if may_be_all_safe(needed) { return true }
+  }
+
+  false
+}
+
+// Returns tasks that are all safe if this one is gained and none is lost. A task that may go on
+// failing only needs a bound, and not even that if it's below all that have to pass.
+fn needed_to_gain(plan: Plan, gained: Int) -> TaskSet {
+  require 0 <= gained < plan.set.tasks.size
+  claim is_needed_to_gain(result, plan, gained)
+
+  var tasks = copy plan.set.tasks, end = gained + 1
+  for index, task in plan.set.tasks {
+    if plan.passes(index) {
+      end = max(end, index + 1)
+    } else if index != gained {
+      tasks[index].deadline = task.period
     }
   }
 
-  claim if count_open_waits(set) <= max_open_waits and can_be_all_safe(set) { result is not none }
+  tasks.truncate(end)
+  TaskSet { ..plan.set, tasks }
+}
+
+// Returns the best combination that meets the goal. It doesn't limit the open waits.
+fn search(plan: Plan, too_many: Int) -> Plan? {
+  claim if result is some(best) { best.keeps_safe(plan) and spins_cheap_waits(best) }
+  claim if result is some(best) { not best.can_gain_a_task() }
+  claim if result is none { must_fail(too_many, plan) }
   claim terminates
 
-  picks = set.tasks.map(task => task.waits.map(wait => settled_mode(wait, set)))
-  open = undecided_places(picks)
-  prove every index, task in set.tasks { are_lawful(picks[index], task, set) }
-  prove open.size == count_open_waits(set)
-  if open.size > max_open_waits { return none }
-
-  loads = List.filled_by(picks.size, at => least_load(set.tasks[at], picks[at], set.sleep_cost))
-  deadlines = set.tasks.map(task => task.deadline)
+  goal = Goal { plan, too_many, deadlines: plan.set.tasks.map(task => task.deadline) }
+  root = Branch.root(plan.set)
   var leaders = List<Leader>()
-  root = Branch { picks, bounds: analyze(loads), loads }
-  proof root_may_be_safe(root, set)
-  explore(set, deadlines, root, open, edit leaders)
+  explore(goal, root, undecided_places(root.picks), edit leaders)
 
-  best = try leaders.first()
+  leader = try leaders.first()
   modes =
-    best.branch.picks.map(row => row.map(mode => mode else panic("a leader decides every wait")))
-  proof leader_is_choice(best.branch, modes, set)
-  modes
+    leader.branch.picks.map(row => row.map(mode => mode else panic("a leader decides every wait")))
+  proof leader_is_choice(leader.branch, modes, plan.set)
+  best = plan.with_modes(modes)
+  proof fewest_failing_gains_none(best, leader.branch.bounds, plan)
+  best
+}
+
+fn Branch.root(set: TaskSet) -> Branch {
+  claim result.is_of(set)
+  claim every choice: Combination {
+    if choice.is_of(set) { result.covers(choice.modes, set) }
+  }
+
+  picks = set.tasks.map(task => task.waits.map(wait => settled_mode(wait, set)))
+  prove every index, task in set.tasks { are_lawful(picks[index], task, set) }
+  loads = List.filled_by(picks.size, at => least_load(set.tasks[at], picks[at], set.sleep_cost))
+  Branch { picks, bounds: analyze(loads), loads }
 }
 
 // Returns none for an open wait.
@@ -67,7 +129,6 @@ fn settled_mode(wait: Wait, set: TaskSet) -> Mode? {
 
 fn undecided_places(picks: [List<Mode?>]) -> List<Place> {
   claim are_undecided(result, picks)
-  claim result.size == picks.sum(modes => modes.count(mode => mode is none))
 
   var places = List<Place>()
   for task, modes in picks {
@@ -98,32 +159,28 @@ fn least_load(task: Task, picks: [Mode?], sleep_cost: Int) -> Load {
 
 // The waits are in the file's order, and each tries sleeping first. So the leaders are in the order
 // that breaks ties, and a later combination can only win with a lower score than all before it.
-fn explore(
-  set: TaskSet,
-  deadlines: [PositiveTicks],
-  branch: Branch,
-  undecided: [Place],
-  edit leaders: List<Leader>,
-) {
-  proved require branch.is_of(set), are_undecided(undecided, branch.picks), are_safe(leaders, set)
-  proved require deadlines == set.tasks.map(task => task.deadline)
-  claim are_safe(leaders, set)
-  claim if branch.has_safe_choice(set) or not (old leaders).is_empty() { not leaders.is_empty() }
+fn explore(goal: Goal, branch: Branch, undecided: [Place], edit leaders: List<Leader>) {
+  proved require branch.is_of(goal.plan.set), are_undecided(undecided, branch.picks)
+  proved require goal.deadlines == deadlines_of(goal.plan.set), are_leaders(leaders, goal)
+  claim are_leaders(leaders, goal),
+    fewest_failing(leaders, goal) <= fewest_failing(old leaders, goal)
+  claim branch.must_fail(fewest_failing(leaders, goal), goal.plan)
   claim terminates
   decreases undecided.size
 
-  score = Score.of(branch.bounds, deadlines)
-  proof safe_branch_meets_deadlines(branch, set)
-  if score.failing > 0 { return }
-  if leaders.last() is some(lowest) and score.pressure >= lowest.score.pressure { return }
+  set = goal.plan.set
+  score = Score.of(branch.bounds, goal.deadlines)
+  proof branch_does_no_worse(branch, set)
+  if score.failing >= goal.too_many or goal.plan.task_lost_by(branch.bounds) is not none { return }
+  if leaders.last() is some(lowest) and not score.is_below(lowest.score) { return }
 
   if undecided.first() is some(place) {
     asleep = branch.deciding(set, place, :sleep)
     spinning = branch.deciding(set, place, :spin)
-    explore(set, deadlines, asleep, undecided[1..], edit leaders)
-    explore(set, deadlines, spinning, undecided[1..], edit leaders)
+    explore(goal, asleep, undecided[1..], edit leaders)
+    explore(goal, spinning, undecided[1..], edit leaders)
   } else {
-    leaders.retain(leader => not score.beats(leader.score, deadlines.size))
+    leaders.retain(leader => not score.beats(leader.score, set.tasks.size))
     leaders.push(Leader { branch, score })
   }
 }

@@ -1,10 +1,11 @@
 // Which waits sleep and which spin, with the bounds that follow from that. The fields can only be
 // changed here, so whatever picks the changes can't make a task fail.
 import ./analysis { Bounds, Load, analyze, has_bound, is_analysis_of, is_load_of, load_of }
-import ./proofs/choices { Combination, can_be_all_safe, is_safe_choice, same_modes_are_safe }
+import ./proofs/choices { Combination, can_be_all_safe, keeps_passing, lighter_loads_keep_passing }
 import ./proofs/lighter { Analysis, adds_cheap_spins, bounds_are_no_worse, cheap_spins_are_lighter }
 import ./proofs/segments { jobs_are_within_bounds }
 import ./schedule { State, is_done_within, is_possible }
+import ./score { Score }
 import ./task_set { Mode, TaskSet }
 
 pub type Plan {
@@ -106,6 +107,19 @@ pub spec fn Plan.gains_a_task_by(self, all: [Bounds]) -> Bool {
   }
 }
 
+pub spec fn spins_cheap_waits(plan: Plan) -> Bool {
+  every task in 0..plan.modes.size { spins_cheap_waits_of(plan, task) }
+}
+
+pub spec fn spins_cheap_waits_of(plan: Plan, task: Int) -> Bool {
+  require 0 <= task < plan.modes.size
+
+  every wait, mode in plan.modes[task] {
+    longest = plan.set.tasks[task].waits[wait].length.longest
+    if longest <= plan.set.sleep_cost and longest <= plan.set.spin_limit { mode is :spin }
+  }
+}
+
 // In any schedule at all, a job is done by the time that it's as old as either of its task's
 // bounds. So a task that's safe meets every deadline.
 pub proof fn no_job_outlasts_its_bound(plan: Plan, schedule: [List<State>], task: Int) {
@@ -148,6 +162,20 @@ pub fn Plan.all_pass(self) -> Bool {
   true
 }
 
+pub fn Plan.score(self) -> Score { Score.of(@bounds, @set.tasks.map(task => task.deadline)) }
+
+// Returns the first task that passes now, and wouldn't with these bounds.
+pub fn Plan.task_lost_by(self, all: [Bounds]) -> Int? {
+  require all.size == @set.tasks.size
+  claim (result is none) == @is_kept_by(all)
+
+  for task, bounds in all {
+    if @passes(task) and not bounds.meets(@set.tasks[task].deadline) { return task }
+  }
+
+  none
+}
+
 pub fn Plan.is_short(self, task: Int, wait: Int) -> Bool {
   @set.tasks[task].waits[wait].length.longest <= @set.spin_limit
 }
@@ -173,6 +201,23 @@ pub fn Plan.with_requested_spins(self) -> Plan {
   }
 
   modes = List.filled_by(@modes.size, task => @requested_modes(task))
+  loads = List.filled_by(modes.size, at => load_of(@set.tasks[at], modes[at], @set.sleep_cost))
+  Plan { set: @set, modes, bounds: analyze(loads), loads }
+}
+
+// Returns a separate plan too, in which the waits of all tasks may differ.
+pub fn Plan.with_modes(self, take modes: List<List<Mode>>) -> Plan {
+  proved require any choice: Combination { choice.modes == modes and choice.is_of(@set) }
+  claim result.set == @set, result.modes == old modes
+  claim every choice: Combination {
+    if choice.modes == old modes and choice.is_of(@set) {
+      keeps_passing(result.bounds, choice.analysis.all, @set)
+    }
+  } by {
+    analysis = Analysis { loads: result.loads, all: result.bounds }
+    lighter_loads_keep_passing(analysis, choice.analysis, @set)
+  }
+
   loads = List.filled_by(modes.size, at => load_of(@set.tasks[at], modes[at], @set.sleep_cost))
   Plan { set: @set, modes, bounds: analyze(loads), loads }
 }
@@ -208,12 +253,10 @@ pub fn Plan.try_modes(
   }
 
   is_liked = is_wanted(bounds)
-  for other in 0..bounds.size {
-    if @passes(other) and not bounds[other].meets(@set.tasks[other].deadline) {
-      spec analysis = Analysis { loads, all: bounds }
-      prove Combination { modes: @modes.with_item_at(task, modes), analysis }.is_of(@set)
-      return :would_fail(other)
-    }
+  if @task_lost_by(bounds) is some(other) {
+    spec analysis = Analysis { loads, all: bounds }
+    prove Combination { modes: @modes.with_item_at(task, modes), analysis }.is_of(@set)
+    return :would_fail(other)
   }
 
   if not is_liked { return :not_wanted }
@@ -237,19 +280,6 @@ pub fn Plan.try_plan(edit self, take other: Plan) -> Bool {
   true
 }
 
-// Changes the waits of all tasks at once. No task is lost by that, since all of them end up safe.
-pub fn Plan.set_safe_modes(edit self, take modes: List<List<Mode>>) {
-  proved require is_safe_choice(modes, @set)
-  claim @modes == old modes, @is_all_safe()
-
-  loads = List.filled_by(modes.size, at => load_of(@set.tasks[at], modes[at], @set.sleep_cost))
-  bounds = analyze(loads)
-  proof same_modes_are_safe(Combination { modes, analysis: Analysis { loads, all: bounds } }, @set)
-  @modes = modes
-  @loads = loads
-  @bounds = bounds
-}
-
 // So if no choice is safe, no plan is either.
 pub proof fn safe_plan_is_safe_choice(plan: Plan) {
   require plan.is_all_safe()
@@ -257,6 +287,16 @@ pub proof fn safe_plan_is_safe_choice(plan: Plan) {
 
   analysis = Analysis { loads: plan.loads, all: plan.bounds }
   prove Combination { modes: plan.modes, analysis }.is_safe_for(plan.set)
+}
+
+pub proof fn safe_choice_is_a_gain(plan: Plan) {
+  claim if can_be_all_safe(plan.set) { plan.is_all_safe() or plan.can_gain_a_task() }
+
+  prove every choice: Combination {
+    if choice.is_safe_for(plan.set) {
+      plan.is_all_safe() or plan.gains_a_task_by(choice.analysis.all)
+    }
+  }
 }
 
 proof fn cheap_spins_fail_nobody(plan: Plan, task: Int, modes: [Mode], load: Load, all: [Bounds]) {

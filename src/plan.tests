@@ -57,6 +57,6 @@ test "the waits of several tasks can change at once" {
     """
   var plan = Plan.all_sleeping(task_file.parse(text).set)
   expect plan.try_modes(0, [:spin], _ => true) is none and best_bounds(plan) == [18, none]
-  plan.set_safe_modes([[:sleep], [:spin, :spin]])
-  expect plan.modes == [[:sleep], [:spin, :spin]] and best_bounds(plan) == [21, 50]
+  other = plan.with_modes([[:sleep], [:spin, :spin]])
+  expect other.modes == [[:sleep], [:spin, :spin]] and best_bounds(other) == [21, 50]
 }

@@ -11,6 +11,10 @@ pub fn Score.beats(self, other: Score, task_count: Int) -> Bool {
   (@failing, @unbounded, @pressure + task_count) <= (other.failing, other.unbounded, other.pressure)
 }
 
+pub fn Score.is_below(self, other: Score) -> Bool {
+  (@failing, @unbounded, @pressure) < (other.failing, other.unbounded, other.pressure)
+}
+
 pub fn Score.of(all_bounds: [Bounds], deadlines: [PositiveTicks]) -> Score {
   claim result.is_at(rank_of(all_bounds, deadlines))
   claim (result.failing == 0) == every task, bounds in all_bounds { bounds.meets(deadlines[task]) }

@@ -12,6 +12,7 @@ import ./task_set { Mode, Task, TaskSet }
 // Returns false only if no choice is safe. With too many open waits, it only takes a first look.
 pub fn may_be_all_safe(set: TaskSet) -> Bool {
   claim if can_be_all_safe(set) { result }
+  claim terminates
 
   demands = set.tasks.map(task => {
     Demand { period: task.period, deadline: task.deadline, loads: shortlist(task, set) }
@@ -94,6 +95,9 @@ fn explore(demands: [Demand]) -> Bool {
   claim every real: Analysis {
     if meets_demands(real, demands) { result }
   }
+
+  claim terminates
+  decreases demands.count(demand => demand.loads.size > 1)
 
   if not may_meet_deadlines(demands) { return false }
 

@@ -64,6 +64,21 @@ seconds=15
 } > in
 expect_run 1 '^last +4774415645 .* 4774415646 +[0-9]+  (may be )?late$'
 
+# The same waits miss by a tick at best, so they stay asleep. There are 24 tasks below them, of which
+# the last is hopeless, and analyzing those for each combination would take over ten seconds.
+seconds=8
+{
+  echo "sleep_cost 1"
+  for period in 2 3 7 43 1807; do echo "task t$period period $period: run 1"; done
+  printf "task first period 1000000000000 deadline 4226157389: run 7"
+  for i in $(seq 0 15); do printf ", wait %d, run 1" $((2 + i * i)); done
+  echo
+  for i in $(seq 23); do echo "task rare$i period 1000000000000: run 7"; done
+  echo "task hopeless period 1000000000000 deadline 1: run 7"
+} > in
+expect_run 1 '^first +4226157389 .* 4278372462 +[0-9]+  (may be )?late$'
+seconds=15
+
 # Thirty tasks, in which a has to spin for half of its 16 waits, and b can only bear the shortest.
 {
   echo "sleep_cost 10"
@@ -74,6 +89,12 @@ expect_run 1 '^last +4774415645 .* 4774415646 +[0-9]+  (may be )?late$'
   echo "task b period 100000 deadline 954: run 1"
 } > in
 expect_run 0 '^b +954 .* 954 +[0-9]+  safe$'
+
+# Both are still saved if a task between them is hopeless.
+sed 's/^task t28 period 100000/& deadline 1/' in > changed
+mv changed in
+expect_run 1 '^b +954 .* 954 +[0-9]+  safe$'
+grep -qE '^a +1817 .* safe$' out
 
 # One task with 10,000 devices that are all asked to spin. The task below can only bear half.
 seconds=50

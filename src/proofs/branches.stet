@@ -1,4 +1,5 @@
-// Proves that the search never drops a branch that has a safe choice, unless it has found another.
+// Proves that the search only drops a choice that loses a task, or leaves no fewer failing than one
+// that it has found.
 part of combinations
 
 spec fn Branch.is_of(self, set: TaskSet) -> Bool {
@@ -19,8 +20,15 @@ spec fn Branch.covers(self, modes: [List<Mode>], set: TaskSet) -> Bool {
     }
 }
 
-spec fn Branch.has_safe_choice(self, set: TaskSet) -> Bool {
-  any choice: Combination { choice.is_safe_for(set) and @covers(choice.modes, set) }
+// At least this many tasks fail with each of the branch's choices that loses none of the plan's.
+spec fn Branch.must_fail(self, count: Int, plan: Plan) -> Bool {
+  every choice: Combination {
+    if choice.is_of(plan.set)
+        and @covers(choice.modes, plan.set)
+        and plan.is_kept_by(choice.analysis.all) {
+      count <= count_failing(choice.analysis.all, plan.set)
+    }
+  }
 }
 
 spec fn Branch.decides(self, parent: Branch, place: Place, mode: Mode) -> Bool {
@@ -62,34 +70,32 @@ spec fn are_undecided_before(
   }
 }
 
-spec fn are_safe(leaders: [Leader], set: TaskSet) -> Bool {
+spec fn fewest_failing(leaders: [Leader], goal: Goal) -> Int {
+  if leaders.last() is some(lowest) { lowest.score.failing } else { goal.too_many }
+}
+
+spec fn are_leaders(leaders: [Leader], goal: Goal) -> Bool {
   every leader in leaders {
-    leader.branch.is_of(set)
+    leader.branch.is_of(goal.plan.set)
       and are_undecided([], leader.branch.picks)
-      and meets_deadlines(leader.branch.bounds, set)
+      and goal.plan.is_kept_by(leader.branch.bounds)
+      and leader.score.failing == count_failing(leader.branch.bounds, goal.plan.set)
+      and leader.score.failing == fewest_failing(leaders, goal) < goal.too_many
   }
 }
 
-proof fn root_may_be_safe(root: Branch, set: TaskSet) {
-  require root.picks == set.tasks.map(task => task.waits.map(wait => settled_mode(wait, set)))
-  claim if can_be_all_safe(set) { root.has_safe_choice(set) }
-}
-
-proof fn safe_branch_meets_deadlines(branch: Branch, set: TaskSet) {
+proof fn branch_does_no_worse(branch: Branch, set: TaskSet) {
   require branch.is_of(set)
-  claim if branch.has_safe_choice(set) { meets_deadlines(branch.bounds, set) }
-
-  prove every choice: Combination {
-    if choice.is_safe_for(set) and branch.covers(choice.modes, set) {
-      meets_deadlines(branch.bounds, set)
+  claim every choice: Combination {
+    if choice.is_of(set) and branch.covers(choice.modes, set) {
+      keeps_passing(branch.bounds, choice.analysis.all, set)
+        and count_failing(branch.bounds, set) <= count_failing(choice.analysis.all, set)
     }
   } by {
     branch_is_lighter(branch, choice, set)
-    lighter_loads_meet_deadlines(
-      Analysis { loads: branch.loads, all: branch.bounds },
-      choice.analysis,
-      set,
-    )
+    light = Analysis { loads: branch.loads, all: branch.bounds }
+    lighter_loads_keep_passing(light, choice.analysis, set)
+    fewer_fail(branch.bounds, choice.analysis.all, set, set.tasks.size)
   }
 }
 
@@ -109,19 +115,17 @@ proof fn branch_is_lighter(branch: Branch, choice: Combination, set: TaskSet) {
 }
 
 proof fn leader_is_choice(branch: Branch, modes: [List<Mode>], set: TaskSet) {
-  require branch.is_of(set), meets_deadlines(branch.bounds, set), modes.size == branch.picks.size
+  require branch.is_of(set), modes.size == branch.picks.size
   require every task, picks in branch.picks {
     modes[task].size == picks.size and every wait, pick in picks { pick == modes[task][wait] }
   }
 
-  claim is_safe_choice(modes, set)
+  spec analysis = Analysis { loads: branch.loads, all: branch.bounds }
+  claim Combination { modes, analysis }.is_of(set)
 
   prove every index, task in set.tasks {
     is_load_of(branch.loads[index], task, modes[index], set.sleep_cost)
   } by {
     picks_are_lighter(task, branch.picks[index], modes[index], set.sleep_cost, task.waits.size)
   }
-
-  analysis = Analysis { loads: branch.loads, all: branch.bounds }
-  prove Combination { modes, analysis }.is_safe_for(set)
 }

@@ -1,6 +1,7 @@
-// Says what it is for a choice of waits to make every task safe.
+// Says what it is for a choice of waits to make every task safe, or to do no worse than another.
 import ../analysis { Bounds, is_analysis_of, is_load_of }
-import ../task_set { Mode, TaskSet }
+import ../score { rank_of }
+import ../task_set { Mode, PositiveTicks, TaskSet }
 import ./lighter { Analysis, bounds_are_no_worse }
 
 // A mode for each wait, with the loads and the bounds that follow from them.
@@ -31,24 +32,40 @@ pub spec fn can_be_all_safe(set: TaskSet) -> Bool {
   any combination: Combination { combination.is_safe_for(set) }
 }
 
-pub spec fn is_safe_choice(modes: [List<Mode>], set: TaskSet) -> Bool {
-  any combination: Combination { combination.modes == modes and combination.is_safe_for(set) }
-}
-
-pub proof fn lighter_loads_meet_deadlines(light: Analysis, heavy: Analysis, set: TaskSet) {
-  require light.is_lighter_than(heavy), meets_deadlines(heavy.all, set)
-  claim meets_deadlines(light.all, set)
-
-  if set.tasks.size > 0 { bounds_are_no_worse(light, heavy, set.tasks.size - 1) }
-}
-
-pub proof fn same_modes_are_safe(combination: Combination, set: TaskSet) {
-  require combination.is_of(set), is_safe_choice(combination.modes, set)
-  claim combination.is_safe_for(set)
-
-  prove every known: Combination {
-    if known.modes == combination.modes and known.is_safe_for(set) { combination.is_safe_for(set) }
-  } by {
-    lighter_loads_meet_deadlines(combination.analysis, known.analysis, set)
+// Each task that passes with the earlier bounds passes with these too.
+pub spec fn keeps_passing(all: [Bounds], earlier: [Bounds], set: TaskSet) -> Bool {
+  all.size == set.tasks.size and earlier.size == set.tasks.size and every index, task in set.tasks {
+    if earlier[index].meets(task.deadline) { all[index].meets(task.deadline) }
   }
+}
+
+pub spec fn deadlines_of(set: TaskSet) -> [PositiveTicks] { set.tasks.map(task => task.deadline) }
+
+pub spec fn count_failing(all: [Bounds], set: TaskSet) -> Int {
+  rank_of(all, deadlines_of(set)).failing
+}
+
+pub proof fn lighter_loads_keep_passing(light: Analysis, heavy: Analysis, set: TaskSet) {
+  require light.is_lighter_than(heavy), heavy.all.size == set.tasks.size
+  claim keeps_passing(light.all, heavy.all, set)
+
+  prove every index, task in set.tasks {
+    if heavy.all[index].meets(task.deadline) { light.all[index].meets(task.deadline) }
+  } by {
+    if heavy.all[index].meets(task.deadline) { bounds_are_no_worse(light, heavy, index) }
+  }
+}
+
+// Compares how many of the first few tasks fail.
+pub proof fn fewer_fail(all: [Bounds], earlier: [Bounds], set: TaskSet, tasks: Int) {
+  require keeps_passing(all, earlier, set), 0 <= tasks <= all.size
+  decreases tasks
+  claim count_failing(all[..tasks], set) <= count_failing(earlier[..tasks], set)
+  claim every index, task in set.tasks[..tasks] {
+    if all[index].meets(task.deadline) and not earlier[index].meets(task.deadline) {
+      count_failing(all[..tasks], set) < count_failing(earlier[..tasks], set)
+    }
+  }
+
+  if tasks > 0 { fewer_fail(all, earlier, set, tasks - 1) }
 }
