@@ -221,18 +221,16 @@ test "prints exactly what each case in test/cases expects" with scenarios {
     "two_spins_save_it",
     "several_safe_choices",
     "sixteen_open_waits",
+    "too_many_open_waits",
     "spin_gains_nothing",
     "spin_several_devices",
     "spin_leads_to_another",
     "spin_then_improve",
     "spin_late_already",
   )
-  exit_code: u8 = if name is "no_safe_choice" | "one_more_saved" | "spin_late_already" {
-    1
-  } else {
-    0
-  }
-
+  is_unsafe =
+    name is "no_safe_choice" | "one_more_saved" | "too_many_open_waits" | "spin_late_already"
+  exit_code: u8 = if is_unsafe { 1 } else { 0 }
   with_tool(() => {
     expect run_command("", input: case_file("{name}.tasks"))
       == CommandResult { exit_code, stdout: case_file("{name}.out") }
