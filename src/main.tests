@@ -376,6 +376,32 @@ test "with spin lines, all that's printed and the exit code follow from the prin
   })
 }
 
+// A last task brings the open waits to about the limit. Its other waits don't count.
+test "the report says that it gave up just if a task isn't safe and over 16 waits are open" (
+  seed: Int,
+  has_spin_lines: Bool,
+) with scenarios {
+  open = each(16, 17, 18)
+  var sample = sample_text(seed, 4, 9)
+  if has_spin_lines { sample = with_spin_lines(sample, seed) }
+  set = task_file.parse(sample).set
+  if set.spin_limit <= set.sleep_cost { return }  // No wait can be open.
+
+  lengths = set.tasks.flat_map(task => task.waits.map(wait => wait.length.longest))
+  missing = open - lengths.count(length => length > set.sleep_cost and length <= set.spin_limit)
+  settled = ", wait {set.sleep_cost}, run 1, wait {set.spin_limit + 1}, run 1"
+  waits = ", wait {set.spin_limit}, run 1".repeat(missing)
+  input = "{sample}task last period 9999: run 1{settled}{waits}"
+  with_tool(() => {
+    run = run_command("--segments 20", input: input)
+    table_and_note = rows_of(run.stdout, "verdict").map(words => words.join(" "))
+    is_all_safe = table_and_note[..set.tasks.size + 1].all(row => row.ends_with(" safe"))
+    note = "Not every choice of waits was tried: {open} are open, and the limit is 16."
+    expect table_and_note[set.tasks.size + 1..].join("\n")
+      == if is_all_safe or open == 16 { "" } else { note }
+  })
+}
+
 type WaitCounts = List<u8> where 1 <= it.size <= 3
 
 test "a job's row has little padding, however long the other jobs are" (wait_counts: WaitCounts)
