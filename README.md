@@ -204,7 +204,9 @@ of them is considered in which the safe tasks stay safe, and at least one more i
 taken: that with the most safe tasks, then the most that have a bound, and then the smallest sum of
 each bound divided by its deadline. Of two that tie, it's the one that sleeps at the first wait
 where they differ. If there's none, the earlier choice stays. With more than 16 open waits, such a
-combination may be missed.
+combination may be missed. So if a task isn't safe, the table of response times is then followed by:
+
+    Not every choice of waits was tried: 17 are open, and the limit is 16.
 
 The search for the worst timeline varies the releases and the lengths, and may miss the worst case,
 so only a bound is a guarantee. 100 tasks take about half a second. The choice grows with the cube

@@ -1,12 +1,14 @@
 // Lays out the results as text.
 import unicode
 import ./chooser { Choice, Decision }
+import ./combinations { max_open_waits }
 import ./plan { Plan }
 import ./search { Finding }
 import ./task_set { Span, TaskSet }
 
 pub fn render(choice: Choice, findings: [Finding]) -> Text {
   "Waits\n{waits_table(choice)}\nResponse times\n{bounds_table(choice.plan, findings)}"
+    + untried_note(choice.plan)
 }
 
 fn waits_table(choice: Choice) -> Text {
@@ -84,6 +86,13 @@ fn bounds_table(plan: Plan, findings: [Finding]) -> Text {
   }
 
   unicode.format_table(rows, [:left, :right, :right, :right, :right, :right, :right])
+}
+
+// With too many open waits to search, a task may fail that some other choice would save.
+fn untried_note(plan: Plan) -> Text {
+  open = plan.set.open_wait_count()
+  if plan.all_pass() or open <= max_open_waits { return "" }
+  "Not every choice of waits was tried: {open} are open, and the limit is {max_open_waits}.\n"
 }
 
 // A simulation can show that a task is late, but only the analysis can show that it's safe.
