@@ -84,7 +84,7 @@ pub fn analyze_heavier(
   var punctual = Interference.new(), jittery = Interference.new(), blocking = 0
   for index, load in loads {
     invariant all.size == index and are_bounded(all)
-    invariant is_analysis_of(all, loads[..index])
+    invariant is_analysis_of(all, loads[..index])  // No task's bounds depend on a lower one.
     invariant blocking == total_blocking(loads[..index])
     invariant punctual.sources == punctual_sources(loads[..index])
     invariant jittery.sources == jittery_sources(loads[..index], all)

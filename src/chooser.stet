@@ -4,7 +4,10 @@
 part proofs/requests
 
 import ./combinations { best_gain }
-import ./plan { Plan, Refusal, safe_choice_is_a_gain, spins_cheap_waits, spins_cheap_waits_of }
+import ./plan {
+  Plan, Refusal, earlier_could_gain_too, safe_choice_is_a_gain, spins_cheap_waits,
+  spins_cheap_waits_of,
+}
 import ./proofs/choices { can_be_all_safe }
 import ./proofs/lighter { adds_cheap_spins }
 import ./score { Rank, Score, rank_of }
@@ -46,7 +49,9 @@ fn first_choice(take set: TaskSet) -> Choice {
   var decisions = improve(edit plan)
   if best_gain(plan) is some(best) {
     plan = best
+    spec found = plan
     decisions = improve(edit plan)  // Nothing improves on the best, so this just gives the reasons.
+    proof earlier_could_gain_too(plan, found)  // This keeps the proof quick.
   }
 
   Choice { plan, decisions }
@@ -128,7 +133,6 @@ fn improve(edit plan: Plan, keeps_requests: Bool = false) -> List<List<Decision>
 
   // The last round changes nothing, so its reasons hold for the final plan.
   loop {
-    invariant plan.keeps_safe(old plan)
     invariant if spins_cheap_waits(old plan) { spins_cheap_waits(plan) }
     invariant if keeps_requests { keeps_requested_spins(plan, old plan) }
     decreases (rank(plan).failing, rank(plan).unbounded, rank(plan).pressure)

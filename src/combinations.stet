@@ -116,7 +116,6 @@ fn Branch.root(set: TaskSet) -> Branch {
   }
 
   picks = set.tasks.map(task => task.waits.map(wait => settled_mode(wait, set)))
-  prove every index, task in set.tasks { are_lawful(picks[index], task, set) }
   loads = List.filled_by(picks.size, at => least_load(set.tasks[at], picks[at], set.sleep_cost))
   Branch { picks, bounds: analyze(loads), loads }
 }
@@ -132,8 +131,6 @@ fn undecided_places(picks: [List<Mode?>]) -> List<Place> {
 
   var places = List<Place>()
   for task, modes in picks {
-    invariant are_undecided_before(task, 0, places, picks)
-
     for wait, mode in modes {
       invariant are_undecided_before(task, wait, places, picks)
 

@@ -121,7 +121,6 @@ pub proof fn earlier_bounds_are_floors(
   light = Analysis { loads: lighter[..task], all: earlier[..task] }
   heavy = Analysis { loads: loads[..task], all: higher }
   if task > 0 { bounds_are_no_worse(light, heavy, task - 1) }
-  delays_are_no_longer(light, heavy, task, 0, 0)
   prove every window in 0..=loads[task].period {
     total_work(punctual_sources(lighter[..task]), window)
         <= total_work(punctual_sources(loads[..task]), window)
