@@ -26,10 +26,16 @@ echo 'task a period 10 deadline 1: run 2' > late
 expect_exit 1 "$PROGRAM" late
 expect_text out late
 
+printf 'spin_limit 1\nspin adc\ntask a period 10: run 1, wait 2 adc, run 1\n' > refused
+expect_exit 4 sh -c '"$PROGRAM" refused 2>&1'
+tail -n 1 out > last
+expect_text last 'midway: task a, wait 1: adc sleeps'
+
 if [ -w /dev/full ]; then
   expect_exit 3 sh -c '"$PROGRAM" one > /dev/full'
   expect_text err 'the output is incomplete'
   expect_exit 3 sh -c '"$PROGRAM" --order one > /dev/full'
+  expect_exit 3 sh -c '"$PROGRAM" refused > /dev/full'
 fi
 
 expect_exit 2 "$PROGRAM" missing
