@@ -1,7 +1,8 @@
 # Notes
 
 ## Open questions about the spec
-None.
+1. Should more units be refused as a device's name? The ticket lists eight, so `wait 5 seconds`,
+   `wait 5 min` and `wait 5 ms.` are still 5 ticks for a device, with no warning.
 
 ## Rules that must always hold
 1. No simulated response exceeds a bound that's reported as safe.

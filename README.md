@@ -213,8 +213,9 @@ so only a bound is a guarantee. 100 tasks take about half a second. The choice g
 of their number, and 1,000 take a minute and a half. It also grows with the square of one task's
 waits, and 40,000 take 14 seconds. The search's memory grows with the square of the tasks, to 760 MB
 for 5,000. Most combinations of 16 open waits can usually be ruled out together. Where they can't,
-30 tasks have taken up to 3 seconds, 100 took 4, and 300 took half a minute. With `spin` lines, some
-of which were refused, large files have taken two or three times as long as without.
+30 tasks have taken up to 4 seconds, 100 took 4, and 300 took half a minute. That's for drawn files:
+30 tasks that were built to be slow, on a processor that's over 99.9% full, took 14 seconds. With
+`spin` lines, some of which were refused, large files have taken up to six times as long as without.
 
 On a processor that's nearly full, the iteration leaps over windows that can't have room. That has
 been quick on every set tried, but no exact method is known to be quick on all.
@@ -228,7 +229,7 @@ would never really be late.
 
 Apart from the rule on devices, the proofs start once the file has been read, and stop before
 anything is printed. So reading the tasks and the `keep` and `spin` lines is only tested, and so are
-the tables, the messages and the exit code. It isn't proved that the program never panics.
+the tables and the messages. It isn't proved that the program never panics.
 
 **The bounds**
 - **The bounds are safe.** If the waits sleep and spin as chosen, no job takes longer than either of
@@ -241,7 +242,8 @@ the tables, the messages and the exit code. It isn't proved that the program nev
   if its formula has no answer within the period, or a higher task has no bound. S is the longest
   lengths of the waits that sleep, and C is the rest: the runs, the spins and the sleep costs.
 - No file in which two tasks name one device gets a verdict. Picking the names out of a line, and
-  that no other file is refused for this, are only tested.
+  that no other file is refused for this, are only tested. So is refusing a name that's a unit, or
+  that has a character that's neither ASCII nor a letter.
 
 **The choice of waits**
 - A wait is changed to spinning only if every task that passed still passes. So a task that passes
@@ -266,6 +268,11 @@ the tables, the messages and the exit code. It isn't proved that the program nev
 - If it says "no order works", then no order that obeys the `keep` lines makes every task pass, with
   any choice of waits that keeps to the spin limit. Which task it names is only tested.
 - With at most 8 tasks and 16 open waits, it never gives up with "no order found".
+
+**The exit code**
+- The code that's picked for a report is 0 just if every task passes and every wait that's asked to
+  spin does, and 1 just if a task fails. The same goes for the file that `--order` prints. That it's
+  otherwise 4, and that the program then exits with it, are only tested.
 
 **The timeline**
 - A job's running, spinning, suspended and ready time add up exactly to its response time. That each
@@ -298,4 +305,6 @@ the tables, the messages and the exit code. It isn't proved that the program nev
 - `--order` takes the closest of the orders that it should consider, with ties broken as above.
   Tests compare it with choosing the waits for each of them. Every byte but the task lines stays in
   place, and 8 or 30 tasks that miss by a tick are refused quickly.
-- Reading the file, printing the tables and the exit codes.
+- Each refused wait gets its line on standard error, and the report says when not every choice of
+  waits was tried.
+- Reading the file, printing the tables and exiting with the right code.
