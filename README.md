@@ -296,8 +296,8 @@ the tables and the messages. It isn't proved that the program never panics.
   it tick by tick, and compare each job and each column of the chart.
 - Each wait's reason is true, and changes follow the order of improvement in NOTES.md. Both are
   compared with exact fractions.
-- The combination that saves a task is the best one, with ties broken as above. Tests compare it with
-  trying each in exact fractions. In every other case, the earlier choice stays.
+- The combination that saves a task is the best one, with ties broken as above. Tests compare it
+  with trying each in exact fractions. In every other case, the earlier choice stays.
 - With `spin` lines, the choice is exactly as "Asking for a spin" says, whenever that loses no task.
   The printed bounds, verdicts and timeline are checked against the printed choices.
 - The bounds are found quickly on a processor that's nearly full, and so is the choice for 30 tasks

@@ -64,8 +64,8 @@ seconds=15
 } > in
 expect_run 1 '^last +4774415645 .* 4774415646 +[0-9]+  (may be )?late$'
 
-# The same waits miss by a tick at best, so they stay asleep. There are 24 tasks below them, of which
-# the last is hopeless, and analyzing those for each combination would take over ten seconds.
+# The same waits miss by a tick at best, so they stay asleep. There are 24 tasks below them, the
+# last of them hopeless, and analyzing those for each combination would take over ten seconds.
 seconds=8
 {
   echo "sleep_cost 1"
