@@ -1,65 +1,25 @@
 # Notes
 
-## Open questions about the spec
-1. Should more units be refused as a device's name? The ticket lists eight, so `wait 5 seconds`,
-   `wait 5 min` and `wait 5 ms.` are still 5 ticks for a device, with no warning.
-
 ## Rules that must always hold
 1. No simulated response exceeds a bound that's reported as safe.
-2. A wait is changed to spinning only if every task that passed the analysis still passes.
+2. A wait is changed to spinning only if it can't outlast the spin limit, and every task that was
+   safe is still safe. A `spin` line overrides neither condition.
 3. Each job's response time splits exactly into running, spinning, suspended and ready time.
 4. A bound is the smallest that its formula allows, so no task fails because of how it's calculated.
-5. A printed timeline could really happen: it keeps to the periods, the lengths and the priorities.
-6. A wait that's longer than the spin limit never spins.
-7. No file in which two tasks name one device gets a verdict.
-8. With at most 16 open waits, no allowed choice of waits makes another task pass without losing
-   one. So the exit code is 1 only if none makes every task safe. A choice is allowed if it keeps
-   rule 6.
-9. What `--order` prints has the same tasks and settings, obeys every `keep` line, and has every
-   task safe when it's run. It then gets the same messages and exit code.
-10. `--order` never says "no order works" if one does.
-11. The bounds, verdicts and timeline are those of the choices that the report prints.
-12. The rules for `spin` lines change nothing in the answer for a file that has none.
-13. A `spin` line never makes a passing task fail, and never overrides the spin limit.
-14. Exit code 0 means that every task is safe, and that every wait that's asked to spin does.
+5. The bounds, verdicts and timeline are those of the choices that the report prints, and the
+   timeline could really happen: it keeps to the periods, the lengths and the priorities.
+6. No file in which two tasks name one device gets a verdict.
+7. With at most 16 open waits, no choice that keeps to the spin limit makes another task safe
+   without losing one. So the exit code is 1 only if none makes every task safe.
+8. What `--order` prints has the same tasks and settings, obeys every `keep` line, and has every
+   task safe when it's run. It then gets the same messages and exit code. `--order` never says "no
+   order works" if one does.
+9. Exit code 0 means that every task is safe, and that every wait that's asked to spin does.
 
 ## Other rules
-- The scheduler is one processor with preemptive fixed priorities, and no locks.
-- Sleeping costs the file's `sleep_cost`: processor time that a job pays each time it wakes.
-- A task spins at its own priority, so a more urgent task still gets in, and the device works on
-  meanwhile. The bounds don't hold for firmware that spins with preemption turned off.
-- A wait is short if it lasts at most the file's `spin_limit`. With no such line, any wait may spin.
-- A task that may overrun its period gets no bound, and nor does any below it, so it's never called
-  safe, however long its deadline. Nor is it always found to be late:
-  `period 10 deadline 100: run 11` only "may be late".
-- A wait that's no longer than the sleep cost always spins, if the spin limit lets it.
-- Any other change that no `spin` line asks for has to improve, in this order: how many tasks pass,
-  how many have a bound, and the sum of each bound divided by its deadline. So a task that passes
-  may lose some of its margin. A tie is no improvement. The sum is rounded, so a gain below 2^-59
-  per task may be missed.
-- `spin` lines are heeded once the waits have been chosen without them. All the short waits that
-  they ask for spin, and the others are improved again, stepwise. For rule 2 that's one change, so
-  it stands if every task that passed before it passes after it.
-- If it doesn't stand, the requests are tried from the first choice, in the order of the waits: a
-  task's all together, and then each alone. Each is granted if no task is lost. The other waits are
-  then improved, and the rest are tried again, until no more can be granted.
-- Among combinations of the open waits, the sum is rounded in the same way. So one ties with
-  the best if the best isn't an improvement on it, and sums that are exactly equal always tie.
-- A spin that the file asks for says so, even if it would have spun anyway. Any other reason
-  compares the final choice with changing just that wait. A spin whose gain was lost to later
-  changes stays, if sleeping would be no better or would make a task fail, and says which.
-- The messages about refused waits come after the output. If that's lost, only the loss is reported.
-- The sleep cost counts as running time, in the run after the sleep. A sleep of 0 ticks pays it too.
-  Other context switches are free, so their cost belongs in the runs.
-- A preempted spin counts as ready time, and so does the time behind an earlier job of the same task.
-- A late job is never dropped.
-- A simulated run stops releasing jobs when the task that it's aimed at has none left, at twice that
-  task's period or deadline, whichever is longer, or at the budget or a million segments. Then it
-  finishes the jobs that are under way. If a limit stopped the printed timeline, the output says so.
-- The task that's most pressed for time is the one whose simulated response is the largest share of
-  its deadline, or the lowest of those that tie. Its timeline leaves out the tasks below it.
-- Without `--full`, the list of jobs has the first 30 and the worst one. With it, a job's lengths
-  are padded to 40 columns at most, so the intervals after a longer list don't line up.
+These are the ones that neither SPEC.md nor README.md gives.
+
+### Bad input
 - A run takes at least 1 tick, and a wait may take 0. A job, with a sleep cost for each of its waits,
   can take at most 10^12 ticks.
 - A shared device is reported at the first task that names an earlier task's, and the message names
@@ -72,8 +32,45 @@
 - A device's name is checked for control characters, then for having a letter, then for a character
   that's neither ASCII nor a letter, and then for being a unit. A task's name is only checked for
   the first.
-- With more than 16 open waits, `--order` fails with `no order found, but not every order was
-  tried`, however few the tasks, unless one isn't safe even at the top.
-- `--task` or `--full` with `--order` is refused before the file is read.
+- `--task` or `--full` with `--order` is rejected before the file is read.
+
+### The bounds
+- A task spins at its own priority, so a more urgent task still gets in, and the device works on
+  meanwhile. The bounds don't hold for firmware that spins with preemption turned off.
+- Context switches are free, apart from the sleep cost, so their cost belongs in the runs.
+- A task that may overrun its period gets no bound, and nor does any below it, so it's never called
+  safe, however long its deadline. Nor is it always found to be late:
+  `period 10 deadline 100: run 11` only "may be late".
+
+### The choice of waits
+- A change to an open wait that no `spin` line asks for has to improve, in this order: how many
+  tasks are safe, how many have a bound, and the sum of each bound divided by its deadline. So a
+  safe task may lose some of its margin.
+- A tie is no improvement. The sum of each bound divided by its deadline is rounded, so a gain below
+  2^-59 per task may be missed. A combination of the open waits ties with the best if the best isn't
+  an improvement on it, and sums that are exactly equal always tie.
+- The spins that `spin` lines ask for, and the improvements that follow them, are one change for
+  rule 2. It stands if every task that was safe before it is safe after it.
+- If it doesn't stand, the requests are tried from the first choice, in the order of the waits: a
+  task's all together, and then each alone. Each is granted if no task is lost. The other waits are
+  then improved, and the rest are tried again, until no more can be granted.
+- A spin that the file asks for says so, even if it would have spun anyway. Any other reason
+  compares the final choice with changing just that wait. A spin whose gain was lost to later
+  changes stays, if sleeping would be no better or would make a task fail, and says which.
+
+### The simulation
+- The sleep cost counts as running time, in the run after the sleep. A sleep of 0 ticks pays it too.
+- A preempted spin counts as ready time, and so does the time behind an earlier job of the same task.
+- A late job is never dropped.
+- A simulated run stops releasing jobs when the task that it's aimed at has none left, at twice that
+  task's period or deadline, whichever is longer, or at the budget or a million segments. Then it
+  finishes the jobs that are under way. If a limit stopped the printed timeline, the output says so.
+
+### The output
+- If several tasks tie as the most pressed for time, the lowest is shown. A task's timeline leaves
+  out the tasks below it.
+- Without `--full`, the list of jobs has the first 30 and the worst one. With it, a job's lengths
+  are padded to 40 columns at most, so the intervals after a longer list don't line up.
+- The messages about refused waits come after the output. If that's lost, only the loss is reported.
 - When task lines trade places, only LF and CR LF count as endings. Any other CR is spacing, and
   moves with its task.
