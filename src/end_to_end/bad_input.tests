@@ -71,3 +71,29 @@ test "of a bad spin line and a broken keep line, the first is named" with scenar
       == refusal("line 3: the file has to have the first task above the second already")
   })
 }
+
+test "a stray character comes before a later line's mistake and a broken keep line" with scenarios {
+  input = """
+    keep gate above arm
+    task arm period 100: run 1, wait 9 cam, run 1
+    task gate period 100: run 1, wait 9 cam, run 1, wait 2 va\u{200b}lve, run 1
+    task log period 0: run 1
+    """
+  with_tool(() => {
+    expect run_command("", input: input)
+      == refusal("line 3: a device's name has U+200B, which is neither ASCII nor a letter")
+  })
+}
+
+test "a job that a later sleep cost makes too long comes before an unknown device" with scenarios {
+  input = """
+    spin flash
+    task arm period 100: run 1
+    task log period 1000000000000: run 999999999990, wait 5, run 1
+    sleep_cost 5
+    """
+  with_tool(() => {
+    expect run_command("", input: input)
+      == refusal("line 3: a job and its sleep costs can take at most 1000000000000 ticks in all")
+  })
+}

@@ -94,6 +94,19 @@ test "--order chooses the waits afresh, and says so if no order works" with scen
   })
 }
 
+test "--order names the first task that isn't safe even at the top" with scenarios {
+  input = """
+    sleep_cost 3
+    spin_limit 5
+    task motor period 50: run 2
+    task arm period 99 deadline 17: run 1..2, wait 5 spi, run 1, wait 2..6 camera, run 1
+    task gate period 9: run 10
+    """
+  with_tool(() => {
+    expect ordering(input) == no_order("no order works: arm isn't safe even at the top")
+  })
+}
+
 test "with nine tasks, --order tries the slack order, and admits to not trying all" with scenarios {
   var plain = ""
   for index, deadline in [50, 60, 70, 75, 80, 85, 90] {

@@ -35,6 +35,17 @@ test "each refused wait is named in the table's order, even if a task isn't safe
   })
 }
 
+test "a late task decides the exit code, and the refused waits are still named" with scenarios {
+  with_tool(() => {
+    expect run_command("", input: case_file("spin_refused_and_late.tasks")) == CommandResult {
+      exit_code: 1,
+      stdout: case_file("spin_refused_and_late.out"),
+      stderr: "midway: task motor, wait 1: adc sleeps, since spinning would make gate fail\n"
+        + "midway: task motor, wait 3: adc sleeps, since it can outlast the spin limit\n",
+    }
+  })
+}
+
 // Checks the exit code and the messages against the two tables.
 pub fn expect_true_ending(run: CommandResult, input: Str) {
   refusals = refusals_in(run.stdout, input)

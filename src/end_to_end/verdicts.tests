@@ -66,6 +66,7 @@ test "prints exactly what each case in test/cases expects" with scenarios {
     "spin_leads_to_another",
     "spin_then_improve",
     "spin_late_already",
+    "other_unit",
   )
   is_unsafe =
     name is "no_safe_choice" | "one_more_saved" | "too_many_open_waits" | "spin_late_already"
@@ -73,6 +74,24 @@ test "prints exactly what each case in test/cases expects" with scenarios {
   with_tool(() => {
     expect run_command("", input: case_file("{name}.tasks"))
       == CommandResult { exit_code, stdout: case_file("{name}.out") }
+  })
+}
+
+test "a spin that no longer helps says why it stays" with scenarios {
+  with_tool(() => {
+    expect run_command("--full", input: case_file("spin_became_a_tie.tasks"))
+      == CommandResult { stdout: case_file("spin_became_a_tie.out") }
+    expect run_command("--task motor", input: case_file("sleep_would_lose_it.tasks"))
+      == CommandResult { exit_code: 1, stdout: case_file("sleep_would_lose_it.out") }
+  })
+}
+
+test "a late task only may be late if its simulation is cut short" with scenarios {
+  input = case_file("cut_short_unflagged.tasks")
+  with_tool(() => {
+    expect run_command("--segments 40", input: input)
+      == CommandResult { exit_code: 1, stdout: case_file("cut_short_unflagged.out") }
+    expect rows_of(run_command("", input: input).stdout, "verdict")[1][6..] == ["750", "late"]
   })
 }
 
