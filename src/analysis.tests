@@ -4,6 +4,15 @@ import ./samples { sample_modes, sample_set }
 import ./task_file
 import ./task_set { TaskSet }
 
+fn loads_with(set: TaskSet, modes: [List<Mode>]) -> List<Load> {
+  List.filled_by(modes.size, at => load_of(set.tasks[at], modes[at], set.sleep_cost))
+}
+
+// Analyzes a choice of waits afresh, without a Plan.
+pub fn bounds_with(set: TaskSet, modes: [List<Mode>]) -> List<Bounds> {
+  analyze(loads_with(set, modes))
+}
+
 fn bounds_of(text: Str) -> List<(Int?, Int?)> {
   set = task_file.parse(text).set
   analyze(set.tasks.map(task => load_of(task, task.waits.map(_ => Mode.sleep), set.sleep_cost)))
@@ -67,8 +76,7 @@ test "the smaller bound decides, and may equal the deadline" {
 
 test "starting from the bounds of lighter loads gives the same bounds" (seed: Int) {
   set = sample_set(seed, 6, 8)
-  modes = sample_modes(seed, set)
-  loads = List.filled_by(modes.size, at => load_of(set.tasks[at], modes[at], set.sleep_cost))
+  loads = loads_with(set, sample_modes(seed, set))
   var rng = random.stream(seed, 2)
   lighter = loads.map(load => Load {
     ..load,
@@ -82,7 +90,7 @@ test "starting from the bounds of lighter loads gives the same bounds" (seed: In
 
 // Returns the true worst response of each task that has a bound.
 fn expect_bounds_hold(set: TaskSet, modes: [List<Mode>]) -> List<Int> {
-  all = analyze(List.filled_by(modes.size, at => load_of(set.tasks[at], modes[at], set.sleep_cost)))
+  all = bounds_with(set, modes)
   worst = true_worst_responses(set, modes, all.count(bounds => bounds.best() is not none))
     else panic("a task that has a bound overran its period")
   for task, response in worst {

@@ -1,9 +1,12 @@
-import random
-import ./analysis { Bounds, analyze, load_of }
-import ./combinations { best_safe_modes }
-import ./samples { sample_modes, sample_set }
+import ./choice_model {
+  all_choices, best_gaining_choice, gains_a_task, loses_no_task, merit_with, passing_with,
+  safe_choices,
+}
+import ./samples {
+  Deadlines, sample_set, set_with_deadlines, set_with_hopeless_tasks, set_with_safe_choice,
+  with_drawn_requests,
+}
 import ./task_file
-import ./task_set { PositiveTicks, Ticks }
 
 fn decisions_for(text: Str) -> List<List<Decision>> { choose(task_file.parse(text).set).decisions }
 
@@ -48,48 +51,6 @@ test "a wait sleeps if its task would gain exactly the share that another would 
 test "a single tick counts, even against the longest deadline" {
   expect decisions_for("sleep_cost 1\ntask a period 1000000000000: run 1, wait 3, run 1")
     == [[:helps]]
-}
-
-// The order of improvement, in exact fractions. Higher is better.
-fn merit(bounds: [Bounds], deadlines: [PositiveTicks]) -> (Int, Int, i128) {
-  var denominator: i128 = 1, passing = 0, bounded = 0, shares: i128 = 0
-  for deadline in deadlines { denominator *= deadline }
-  for task, deadline in deadlines {
-    bound = bounds[task].best() else continue
-    if bound <= deadline { passing += 1 }
-    bounded += 1
-    shares += denominator / deadline * bound
-  }
-
-  (passing, bounded, -shares)
-}
-
-test "scores put passing first, then having a bound, and then the shares of the deadlines" {
-  deadlines: List<PositiveTicks> = [3, each(3, 6)]
-  options: List<Ticks?> = [none, 1, 2, 3, 4, 7]
-  pairs = options.flat_map(first => options.map(second => {
-    [Bounds { as_blocking: first }, Bounds { as_jitter: second }]
-  }))
-
-  for new in pairs {
-    for current in pairs {
-      expect Score.of(new, deadlines).beats(Score.of(current, deadlines), 2)
-        == (merit(new, deadlines) > merit(current, deadlines))
-    }
-  }
-}
-
-fn bounds_with(set: TaskSet, modes: [List<Mode>]) -> List<Bounds> {
-  analyze(List.filled_by(modes.size, at => load_of(set.tasks[at], modes[at], set.sleep_cost)))
-}
-
-fn passing_with(set: TaskSet, modes: [List<Mode>]) -> List<Bool> {
-  bounds = bounds_with(set, modes)
-  List.filled_by(modes.size, at => bounds[at].meets(set.tasks[at].deadline))
-}
-
-fn merit_with(set: TaskSet, modes: [List<Mode>]) -> (Int, Int, i128) {
-  merit(bounds_with(set, modes), set.tasks.map(task => task.deadline))
 }
 
 // Compares the final plan with one in which just this wait has its other mode.
@@ -146,23 +107,6 @@ fn expect_sound_choice(set: TaskSet) -> Choice {
   choice
 }
 
-// Equal deadlines make ties, and tight ones make a task pass only at another's expense.
-type Deadlines = as_drawn | equal | tight
-
-fn set_with_deadlines(seed: Int, max_tasks: Int, kind: Deadlines) -> TaskSet {
-  var set = sample_set(seed, max_tasks, 8)
-  shared = 3 * set.tasks[0].period
-  for edit task in set.tasks {
-    task.deadline = match kind {
-      :as_drawn => task.deadline
-      :equal => shared
-      :tight => task.deadline.ceil_div(2)
-    }
-  }
-
-  set
-}
-
 test "no task is lost, and each reason is true of the final plan" (seed: Int, kind: Deadlines) {
   _ = expect_sound_choice(set_with_deadlines(seed, 6, kind))
 }
@@ -187,27 +131,6 @@ test "nor if sleeping would be better overall, but would make a task fail" {
     == [[:still_spins(:would_fail(0))], [:helps]]
 }
 
-// Every combination of the short waits. Of any two, the earlier one sleeps where they first differ.
-fn all_choices(set: TaskSet) -> List<List<List<Mode>>> {
-  var choices = copy [set.tasks.map(task => task.waits.map(_ => Mode.sleep))][..]
-  for index, task in set.tasks {
-    for position, wait in task.waits {
-      if wait.length.longest > set.spin_limit { continue }
-      choices = choices.flat_map(asleep => {
-        var spinning = copy asleep
-        spinning[index][position] = :spin
-        [asleep, spinning]
-      })
-    }
-  }
-
-  choices
-}
-
-fn safe_choices(set: TaskSet) -> List<List<List<Mode>>> {
-  all_choices(set).filter(modes => not passing_with(set, modes).has(false))
-}
-
 test "saves all of the task sets that spinning can save" {
   var savable = 0, saved = 0
   for seed in 0..1000 {
@@ -220,47 +143,11 @@ test "saves all of the task sets that spinning can save" {
   expect savable >= 40 and saved == savable
 }
 
-// Fits the deadlines to the bounds of a drawn choice, so that it's one of few that are safe.
-pub fn set_with_safe_choice(seed: Int) -> TaskSet {
-  var set = sample_set(seed, 5, 8)
-  set.spin_limit = max(set.spin_limit, 16)
-  for index, bounds in bounds_with(set, sample_modes(seed, set)) {
-    bound = bounds.best() else {
-      set.tasks.truncate(index)
-      break
-    }
-
-    set.tasks[index].deadline = bound + seed.floor_mod(3)
-  }
-
-  set
-}
-
 test "every task is safe if some choice makes it so" (seed: Int) {
   // Single improvements are enough for most sets, so each run draws many.
   for offset in 0..50 {
     expect choose(set_with_safe_choice(seed +% offset)).plan.all_pass()
   }
-}
-
-// Some of its tasks can't pass, wherever they are, and the others only just can.
-fn set_with_hopeless_tasks(seed: Int) -> TaskSet {
-  var set = set_with_safe_choice(seed), rng = random.stream(seed, 5)
-  for edit task in set.tasks {
-    if rng.below(4) == 0 { task.deadline = rng.between(1, task.deadline) }
-  }
-
-  if rng.below(2) == 0 {
-    set.tasks.extend(
-      task_file.parse("task last period {rng.between(9, 500)} deadline 1: run 2").set.tasks
-    )
-  }
-
-  set
-}
-
-fn gains_a_task(set: TaskSet, modes: [List<Mode>], earlier: [List<Mode>]) -> Bool {
-  loses_no_task(set, modes, earlier) and passing_with(set, modes) != passing_with(set, earlier)
 }
 
 test "no choice makes another task pass without losing one" (seed: Int) {
@@ -271,54 +158,10 @@ test "no choice makes another task pass without losing one" (seed: Int) {
   }
 }
 
-// Compares in exact fractions. Returns none if there are no choices.
-fn best_of(choices: [List<List<Mode>>], set: TaskSet) -> List<List<Mode>>? {
-  var best: List<List<Mode>>? = none
-  for modes in choices {
-    has_cheap_sleep = not every task, each in set.tasks {
-      every at, wait in each.waits {
-        modes[task][at] is :spin or wait.length.longest > min(set.sleep_cost, set.spin_limit)
-      }
-    }
-
-    if has_cheap_sleep { continue }
-    if best is some(earlier) and merit_with(set, earlier) >= merit_with(set, modes) { continue }
-    best = modes
-  }
-
-  best
-}
-
-fn best_gaining_choice(plan: Plan) -> List<List<Mode>>? {
-  best_of(
-    all_choices(plan.set).filter(modes => gains_a_task(plan.set, modes, plan.modes)),
-    plan.set,
-  )
-}
-
 fn improved_singly(set: TaskSet) -> Choice {
   var plan = with_cheap_spins(set)
   decisions = improve(edit plan)
   Choice { plan, decisions }
-}
-
-test "the search finds the best safe choice, and the first of any that tie" (
-  seed: Int,
-  kind: Deadlines,
-) {
-  set = set_with_deadlines(seed, 4, kind)
-  expect best_safe_modes(set) == best_of(safe_choices(set), set)
-}
-
-// With every wait asleep there's most often a task to gain.
-test "the search finds the best choice that gains a task, and the first of any that tie" (
-  seed: Int,
-  kind: Deadlines,
-) {
-  for set in [set_with_deadlines(seed, 4, kind), set_with_hopeless_tasks(seed)] {
-    plan = Plan.all_sleeping(set)
-    expect best_gain(plan)?.modes == best_gaining_choice(plan)
-  }
 }
 
 test "the search only decides when single changes leave a task that it can save" (seed: Int) {
@@ -334,27 +177,6 @@ test "the search only decides when single changes leave a task that it can save"
       }
     }
   }
-}
-
-// Spinning takes a's bound from 5 to 4, and b's from 7 to 8.
-test "shares that tie exactly still tie once they're rounded" {
-  period = each(20..40)
-  text = "sleep_cost 1\ntask a period {period}: run 1, wait 2, run 1\ntask b period {period}: run 4"
-  expect best_safe_modes(task_file.parse(text).set) == [[:sleep], []]
-}
-
-// Spinning takes a's bound from 9 to 8, and b's from 11 to 12.
-test "and so they do if a task is gained while another goes on failing" {
-  period = each(20..40)
-  text = """
-    sleep_cost 1
-    task gained period 99 deadline 4: run 1, wait 2, run 1
-    task a period {period}: run 1, wait 2, run 1
-    task b period {period}: run 4
-    task hopeless period 5: run 6
-    """
-  expect best_gain(Plan.all_sleeping(task_file.parse(text).set))?.modes
-    == [[:spin], [:sleep], [], []]
 }
 
 test "up to 16 open waits are searched, and the other waits don't count" {
@@ -438,15 +260,6 @@ test "a request is granted if improving the other waits wins back the task that 
   expect decisions_for("{tasks}\nspin adc") == [[:sleeps(:would_fail(1)), :requested], []]
 }
 
-fn with_drawn_requests(take set: TaskSet, seed: Int) -> TaskSet {
-  var rng = random.stream(seed, 3)
-  for edit task in set.tasks {
-    for edit wait in task.waits { wait.is_spin_requested = rng.below(2) == 0 }
-  }
-
-  set
-}
-
 test "requests lose no task, and each reason is true of the final plan" (
   seed: Int,
   kind: Deadlines,
@@ -462,8 +275,8 @@ test "requests lose no task, and each reason is true of the final plan" (
   }
 }
 
-// The ticket's steps in exact fractions, from the first choice on. A request keeps to the spin
-// limit.
+// Spins each requested wait that keeps to the spin limit, and then improves the others in exact
+// fractions. It starts from the modes that were chosen without the `spin` lines.
 fn model_of_requests(set: TaskSet, take modes: List<List<Mode>>) -> List<List<Mode>> {
   for index, task in set.tasks {
     for at, wait in task.waits {
@@ -498,16 +311,11 @@ fn model_of_requests(set: TaskSet, take modes: List<List<Mode>>) -> List<List<Mo
   }
 }
 
-fn loses_no_task(set: TaskSet, modes: [List<Mode>], earlier: [List<Mode>]) -> Bool {
-  passing = passing_with(set, modes)
-  every task, passed in passing_with(set, earlier) { passing[task] or not passed }
-}
-
 fn is_improvement(set: TaskSet, modes: [List<Mode>], earlier: [List<Mode>]) -> Bool {
   loses_no_task(set, modes, earlier) and merit_with(set, modes) > merit_with(set, earlier)
 }
 
-test "the ticket's steps are followed exactly, whenever they lose no task" {
+test "the requests spin and the other waits are improved, whenever that loses no task" {
   var followed = 0, clashes = 0
   for seed in 0..1000 {
     plain = if seed % 2 == 0 { sample_set(seed, 5, 8) } else { set_with_safe_choice(seed) }

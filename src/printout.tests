@@ -1,6 +1,6 @@
 // Checks what the tool printed against the task file, using nothing else that the tool worked out.
 import ./account { Activity }
-import ./analysis { analyze, load_of }
+import ./analysis { bounds_with }
 import ./task_set { Mode, TaskSet }
 import ./tick_model { ModelJob, expect_allowed_by_file, play_by_ticks }
 
@@ -54,10 +54,8 @@ pub fn expect_true_timeline(output: Str, set: TaskSet, requested: Int?) {
 
 // Analyzes the printed choices afresh.
 pub fn expect_true_bounds(output: Str, set: TaskSet) {
-  modes = printed_modes(output, set)
-  loads = List.filled_by(modes.size, at => load_of(set.tasks[at], modes[at], set.sleep_cost))
   rows = rows_of(output, "verdict")
-  for task, bounds in analyze(loads) {
+  for task, bounds in bounds_with(set, printed_modes(output, set)) {
     expected = [bounds.as_blocking, bounds.as_jitter, bounds.best()]
     expect rows[task][3..6].map(cell => cell.to_int())
       == expected.map(bound => bound.map(ticks => Int(ticks)))

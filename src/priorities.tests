@@ -15,7 +15,8 @@ fn outcome_for(text: Str) -> Outcome {
   outcome_of(file.set, file.check_requests())
 }
 
-// The ticket's rules, as plainly as they can be put. It shares only `choose` with the search.
+// README.md's rules for `--order`, as plainly as they can be put. It shares only `choose` with
+// `find_order`.
 fn model_outcome(set: TaskSet, keeps: [Keep]) -> Outcome {
   as_filed = List.filled_by(set.tasks.size, task => task)
   lengths = set.tasks.flat_map(task => task.waits.map(wait => wait.length.longest))

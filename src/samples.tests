@@ -1,5 +1,6 @@
 // Makes up small task sets for tests. They're tight enough that some tasks pass and some don't.
 import random
+import ./analysis { bounds_with }
 import ./task_file
 import ./task_set { Mode, TaskSet }
 
@@ -54,4 +55,62 @@ pub fn sample_modes(seed: Int, set: TaskSet) -> List<List<Mode>> {
 
 fn span_text(edit rng: random.Rng, least: Int, longest: Int) -> Text {
   if rng.below(2) == 0 { "{longest}" } else { "{rng.between(least, longest)}..{longest}" }
+}
+
+// Equal deadlines make ties, and tight ones make a task pass only at another's expense.
+pub type Deadlines = as_drawn | equal | tight
+
+pub fn set_with_deadlines(seed: Int, max_tasks: Int, kind: Deadlines) -> TaskSet {
+  var set = sample_set(seed, max_tasks, 8)
+  shared = 3 * set.tasks[0].period
+  for edit task in set.tasks {
+    task.deadline = match kind {
+      :as_drawn => task.deadline
+      :equal => shared
+      :tight => task.deadline.ceil_div(2)
+    }
+  }
+
+  set
+}
+
+// Fits the deadlines to the bounds of a drawn choice, so that it's one of few that are safe.
+pub fn set_with_safe_choice(seed: Int) -> TaskSet {
+  var set = sample_set(seed, 5, 8)
+  set.spin_limit = max(set.spin_limit, 16)
+  for index, bounds in bounds_with(set, sample_modes(seed, set)) {
+    bound = bounds.best() else {
+      set.tasks.truncate(index)
+      break
+    }
+
+    set.tasks[index].deadline = bound + seed.floor_mod(3)
+  }
+
+  set
+}
+
+// Some of its tasks can't pass, wherever they are, and the others only just can.
+pub fn set_with_hopeless_tasks(seed: Int) -> TaskSet {
+  var set = set_with_safe_choice(seed), rng = random.stream(seed, 5)
+  for edit task in set.tasks {
+    if rng.below(4) == 0 { task.deadline = rng.between(1, task.deadline) }
+  }
+
+  if rng.below(2) == 0 {
+    set.tasks.extend(
+      task_file.parse("task last period {rng.between(9, 500)} deadline 1: run 2").set.tasks
+    )
+  }
+
+  set
+}
+
+pub fn with_drawn_requests(take set: TaskSet, seed: Int) -> TaskSet {
+  var rng = random.stream(seed, 3)
+  for edit task in set.tasks {
+    for edit wait in task.waits { wait.is_spin_requested = rng.below(2) == 0 }
+  }
+
+  set
 }

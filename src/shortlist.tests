@@ -1,5 +1,5 @@
-import ./chooser { set_with_safe_choice }
-import ./combinations { best_safe_modes }
+import ./combinations { best_safe_combination }
+import ./samples { set_with_safe_choice }
 import ./task_file
 
 test "the longest open waits sleep first, and the others are settled" {
@@ -20,6 +20,6 @@ test "rules out just the sets that have no safe choice" (seed: Int) {
 
     // A tick less leaves a safe choice in some sets, and none in others.
     for edit task in set.tasks { task.deadline = max(task.deadline - 1, 1) }
-    expect may_be_all_safe(set) == (best_safe_modes(set) is not none)
+    expect may_be_all_safe(set) == (best_safe_combination(set) is not none)
   }
 }
