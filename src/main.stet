@@ -5,6 +5,7 @@ import cli
 import io
 import system
 import ./chooser { Choice }
+import ./mistakes { Mistake }
 import ./priorities
 import ./proofs/choices { can_be_all_safe }
 import ./report
@@ -48,33 +49,6 @@ fn read_text(file: cli.FileOrDash?) -> Text {
   bytes.into_text() else fail BadInput { message: "the input isn't UTF-8" }
 }
 
-fn parse(text: Str) -> TaskFile {
-  task_file.parse(text) catch error {
-    fail BadInput {
-      message: match error {
-        task_file.InvalidLine(line) => invalid_line_message(line)
-        task_file.SharedDevice(shared) => shared_device_message(shared)
-        task_file.StrayChar(stray) => stray_char_message(stray)
-        task_file.NoTasks(_) => "the input has no tasks"
-      },
-    }
-  }
-}
-
-fn invalid_line_message(line: task_file.InvalidLine) -> Text {
-  "line {line.number}: {line.problem.message}"
-}
-
-fn shared_device_message(shared: task_file.SharedDevice) -> Text {
-  "line {shared.line}: task {shared.earlier_task} also names the device {shared.device}; "
-    + "count the queueing in the waits, and give the devices different names or none"
-}
-
-fn stray_char_message(stray: task_file.StrayChar) -> Text {
-  code_point = "U+{Int(stray.char).hex(4).upper_ascii()}"
-  "line {stray.line}: a device's name has {code_point}, which is neither ASCII nor a letter"
-}
-
 fn find_task(set: TaskSet, name: Str) -> Int {
   set.tasks.find_where(task => task.name == name)
     else fail BadInput { message: "there's no task named {name}" }
@@ -97,12 +71,12 @@ spec fn is_exit_code_for(code: u8, choice: Choice) -> Bool {
 }
 
 fn answer(options: Options) -> Answer {
-  file = parse(read_text(options.file))
+  file = task_file.parse(read_text(options.file))
   var requested: Int? = none
   if options.task is some(name) { requested = find_task(file.set, name) }
 
   // Every other mistake is reported before these.
-  keeps = file.check_requests() catch line { fail BadInput { message: invalid_line_message(line) } }
+  keeps = file.check_requests()
   if options.order {
     in_working_order(file, keeps)
   } else {
@@ -160,6 +134,7 @@ fn main() -> u8 {
   found = answer(options) catch error {
     return match error {
       BadInput(bad) => report_error(exit_bad_input, bad.message)
+      Mistake(mistake) => report_error(exit_bad_input, mistake.message())
       NoOrder(reason) => report_error(exit_not_safe, reason.message)
     }
   }

@@ -9,12 +9,6 @@ pub fn with_tool(scene: fn()) {
   scenarios.run(main, autostart: false, files: [("one", one_task)], scene)
 }
 
-// Returns why a file is bad input, or none if it isn't.
-pub fn message_for(text: Str) -> Text? {
-  _ = parse(text) catch bad { return bad.message }
-  none
-}
-
 pub fn case_file(name: Str) -> Text {
   (_, contents) = cases.first_where(file => file.0 == name) else panic("there's no such case")
   contents.utf8_lossy()

@@ -6,6 +6,7 @@
 //   keep arm above log
 //   spin camera
 import unicode
+import ./mistakes { Mistake, Problem }
 import ./task_set {
   Keep, PositiveTicks, RunSpan, Span, Task, TaskSet, Ticks, Wait, max_ticks, shares_no_device,
 }
@@ -14,34 +15,6 @@ const byte_order_mark = "\u{feff}"
 
 // The micro sign and the Greek mu look the same.
 const units: List<Text> = ["s", "ms", "us", "\u{b5}s", "\u{3bc}s", "ns", "sec", "msec", "usec"]
-
-pub table Problem  | message: Str {
-  unknown_line     | "expected `task`, `keep`, `spin`, `sleep_cost` or `spin_limit`"
-  bad_line_ending  | "a line has to end with LF or CR LF"
-  bad_setting      | "expected one number after the setting's name"
-  repeated_setting | "this setting was already given"
-  bad_heading      | "expected `task NAME period TICKS [deadline TICKS]: SEGMENTS`"
-  bad_name         | "a name can't have control characters"
-  bad_device       | "a wait's length can't have a space, and a device's name needs a letter"
-  unit_as_device   | "times are in ticks, and a unit can't be a device's name"
-  repeated_name    | "an earlier task has this name"
-  bad_number       | "expected a whole number of ticks, at most 1000000000000"
-  zero_time        | "a period, a deadline or a run has to be at least 1 tick"
-  backward_range   | "a range has to start with its shorter end"
-  expected_run     | "expected `run TICKS`, first and after each wait"
-  expected_wait    | "expected `wait TICKS [DEVICE]` between two runs"
-  job_too_long     | "a job and its sleep costs can take at most 1000000000000 ticks in all"
-  bad_keep         | "expected `keep NAME above NAME`"
-  unknown_task     | "both names have to be those of tasks"
-  broken_keep      | "the file has to have the first task above the second already"
-  bad_spin         | "expected `spin DEVICE`"
-  unknown_device   | "no wait names this device"
-}
-
-pub data InvalidLine { number: Int, problem: Problem }
-pub data SharedDevice { line: Int, device: Text, earlier_task: Text }
-pub data StrayChar { line: Int, char: Char }  // It's in a device's name.
-pub data NoTasks {}
 
 pub type TaskFile {
   pub readonly set: TaskSet,
@@ -62,7 +35,6 @@ type Draft {
   sleep_cost: Ticks? = none,
   spin_limit: Ticks? = none,
   request_lines: List<RequestLine> = [],
-  spin_devices: Set<Text> = Set(),
 }
 
 // Every device that a task names is on record as that task's.
@@ -83,26 +55,36 @@ pub fn parse(text: Str) -> TaskFile {
     invariant draft.records_devices()
 
     number = index + 1
-    draft.add_line(number, line) catch Problem(problem) { fail InvalidLine { number, problem } }
+    draft.add_line(number, line) catch problem { fail Mistake.on_line(number, problem) }
   }
 
-  if draft.tasks.is_empty() { fail NoTasks {} }
+  if draft.tasks.is_empty() { fail Mistake.no_tasks }
 
   // This waits until the end, since the sleep cost may come after the tasks.
   sleep_cost = draft.sleep_cost else 0
   for task in draft.tasks {
     if longest_job(task, sleep_cost) > max_ticks {
-      fail InvalidLine { number: draft.line_of_task[task.name], problem: :job_too_long }
+      fail Mistake.on_line(draft.line_of_task[task.name], :job_too_long)
     }
   }
 
-  tasks = draft.tasks.map(task => with_spin_requests(task, draft.spin_devices))
+  requested = draft.requested_devices()
+  tasks = draft.tasks.map(task => with_spin_requests(task, requested))
   TaskFile {
     set: TaskSet { tasks, sleep_cost, spin_limit: draft.spin_limit else max_ticks },
     text,
     line_of_task: draft.line_of_task,
     request_lines: draft.request_lines,
   }
+}
+
+fn Draft.requested_devices(self) -> Set<Text> {
+  var devices = Set<Text>()
+  for line in @request_lines {
+    if line.request is :spin(device) { devices.add(device) }
+  }
+
+  devices
 }
 
 fn with_spin_requests(task: Task, devices: Set<Text>) -> Task {
@@ -124,12 +106,12 @@ pub fn TaskFile.check_requests(self) -> List<Keep> {
     match line.request {
       :keep(first, second) => {
         (some(higher), some(lower)) = (position_of.get(first), position_of.get(second))
-          else fail InvalidLine { number, problem: :unknown_task }
-        if higher >= lower { fail InvalidLine { number, problem: :broken_keep } }
+          else fail Mistake.on_line(number, :unknown_task)
+        if higher >= lower { fail Mistake.on_line(number, :broken_keep) }
         keeps.add(Keep { higher, lower })
       }
       :spin(device) => {
-        if not devices.has(device) { fail InvalidLine { number, problem: :unknown_device } }
+        if not devices.has(device) { fail Mistake.on_line(number, :unknown_device) }
       }
     }
   }
@@ -161,14 +143,11 @@ fn Draft.add_line(edit self, number: Int, whole_line: Str) {
     [] => {}
     ["sleep_cost", ..] => set_once(edit @sleep_cost, words[1..])
     ["spin_limit", ..] => set_once(edit @spin_limit, words[1..])
-    ["task", ..] => @add_task(number, parse_task(number, line))
+    ["task", ..] => @add_task(number, parse_task(line))
     ["keep", higher, "above", lower] =>
       @request_lines.push(RequestLine { number, request: :keep(higher, lower) })
     ["keep", ..] => fail Problem.bad_keep
-    ["spin", device] => {
-      @request_lines.push(RequestLine { number, request: :spin(device) })
-      @spin_devices.add(device)
-    }
+    ["spin", device] => @request_lines.push(RequestLine { number, request: :spin(device) })
     ["spin", ..] => fail Problem.bad_spin
     else => fail Problem.unknown_line
   }
@@ -186,9 +165,7 @@ fn Draft.add_task(edit self, line: Int, take task: Task) {
 
     device = wait.device else continue
     user = @task_of_device.get_or_insert(device, @tasks.size)
-    if user != @tasks.size {
-      fail SharedDevice { line, device, earlier_task: @tasks[user].name }
-    }
+    if user != @tasks.size { fail Problem.shared_device(device, @tasks[user].name) }
   }
 
   @line_of_task[task.name] = line
@@ -214,7 +191,7 @@ fn set_once(edit setting: Ticks?, values: [Str]) {
   setting = parse_ticks(value)
 }
 
-fn parse_task(number: Int, line: Str) -> Task {
+fn parse_task(line: Str) -> Task {
   (heading, some(segments)) = line.cut(':') else fail Problem.bad_heading
   (name, period, deadline) = match heading.words().list() {
     ["task", word, "period", every] => (word, every, every)
@@ -228,7 +205,7 @@ fn parse_task(number: Int, line: Str) -> Task {
     if runs.size == waits.size {
       runs.push(parse_run(words))
     } else {
-      waits.push(parse_wait(number, words))
+      waits.push(parse_wait(words))
     }
   }
 
@@ -247,18 +224,15 @@ fn parse_run(words: [Str]) -> RunSpan {
   RunSpan.of(parse_span(length)) else fail Problem.zero_time
 }
 
-fn parse_wait(line: Int, words: [Str]) -> Wait {
+fn parse_wait(words: [Str]) -> Wait {
   match words {
     ["wait", length] => Wait { length: parse_span(length) }
-    ["wait", length, device] => Wait {
-      length: parse_span(length),
-      device: parse_device(line, device),
-    }
+    ["wait", length, device] => Wait { length: parse_span(length), device: parse_device(device) }
     else => fail Problem.expected_wait
   }
 }
 
-fn parse_device(line: Int, word: Str) -> Text {
+fn parse_device(word: Str) -> Text {
   name = parse_name(word)
 
   // A word with no letter may be the rest of the length, as in `wait 2 ..90`.
@@ -267,7 +241,7 @@ fn parse_device(line: Int, word: Str) -> Text {
 
   // Any other character may be invisible, and make one device pass for two.
   for char in name.chars {
-    if not (char is '\0'..='\u{7f}' or unicode.is_letter(char)) { fail StrayChar { line, char } }
+    if not (char is '\0'..='\u{7f}' or unicode.is_letter(char)) { fail Problem.stray_char(char) }
   }
 
   if units.has(from_first_letter.lower_ascii()) { fail Problem.unit_as_device }

@@ -44,10 +44,10 @@ test "reads a file that was saved on Windows" {
 
 // Returns what's wrong with a line that follows two good ones.
 fn problem_with(line: Str) -> Problem? {
-  _ = parse("task first period 9: run 1\nspin_limit 3\n{line}") catch error {
-    InvalidLine(invalid) = error else panic("the first line is a task")
-    expect invalid.number == 3
-    return invalid.problem
+  _ = parse("task first period 9: run 1\nspin_limit 3\n{line}") catch mistake {
+    :on_line(number, problem) = mistake else panic("the first line is a task")
+    expect number == 3
+    return problem
   }
 
   none
@@ -91,10 +91,9 @@ test problem_with {
 }
 
 test "a sleep cost that comes later counts toward a job's length" {
-  expect parse("task a period 5: run 1, wait 1, run 1\nsleep_cost 999999999998") fails InvalidLine {
-    number: 1,
-    problem: :job_too_long,
-  }
+  expect parse(
+    "task a period 5: run 1, wait 1, run 1\nsleep_cost 999999999998"
+  ) fails Mistake.on_line(1, :job_too_long)
 }
 
 test "the rest of a wait's length isn't taken for its device" {
@@ -119,7 +118,7 @@ test "a comment that ends with a bare CR doesn't hide the next task" {
     == :bad_line_ending
 }
 
-expect parse("# nothing\nsleep_cost 1") fails NoTasks {}
+expect parse("# nothing\nsleep_cost 1") fails Mistake.no_tasks
 
 test "a damaged file is read or refused, and never panics" (position: u16, new_byte: u8?) {
   var input = copy every_part.bytes
@@ -156,9 +155,13 @@ test "a time with a unit is refused, wherever it is and however it's spaced" (
 
     // The space may also fall inside the time, as in `2 ..90ms`.
     for space in start..=end {
-      expect parse("{text[..space]} {text[space..end]}{written}{text[end..]}") fails InvalidLine {
-        ..,
+      _ = parse("{text[..space]} {text[space..end]}{written}{text[end..]}") catch mistake {
+        expect mistake is :on_line(_, problem)
+          and problem is not :stray_char(_) | :shared_device(_, _)
+        continue
       }
+
+      panic("the unit was accepted")
     }
   }
 }
@@ -189,9 +192,10 @@ test "a keep line may be anywhere, and may be repeated" {
 // Returns what's wrong with a line that comes between a good keep line and two bad ones.
 fn problem_with_keep(line: Str) -> Problem {
   file = parse("keep a above c\n{line}\n{three_tasks}keep c above a\nkeep x above y")
-  _ = file.check_requests() catch invalid {
-    expect invalid.number == 2
-    return invalid.problem
+  _ = file.check_requests() catch mistake {
+    :on_line(number, problem) = mistake else panic("the file has tasks")
+    expect number == 2
+    return problem
   }
 
   panic("the last lines are always wrong")
@@ -218,7 +222,7 @@ test "a spin line marks just the waits that name its device, wherever it is" {
 test "a spin line has to have a device's exact name" {
   name = each("ADC", "ad", "adc,adc", "motor", "5", "ms", "adc\u{a0}")
   file = parse("spin adc\nspin {name}\ntask motor period 9: run 1, wait 5 adc, run 1\nspin pwm")
-  expect file.check_requests() fails InvalidLine { number: 2, problem: :unknown_device }
+  expect file.check_requests() fails Mistake.on_line(2, :unknown_device)
 }
 
 test "task lines trade places, and every other byte stays where it is" {

@@ -1,7 +1,8 @@
 // The names that a device may not have, and the devices that two tasks may not share.
 import unicode
 import server/scenarios { CommandResult, run_command, write_file }
-import ../main { message_for, with_tool }
+import ../main { with_tool }
+import ../task_file
 import ./bad_input { refusal }
 
 pub fn shared_device_refusal(line: Int, device: Str, earlier_task: Str) -> CommandResult {
@@ -71,6 +72,12 @@ test "a pasted no-break space doesn't hide a shared device" with scenarios {
     expect run_command(each("", "--order"), input: input)
       == refusal("line 1: a device's name has U+00A0, which is neither ASCII nor a letter")
   })
+}
+
+// Returns why a file is bad input, or none if it isn't.
+fn message_for(text: Str) -> Text? {
+  _ = task_file.parse(text) catch mistake { return mistake.message() }
+  none
 }
 
 test "the first stray character is named, with as many digits as it needs" {
