@@ -1,5 +1,5 @@
 // Decides which waits spin. It makes one improvement at a time, until none is left, which is quick
-// but may miss the best combination. If that leaves a task that isn't safe, it searches them all.
+// but may miss the best combination. If that leaves a task that isn't safe, it tries them all.
 // The spins that the file asks for come last.
 part proofs/requests
 

@@ -164,7 +164,7 @@ fn improved_singly(set: TaskSet) -> Choice {
   Choice { plan, decisions }
 }
 
-test "the search only decides when single changes leave a task that it can save" (seed: Int) {
+test "a combination only decides when single changes leave a task that it can save" (seed: Int) {
   for offset in 0..20 {
     drawn = seed +% offset
     plain = if offset % 10 == 0 { sample_set(drawn, 5, 8) } else { set_with_safe_choice(drawn) }
@@ -179,7 +179,7 @@ test "the search only decides when single changes leave a task that it can save"
   }
 }
 
-test "up to 16 open waits are searched, and the other waits don't count" {
+test "up to 16 open waits are combined, and the other waits don't count" {
   open_waits = each(16, 17)
   text = """
     sleep_cost 3

@@ -14,7 +14,7 @@ import ./score { Score }
 import ./shortlist { may_be_all_safe }
 import ./task_set { Mode, PositiveTicks, Task, TaskSet, Wait, count_open_waits }
 
-// Each one more can double the time that the search takes.
+// Each one more can double the time that it takes to try the combinations.
 pub const max_open_waits = 16
 
 // The combinations that start with some picks. A wait that's still undecided is none, and counts as
@@ -31,7 +31,7 @@ type Leader { branch: Branch, score: Score }
 type Goal { plan: read Plan, too_many: Int, deadlines: List<PositiveTicks> }
 
 // Returns none if no combination gains a task without losing one, or if there are too many open
-// waits to search.
+// waits.
 pub fn best_gain(plan: Plan) -> Plan? {
   claim if result is some(best) { best.keeps_safe(plan) and spins_cheap_waits(best) }
   claim if result is some(best) { not best.can_gain_a_task() }
@@ -43,14 +43,15 @@ pub fn best_gain(plan: Plan) -> Plan? {
 
   if plan.all_pass() or plan.set.open_wait_count() > max_open_waits { return none }
 
-  // The second search would find the same, but this one drops a branch as soon as any task fails.
-  if may_be_all_safe(plan.set) and search(plan, too_many: 1) is some(best) { return best }
+  // The second call would find the same, but this one drops a branch as soon as any task fails.
+  if may_be_all_safe(plan.set) and best_combination(plan, too_many: 1) is some(best) { return best }
   if not may_gain_a_task(plan) { return none }
   proof gains_leave_fewer_failing(plan)
-  search(plan, too_many: plan.score().failing)
+  best_combination(plan, too_many: plan.score().failing)
 }
 
-// A search that just misses can drop next to nothing, so it's far quicker to ask this first.
+// If the best combination just misses, next to no branch can be dropped. So it's far quicker to ask
+// this first.
 fn may_gain_a_task(plan: Plan) -> Bool {
   claim if plan.can_gain_a_task() { result }
   claim terminates
@@ -89,7 +90,7 @@ fn needed_to_gain(plan: Plan, gained: Int) -> TaskSet {
 }
 
 // Returns the best combination that meets the goal. It doesn't limit the open waits.
-fn search(plan: Plan, too_many: Int) -> Plan? {
+fn best_combination(plan: Plan, too_many: Int) -> Plan? {
   claim if result is some(best) { best.keeps_safe(plan) and spins_cheap_waits(best) }
   claim if result is some(best) { not best.can_gain_a_task() }
   claim if result is none { must_fail(too_many, plan) }

@@ -2,21 +2,18 @@ import ./choice_model { best_gaining_choice, best_of, safe_choices }
 import ./samples { Deadlines, set_with_deadlines, set_with_hopeless_tasks }
 import ./task_file
 
-// Returns the best combination that makes every task safe, even if no search would be needed.
+// Returns the best combination that makes every task safe, even if single changes would find one.
 pub fn best_safe_combination(set: TaskSet) -> List<List<Mode>>? {
-  search(Plan.all_sleeping(set), too_many: 1)?.modes
+  best_combination(Plan.all_sleeping(set), too_many: 1)?.modes
 }
 
-test "the search finds the best safe choice, and the first of any that tie" (
-  seed: Int,
-  kind: Deadlines,
-) {
+test "finds the best safe choice, and the first of any that tie" (seed: Int, kind: Deadlines) {
   set = set_with_deadlines(seed, 4, kind)
   expect best_safe_combination(set) == best_of(safe_choices(set), set)
 }
 
 // With every wait asleep there's most often a task to gain.
-test "the search finds the best choice that gains a task, and the first of any that tie" (
+test "finds the best choice that gains a task, and the first of any that tie" (
   seed: Int,
   kind: Deadlines,
 ) {

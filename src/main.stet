@@ -12,7 +12,7 @@ import ./report
 import ./search
 import ./simulator
 import ./task_file { TaskFile }
-import ./task_set { Keep, TaskSet, count_open_waits, shares_no_device }
+import ./task_set { TaskSet, count_open_waits, shares_no_device }
 import ./timeline
 
 // No simulated run goes unchecked.
@@ -72,26 +72,22 @@ spec fn is_exit_code_for(code: u8, choice: Choice) -> Bool {
 
 fn answer(options: Options) -> Answer {
   file = task_file.parse(read_text(options.file))
-  var requested: Int? = none
-  if options.task is some(name) { requested = find_task(file.set, name) }
+  var named_task: Int? = none
+  if options.task is some(name) { named_task = find_task(file.set, name) }
 
   // Every other mistake is reported before these.
-  keeps = file.check_requests()
-  if options.order {
-    in_working_order(file, keeps)
-  } else {
-    full_report(file.set, requested, options)
-  }
+  file.check_references()
+  if options.order { in_working_order(file) } else { full_report(file.set, named_task, options) }
 }
 
-fn in_working_order(file: TaskFile, keeps: [Keep]) -> Answer {
+fn in_working_order(file: TaskFile) -> Answer {
   claim if succeeds {
     task_file.parse(result.text) returns printed
       and chooser.choose(printed.set).plan.is_all_safe()
       and is_exit_code_for(result.exit_code, chooser.choose(printed.set))
   }
 
-  found = priorities.find_order(file.set, keeps) catch failure {
+  found = priorities.find_order(file.set, file.keeps()) catch failure {
     fail NoOrder {
       message: match failure {
         :hopeless(task) => "no order works: {file.set.tasks[task].name} isn't safe even at the top"
@@ -108,18 +104,18 @@ fn in_working_order(file: TaskFile, keeps: [Keep]) -> Answer {
 
 fn reads_as(text: Str, set: TaskSet) -> Bool {
   file = task_file.parse(text) catch _ { return false }
-  _ = file.check_requests() catch _ { return false }
+  file.check_references() catch _ { return false }
   file.set == set
 }
 
-fn full_report(set: TaskSet, requested: Int?, options: Options) -> Answer {
+fn full_report(set: TaskSet, named_task: Int?, options: Options) -> Answer {
   proved require shares_no_device(set.tasks)
   claim is_exit_code_for(result.exit_code, chooser.choose(set))
   claim if count_open_waits(set) <= 16 and can_be_all_safe(set) { result.exit_code != 1 }
 
   choice = chooser.choose(set)
   findings = search.find_worst(choice.plan, options.segments, options.seed)
-  shown = requested else timeline.most_pressed(set.tasks, findings)
+  shown = named_task else timeline.most_pressed(set.tasks, findings)
   outcome = search.replay(choice.plan, options.segments, findings[shown])
   tables = report.render(choice, findings)
   Answer("{tables}\n{timeline.render(set.tasks, shown, outcome, options.full)}", choice)

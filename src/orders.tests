@@ -38,7 +38,7 @@ test "the slack order puts the least slack first, as far as the keep lines allow
     ("keep a above c\nkeep b above c\nkeep c above e", [3, 0, 1, 2, 4]),
   )
   file = task_file.parse(text + lines)
-  expect slack_order(file.set.tasks, file.check_requests()) == expected
+  expect slack_order(file.set.tasks, file.keeps()) == expected
 }
 
 test "each move says how many pairs its order reverses" {

@@ -16,7 +16,7 @@ pub fn number_in(cell: Str) -> Int {
 }
 
 // The output has to come from `--full`.
-pub fn expect_true_timeline(output: Str, set: TaskSet, requested: Int?) {
+pub fn expect_true_timeline(output: Str, set: TaskSet, named_task: Int?) {
   modes = printed_modes(output, set)
   rows = rows_of(output, "intervals")
   var jobs = rows.map(row => ModelJob {
@@ -35,7 +35,7 @@ pub fn expect_true_timeline(output: Str, set: TaskSet, requested: Int?) {
   }
 
   simulated = rows_of(output, "verdict").map(row => number_in(row[6]))
-  shown = requested else most_pressed(set, simulated)
+  shown = named_task else most_pressed(set, simulated)
   (name, deadline) = (set.tasks[shown].name, set.tasks[shown].deadline)
   expect output.contains(
     "{name} responds in {simulated[shown]}, against a deadline of {deadline}\n"

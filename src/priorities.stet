@@ -19,8 +19,8 @@ const max_tasks = 8
 // A `hopeless` task isn't safe even at the top. It's `not_found` if not every order was tried.
 pub type Failure = hopeless(Int) | impossible | not_found
 
-// An order, with the waits that are then chosen. Choosing them again could take as long as the
-// whole search.
+// An order, with the waits that are then chosen. Choosing them again could take as long as finding
+// the order did.
 pub data Ordering { order: Order, choice: Choice }
 
 // No choice of waits that keeps to the spin limit makes every task safe in this order.

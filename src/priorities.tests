@@ -12,7 +12,7 @@ fn outcome_of(set: TaskSet, keeps: [Keep]) -> Outcome {
 
 fn outcome_for(text: Str) -> Outcome {
   file = task_file.parse(text)
-  outcome_of(file.set, file.check_requests())
+  outcome_of(file.set, file.keeps())
 }
 
 // README.md's rules for `--order`, as plainly as they can be put. It shares only `choose` with

@@ -88,7 +88,7 @@ fn bounds_table(plan: Plan, findings: [Finding]) -> Text {
   unicode.format_table(rows, [:left, :right, :right, :right, :right, :right, :right])
 }
 
-// With too many open waits to search, a task may fail that some other choice would save.
+// With too many open waits to try every combination, a task may fail that one of them would save.
 fn untried_note(plan: Plan) -> Text {
   open = plan.set.open_wait_count()
   if plan.all_pass() or open <= max_open_waits { return "" }

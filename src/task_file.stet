@@ -20,12 +20,13 @@ pub type TaskFile {
   pub readonly set: TaskSet,
   text: Text,
   line_of_task: Map<Text, Int>,
-  request_lines: List<RequestLine>,
+  reference_lines: List<ReferenceLine>,
 }
 
-// A `keep` or `spin` line. Its names can only be checked once all of the tasks have been read.
-type RequestLine { number: Int, request: Request }
-type Request = keep(higher: Text, lower: Text) | spin(device: Text)
+// A `keep` or `spin` line refers to tasks or to a device. Its names can only be checked once all of
+// the tasks have been read.
+type Reference = keep(higher: Text, lower: Text) | spin(device: Text)
+type ReferenceLine { number: Int, reference: Reference }
 
 // What has been read so far.
 type Draft {
@@ -34,7 +35,7 @@ type Draft {
   task_of_device: Map<Text, Int> = Map(),  // a position in `tasks`
   sleep_cost: Ticks? = none,
   spin_limit: Ticks? = none,
-  request_lines: List<RequestLine> = [],
+  reference_lines: List<ReferenceLine> = [],
 }
 
 // Every device that a task names is on record as that task's.
@@ -46,7 +47,7 @@ spec fn Draft.records_devices(self) -> Bool {
   }
 }
 
-// This only checks the form of a `keep` or `spin` line, and leaves the rest to `check_requests`.
+// This only checks the form of a `keep` or `spin` line, and leaves the rest to `check_references`.
 pub fn parse(text: Str) -> TaskFile {
   claim if succeeds { shares_no_device(result.set.tasks) }
 
@@ -74,14 +75,14 @@ pub fn parse(text: Str) -> TaskFile {
     set: TaskSet { tasks, sleep_cost, spin_limit: draft.spin_limit else max_ticks },
     text,
     line_of_task: draft.line_of_task,
-    request_lines: draft.request_lines,
+    reference_lines: draft.reference_lines,
   }
 }
 
 fn Draft.requested_devices(self) -> Set<Text> {
   var devices = Set<Text>()
-  for line in @request_lines {
-    if line.request is :spin(device) { devices.add(device) }
+  for line in @reference_lines {
+    if line.reference is :spin(device) { devices.add(device) }
   }
 
   devices
@@ -96,24 +97,30 @@ fn with_spin_requests(task: Task, devices: Set<Text>) -> Task {
 }
 
 // Fails at the first `keep` line that doesn't hold already, or `spin` line whose device no wait
-// names. Otherwise it returns what the `keep` lines ask for, without repeats.
-pub fn TaskFile.check_requests(self) -> List<Keep> {
-  var position_of = Map<Text, Int>(), keeps = Set<Keep>()
-  for position, task in @set.tasks { position_of[task.name] = position }
+// names.
+pub fn TaskFile.check_references(self) {
   devices = Set.of(@set.tasks.flat_map(task => task.waits.filter_map(wait => wait.device)))
-  for line in @request_lines {
-    number = line.number
-    match line.request {
+  for line in @reference_lines {
+    match line.reference {
       :keep(first, second) => {
-        (some(higher), some(lower)) = (position_of.get(first), position_of.get(second))
-          else fail Mistake.on_line(number, :unknown_task)
-        if higher >= lower { fail Mistake.on_line(number, :broken_keep) }
-        keeps.add(Keep { higher, lower })
+        (some(higher), some(lower)) = (@line_of_task.get(first), @line_of_task.get(second))
+          else fail Mistake.on_line(line.number, :unknown_task)
+        if higher >= lower { fail Mistake.on_line(line.number, :broken_keep) }
       }
       :spin(device) => {
-        if not devices.has(device) { fail Mistake.on_line(number, :unknown_device) }
+        if not devices.has(device) { fail Mistake.on_line(line.number, :unknown_device) }
       }
     }
+  }
+}
+
+// Returns what the `keep` lines say, without repeats. The file has to pass `check_references`.
+pub fn TaskFile.keeps(self) -> List<Keep> {
+  var position_of = Map<Text, Int>(), keeps = Set<Keep>()
+  for position, task in @set.tasks { position_of[task.name] = position }
+  for line in @reference_lines {
+    :keep(higher, lower) = line.reference else continue
+    keeps.add(Keep { higher: position_of[higher], lower: position_of[lower] })
   }
 
   keeps.keys()
@@ -145,9 +152,9 @@ fn Draft.add_line(edit self, number: Int, whole_line: Str) {
     ["spin_limit", ..] => set_once(edit @spin_limit, words[1..])
     ["task", ..] => @add_task(number, parse_task(line))
     ["keep", higher, "above", lower] =>
-      @request_lines.push(RequestLine { number, request: :keep(higher, lower) })
+      @reference_lines.push(ReferenceLine { number, reference: :keep(higher, lower) })
     ["keep", ..] => fail Problem.bad_keep
-    ["spin", device] => @request_lines.push(RequestLine { number, request: :spin(device) })
+    ["spin", device] => @reference_lines.push(ReferenceLine { number, reference: :spin(device) })
     ["spin", ..] => fail Problem.bad_spin
     else => fail Problem.unknown_line
   }

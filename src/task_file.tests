@@ -120,7 +120,7 @@ test "a comment that ends with a bare CR doesn't hide the next task" {
 
 expect parse("# nothing\nsleep_cost 1") fails Mistake.no_tasks
 
-test "a damaged file is read or refused, and never panics" (position: u16, new_byte: u8?) {
+test "a damaged file is read or rejected, and never panics" (position: u16, new_byte: u8?) {
   var input = copy every_part.bytes
   index = Int(position) % input.size
   if new_byte is some(byte) { input[index] = byte } else { input.truncate(index) }
@@ -128,7 +128,7 @@ test "a damaged file is read or refused, and never panics" (position: u16, new_b
   expect 1 <= set.tasks.size <= 2
 }
 
-test "a stray space is refused or ignored, and never changes a time" (seed: Int) {
+test "a stray space is rejected or ignored, and never changes a time" (seed: Int) {
   text = sample_text(seed, 3, 200)
   meant = parse(text).set
   for at in 0..=text.size {
@@ -137,7 +137,7 @@ test "a stray space is refused or ignored, and never changes a time" (seed: Int)
   }
 }
 
-test "a time with a unit is refused, wherever it is and however it's spaced" (
+test "a time with a unit is rejected, wherever it is and however it's spaced" (
   seed: Int,
   capitals: [Bool; 4],
 ) {
@@ -185,14 +185,15 @@ const three_tasks = "task a period 9: run 1\ntask above period 9: run 1\ntask c 
 
 test "a keep line may be anywhere, and may be repeated" {
   text = "keep a above c  # first\n{three_tasks} keep  above\tabove c\nkeep a above c"
-  expect parse(text).check_requests()
-    == [Keep { higher: 0, lower: 2 }, Keep { higher: 1, lower: 2 }]
+  file = parse(text)
+  expect file.check_references() succeeds
+  expect file.keeps() == [Keep { higher: 0, lower: 2 }, Keep { higher: 1, lower: 2 }]
 }
 
 // Returns what's wrong with a line that comes between a good keep line and two bad ones.
 fn problem_with_keep(line: Str) -> Problem {
   file = parse("keep a above c\n{line}\n{three_tasks}keep c above a\nkeep x above y")
-  _ = file.check_requests() catch mistake {
+  file.check_references() catch mistake {
     :on_line(number, problem) = mistake else panic("the file has tasks")
     expect number == 2
     return problem
@@ -214,7 +215,8 @@ test "a spin line marks just the waits that name its device, wherever it is" {
     task valve period 99: run 1, wait 1 adc, run 1, wait 1 valve2, run 1, wait 1 adc, run 1
     """
   file = parse("spin valve  # polled\n{tasks}\n spin\tadc\nspin valve")
-  expect file.check_requests().is_empty()
+  expect file.check_references() succeeds
+  expect file.keeps().is_empty()
   expect file.set.tasks.map(task => task.waits.map(wait => wait.is_spin_requested))
     == [[true, false, false], [true, false, true]]
 }
@@ -222,7 +224,7 @@ test "a spin line marks just the waits that name its device, wherever it is" {
 test "a spin line has to have a device's exact name" {
   name = each("ADC", "ad", "adc,adc", "motor", "5", "ms", "adc\u{a0}")
   file = parse("spin adc\nspin {name}\ntask motor period 9: run 1, wait 5 adc, run 1\nspin pwm")
-  expect file.check_requests() fails Mistake.on_line(2, :unknown_device)
+  expect file.check_references() fails Mistake.on_line(2, :unknown_device)
 }
 
 test "task lines trade places, and every other byte stays where it is" {

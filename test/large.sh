@@ -52,7 +52,7 @@ END
 expect_run 50s 1 '^b .* 1000000000000000000  late$' --segments 3000000 --seed -9223372036854775808
 
 # Thirty tasks that nearly fill the processor, the last of which has 16 open waits. No choice is
-# safe, but the best misses by only a tick, so the search can drop next to nothing.
+# safe, but the best misses by only a tick, so next to no combination can be ruled out.
 {
   echo "sleep_cost 1"
   for period in 2 3 7 43 1807; do echo "task t$period period $period: run 1"; done

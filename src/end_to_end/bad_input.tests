@@ -2,20 +2,21 @@
 import server/scenarios { CommandResult, run_command, write_file }
 import ../main { one_task, with_tool }
 
-pub fn refusal(message: Str) -> CommandResult {
+pub fn rejection(message: Str) -> CommandResult {
   CommandResult { exit_code: 2, stderr: "midway: {message}\n" }
 }
 
 test "says what's wrong with the input" with scenarios {
   with_tool(() => {
     write_file("binary", [u8(0xff)])
-    expect run_command("binary") == refusal("the input isn't UTF-8")
-    expect run_command("missing") == refusal("\"missing\": no such file or folder")
-    expect run_command("one --task b") == refusal("there's no task named b")
-    expect run_command("one --segments 0") == refusal("--segments must be at least 1 (see --help)")
-    expect run_command("", input: "") == refusal("the input has no tasks")
+    expect run_command("binary") == rejection("the input isn't UTF-8")
+    expect run_command("missing") == rejection("\"missing\": no such file or folder")
+    expect run_command("one --task b") == rejection("there's no task named b")
+    expect run_command("one --segments 0")
+      == rejection("--segments must be at least 1 (see --help)")
+    expect run_command("", input: "") == rejection("the input has no tasks")
     expect run_command("", input: "\ntask a period 5: run 2..1")
-      == refusal("line 2: a range has to start with its shorter end")
+      == rejection("line 2: a range has to start with its shorter end")
   })
 }
 
@@ -29,7 +30,7 @@ test "a keep line that the file breaks is bad input" with scenarios {
     """
   with_tool(() => {
     expect run_command("", input: input)
-      == refusal("line 3: the file has to have the first task above the second already")
+      == rejection("line 3: the file has to have the first task above the second already")
   })
 }
 
@@ -41,12 +42,12 @@ test "a spin line with two devices is malformed" with scenarios {
     """
   with_tool(() => {
     expect run_command(each("", "--order"), input: input)
-      == refusal("line 3: expected `spin DEVICE`")
+      == rejection("line 3: expected `spin DEVICE`")
   })
 }
 
 test "every other mistake is reported before a keep or spin line's names" with scenarios {
-  request = each("keep a above b\n", "spin adc\n")
+  reference = each("keep a above b\n", "spin adc\n")
   mistake = each(
     "",
     "{one_task}keep a",
@@ -56,8 +57,9 @@ test "every other mistake is reported before a keep or spin line's names" with s
   )
   with_tool(() => {
     alone = run_command("", input: "\n{mistake}")
-    expect alone.exit_code == 2 and run_command("", input: request + mistake) == alone
-    expect run_command("--task c", input: request + one_task) == refusal("there's no task named c")
+    expect alone.exit_code == 2 and run_command("", input: reference + mistake) == alone
+    expect run_command("--task c", input: reference + one_task)
+      == rejection("there's no task named c")
   })
 }
 
@@ -66,9 +68,9 @@ test "of a bad spin line and a broken keep line, the first is named" with scenar
   tasks = "task motor period 30: run 1, wait 5 adc, run 2\ntask log period 90: run 3\n"
   with_tool(() => {
     expect run_command(arguments, input: "{tasks}spin ADC\nkeep log above motor\n")
-      == refusal("line 3: no wait names this device")
+      == rejection("line 3: no wait names this device")
     expect run_command(arguments, input: "{tasks}keep log above motor\nspin ADC\n")
-      == refusal("line 3: the file has to have the first task above the second already")
+      == rejection("line 3: the file has to have the first task above the second already")
   })
 }
 
@@ -81,7 +83,7 @@ test "a stray character comes before a later line's mistake and a broken keep li
     """
   with_tool(() => {
     expect run_command("", input: input)
-      == refusal("line 3: a device's name has U+200B, which is neither ASCII nor a letter")
+      == rejection("line 3: a device's name has U+200B, which is neither ASCII nor a letter")
   })
 }
 
@@ -94,6 +96,6 @@ test "a job that a later sleep cost makes too long comes before an unknown devic
     """
   with_tool(() => {
     expect run_command("", input: input)
-      == refusal("line 3: a job and its sleep costs can take at most 1000000000000 ticks in all")
+      == rejection("line 3: a job and its sleep costs can take at most 1000000000000 ticks in all")
   })
 }

@@ -3,11 +3,11 @@ import unicode
 import server/scenarios { CommandResult, run_command, write_file }
 import ../main { with_tool }
 import ../task_file
-import ./bad_input { refusal }
+import ./bad_input { rejection }
 
-pub fn shared_device_refusal(line: Int, device: Str, earlier_task: Str) -> CommandResult {
+pub fn shared_device_rejection(line: Int, device: Str, earlier_task: Str) -> CommandResult {
   advice = "count the queueing in the waits, and give the devices different names or none"
-  refusal("line {line}: task {earlier_task} also names the device {device}; {advice}")
+  rejection("line {line}: task {earlier_task} also names the device {device}; {advice}")
 }
 
 test "a task that may queue for a device isn't called safe" with scenarios {
@@ -25,8 +25,8 @@ test "a task that may queue for a device isn't called safe" with scenarios {
     """
   with_tool(() => {
     write_file("robot.tasks", robot)
-    expect run_command("robot.tasks") == shared_device_refusal(2, "cam", "arm")
-    expect run_command("", input: two_clashes) == shared_device_refusal(5, "spi", "vacuum")
+    expect run_command("robot.tasks") == shared_device_rejection(2, "cam", "arm")
+    expect run_command("", input: two_clashes) == shared_device_rejection(5, "spi", "vacuum")
   })
 }
 
@@ -42,15 +42,15 @@ table Device | name_in_file: Str {
 type Waits = List<(Device, u8)> where it.size <= 3
 type WaitsByTask = List<Waits> where 1 <= it.size <= 4
 
-test "a file is refused just if two tasks name one device" (tasks: WaitsByTask) with scenarios {
-  var input = "sleep_cost 9\nspin_limit 99\n", first_refusal: CommandResult? = none
+test "a file is rejected just if two tasks name one device" (tasks: WaitsByTask) with scenarios {
+  var input = "sleep_cost 9\nspin_limit 99\n", first_rejection: CommandResult? = none
   for index, waits in tasks {
     input.add("task t{index} period 9999: run 1")
     for (device, length) in waits {
       input.add(", wait {length} {device.name_in_file}, run 1")
       user = tasks[..index].find_where(others => others.any(other => other.0 == device))
-      if user is some(earlier) and device is not :unnamed and first_refusal is none {
-        first_refusal = shared_device_refusal(index + 3, device.name_in_file, "t{earlier}")
+      if user is some(earlier) and device is not :unnamed and first_rejection is none {
+        first_rejection = shared_device_rejection(index + 3, device.name_in_file, "t{earlier}")
       }
     }
 
@@ -59,7 +59,11 @@ test "a file is refused just if two tasks name one device" (tasks: WaitsByTask) 
 
   with_tool(() => {
     run = run_command("--segments 20", input: input)
-    if first_refusal is some(refused) { expect run == refused } else { expect run.exit_code == 0 }
+    if first_rejection is some(expected) {
+      expect run == expected
+    } else {
+      expect run.exit_code == 0
+    }
   })
 }
 
@@ -70,7 +74,7 @@ test "a pasted no-break space doesn't hide a shared device" with scenarios {
     """
   with_tool(() => {
     expect run_command(each("", "--order"), input: input)
-      == refusal("line 1: a device's name has U+00A0, which is neither ASCII nor a letter")
+      == rejection("line 1: a device's name has U+00A0, which is neither ASCII nor a letter")
   })
 }
 
@@ -101,14 +105,14 @@ test "only ASCII or a letter can tell two devices apart" (drawn: Char, position:
       task a period 99: run 1, wait 9 cam, run 1
       task b period 99: run 1, wait 9 {name}, run 1
       """
-    refused = message_for(text) else {
+    message = message_for(text) else {
       expect unicode.is_letter(char)
       continue
     }
 
-    expect not unicode.is_letter(char) and refused.starts_with("line 2: ")
+    expect not unicode.is_letter(char) and message.starts_with("line 2: ")
     if char.is_unsafe_to_print() { continue }
-    digits = (refused.cut_text("U+").1 else panic("it gives no code point")).cut(',').0
+    digits = (message.cut_text("U+").1 else panic("it gives no code point")).cut(',').0
     expect digits.parse_digits(16) == u64(Int(char))
   }
 }
@@ -120,6 +124,6 @@ test "a unit isn't read as a device" with scenarios {
   )
   with_tool(() => {
     expect run_command(each("", "--order"), input: input)
-      == refusal("line {line}: times are in ticks, and a unit can't be a device's name")
+      == rejection("line {line}: times are in ticks, and a unit can't be a device's name")
   })
 }

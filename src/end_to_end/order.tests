@@ -2,8 +2,8 @@
 import server/scenarios { CommandResult, run_command, write_file }
 import ../main { one_task, with_tool }
 import ../samples { sample_text, with_spin_lines }
-import ./bad_input { refusal }
-import ./devices { shared_device_refusal }
+import ./bad_input { rejection }
+import ./devices { shared_device_rejection }
 import ./spin_lines { expect_true_ending }
 
 const robot_tasks: [u8] = embed "../../examples/robot.tasks"
@@ -63,7 +63,8 @@ test "--order prints an order that works, and then says which spins are refused"
   })
 }
 
-// There are too many open waits to search, and single changes miss that b's have to spin.
+// There are too many open waits to try every combination, and single changes miss that b's have to
+// spin.
 test "--order counts the spins that the file asks for when it judges an order" with scenarios {
   input = """
     sleep_cost 3
@@ -126,16 +127,16 @@ test "with nine tasks, --order tries the slack order, and admits to not trying a
   })
 }
 
-test "--order refuses bad input, and the options that are about a timeline" with scenarios {
-  clash = refusal("--order can't be used with --task or --full (see --help)")
+test "--order rejects bad input, and the options that are about a timeline" with scenarios {
+  clash = rejection("--order can't be used with --task or --full (see --help)")
   waiting = "period 9: run 1, wait 1 cam, run 1"
   with_tool(() => {
     expect run_command("one --order --task a") == clash
     expect run_command("one --order --full") == clash
-    expect ordering("") == refusal("the input has no tasks")
-    expect ordering("task a {waiting}\ntask b {waiting}") == shared_device_refusal(2, "cam", "a")
+    expect ordering("") == rejection("the input has no tasks")
+    expect ordering("task a {waiting}\ntask b {waiting}") == shared_device_rejection(2, "cam", "a")
     expect ordering("{one_task}keep a above b")
-      == refusal("line 2: both names have to be those of tasks")
+      == rejection("line 2: both names have to be those of tasks")
   })
 }
 

@@ -74,11 +74,11 @@ test "the printed timeline could really happen, and its chart shows the same job
 ) with scenarios {
   input = sample_text(seed, 5, scale, crowding)
   set = task_file.parse(input).set
-  requested = task.map(number => Int(number) % set.tasks.size)
-  arguments = "--segments 200 --seed {seed}{requested.map(index => " --task t{index}") else ""}"
+  named_task = task.map(number => Int(number) % set.tasks.size)
+  arguments = "--segments 200 --seed {seed}{named_task.map(index => " --task t{index}") else ""}"
   with_tool(() => {
     full = run_command("{arguments} --full", input: input).stdout
-    expect_true_timeline(full, set, requested)
+    expect_true_timeline(full, set, named_task)
     expect_shortened(run_command(arguments, input: input).stdout, full)
   })
 }

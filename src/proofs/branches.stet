@@ -1,4 +1,4 @@
-// Proves that the search only drops a choice that loses a task, or leaves no fewer failing than one
+// Proves that `explore` only drops a choice that loses a task, or leaves no fewer failing than one
 // that it has found.
 part of combinations
 
