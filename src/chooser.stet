@@ -11,7 +11,7 @@ import ./plan {
 import ./proofs/choices { can_be_all_safe }
 import ./proofs/lighter { adds_cheap_spins }
 import ./score { Rank, Score, rank_of }
-import ./task_set { Mode, Task, TaskSet, count_open_waits }
+import ./task_set { Mode, TaskSet, WaitKind, count_open_waits }
 
 // A wait is `cheap` if it's no longer than a sleep costs. It `still_spins` if later changes took
 // away its gain, but it can't be changed back.
@@ -166,7 +166,7 @@ fn with_cheap_spins(take set: TaskSet) -> Plan {
       every mode in plan.modes[later] { mode is :sleep }
     }
 
-    modes = modes_spinning_up_to(plan.set.tasks[task], longest_cheap_wait(plan.set))
+    modes = modes_spinning(plan.set, task, kind => kind is :cheap)
     prove adds_cheap_spins(modes, plan.modes[task], plan.set.tasks[task], plan.set.sleep_cost)
     if modes.has(:spin) { _ = plan.try_modes(task, modes, _ => true) }
     prove spins_cheap_waits_of(plan, task)
@@ -175,10 +175,8 @@ fn with_cheap_spins(take set: TaskSet) -> Plan {
   plan
 }
 
-fn longest_cheap_wait(set: TaskSet) -> Int { min(set.sleep_cost, set.spin_limit) }
-
-fn modes_spinning_up_to(task: Task, limit: Int) -> List<Mode> {
-  task.waits.map(wait => if wait.length.longest <= limit { Mode.spin } else { Mode.sleep })
+fn modes_spinning(set: TaskSet, task: Int, spins: fn(WaitKind) -> Bool) -> List<Mode> {
+  set.tasks[task].waits.map(wait => if spins(set.kind_of(wait)) { Mode.spin } else { Mode.sleep })
 }
 
 fn improve_task(edit plan: Plan, task: Int, keeps_requests: Bool) -> List<Decision> {
@@ -193,7 +191,7 @@ fn improve_task(edit plan: Plan, task: Int, keeps_requests: Bool) -> List<Decisi
   }
 
   // A task's jitter only goes away with its last sleep, which single changes may never reach.
-  modes = modes_spinning_up_to(plan.set.tasks[task], plan.set.spin_limit)
+  modes = modes_spinning(plan.set, task, kind => kind is not :long)
   if modes.count(mode => mode is :spin) >= plan.modes[task].count(mode => mode is :spin) + 2 {
     _ = try_improving(edit plan, task, modes)
   }
@@ -206,9 +204,7 @@ fn improve_task(edit plan: Plan, task: Int, keeps_requests: Bool) -> List<Decisi
 fn improve_wait(edit plan: Plan, task: Int, wait: Int) -> Decision {
   claim is_same_or_better(plan, old plan)
 
-  if plan.set.tasks[task].waits[wait].length.longest <= longest_cheap_wait(plan.set) {
-    return :cheap
-  }
+  if plan.kind_of(task, wait) is :cheap { return :cheap }
 
   var modes = copy plan.modes[task]
   modes[wait] = if modes[wait] is :spin { :sleep } else { :spin }

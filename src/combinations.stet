@@ -12,10 +12,7 @@ import ./proofs/choices {
 import ./proofs/lighter { Analysis, is_lighter }
 import ./score { Score }
 import ./shortlist { may_be_all_safe }
-import ./task_set { Mode, PositiveTicks, Task, TaskSet, Wait, count_open_waits }
-
-// Each one more can double the time that it takes to try the combinations.
-pub const max_open_waits = 16
+import ./task_set { Mode, PositiveTicks, Task, TaskSet, WaitKind, count_open_waits, max_open_waits }
 
 // The combinations that start with some picks. A wait that's still undecided is none, and counts as
 // a sleep of no length. That's lighter than either mode, so none of them has a lower bound than
@@ -41,7 +38,7 @@ pub fn best_gain(plan: Plan) -> Plan? {
 
   claim terminates
 
-  if plan.all_pass() or plan.set.open_wait_count() > max_open_waits { return none }
+  if plan.all_pass() or plan.set.has_too_many_open_waits() { return none }
 
   // The second call would find the same, but this one drops a branch as soon as any task fails.
   if may_be_all_safe(plan.set) and best_combination(plan, too_many: 1) is some(best) { return best }
@@ -116,15 +113,15 @@ fn Branch.root(set: TaskSet) -> Branch {
     if choice.is_of(set) { result.covers(choice.modes, set) }
   }
 
-  picks = set.tasks.map(task => task.waits.map(wait => settled_mode(wait, set)))
+  picks = set.tasks.map(task => task.waits.map(wait => settled_mode(set.kind_of(wait))))
   loads = List.filled_by(picks.size, at => least_load(set.tasks[at], picks[at], set.sleep_cost))
   Branch { picks, bounds: analyze(loads), loads }
 }
 
-// Returns none for an open wait.
-fn settled_mode(wait: Wait, set: TaskSet) -> Mode? {
-  if wait.length.longest > set.spin_limit { return :sleep }
-  if wait.length.longest <= set.sleep_cost { :spin } else { none }
+table settled_mode(kind: WaitKind) -> Mode? {
+  :long  => :sleep
+  :cheap => :spin
+  :open  => none
 }
 
 fn undecided_places(picks: [List<Mode?>]) -> List<Place> {

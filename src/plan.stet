@@ -6,7 +6,7 @@ import ./proofs/lighter { Analysis, adds_cheap_spins, bounds_are_no_worse, cheap
 import ./proofs/segments { jobs_are_within_bounds }
 import ./schedule { State, is_done_within, is_possible }
 import ./score { Score }
-import ./task_set { Mode, TaskSet }
+import ./task_set { Mode, TaskSet, WaitKind }
 
 pub type Plan {
   pub readonly set: TaskSet,
@@ -26,7 +26,7 @@ pub type Plan {
     is_load_of(load, @set.tasks[task], @modes[task], @set.sleep_cost)
   }
   claim is_analysis_of(@bounds, @loads)
-  // Only short waits spin.
+  // No long wait spins.
   claim every task, modes in @modes {
     every wait, mode in modes {
       mode is :sleep or @set.tasks[task].waits[wait].length.longest <= @set.spin_limit
@@ -176,18 +176,19 @@ pub fn Plan.task_lost_by(self, all: [Bounds]) -> Int? {
   none
 }
 
-pub fn Plan.is_short(self, task: Int, wait: Int) -> Bool {
-  @set.tasks[task].waits[wait].length.longest <= @set.spin_limit
+pub fn Plan.kind_of(self, task: Int, wait: Int) -> WaitKind {
+  @set.kind_of(@set.tasks[task].waits[wait])
 }
 
 pub fn Plan.is_requested(self, task: Int, wait: Int) -> Bool {
   @set.tasks[task].waits[wait].is_spin_requested
 }
 
-// Returns a task's modes, with a spin for each short wait that the file asks for.
+// Returns a task's modes, with a spin for each wait that the file asks for, unless it's long.
 pub fn Plan.requested_modes(self, task: Int) -> List<Mode> {
   List.filled_by(@modes[task].size, wait => {
-    if @is_requested(task, wait) and @is_short(task, wait) { Mode.spin } else { @modes[task][wait] }
+    is_granted = @is_requested(task, wait) and @kind_of(task, wait) is not :long
+    if is_granted { Mode.spin } else { @modes[task][wait] }
   })
 }
 
@@ -196,7 +197,8 @@ pub fn Plan.with_requested_spins(self) -> Plan {
   claim result.only_adds_requested_spins(self)
   claim every task, modes in result.modes {
     every wait, mode in modes {
-      if @is_requested(task, wait) and @is_short(task, wait) { mode is :spin }
+      filed = @set.tasks[task].waits[wait]
+      if filed.is_spin_requested and filed.length.longest <= @set.spin_limit { mode is :spin }
     }
   }
 
@@ -242,7 +244,7 @@ pub fn Plan.try_modes(
   claim if result is :would_fail(_) { @would_lose_a_task(task, old modes) }
 
   for wait, mode in modes {
-    if mode is :spin and not @is_short(task, wait) { return :too_long }
+    if mode is :spin and @kind_of(task, wait) is :long { return :too_long }
   }
 
   var loads = copy @loads

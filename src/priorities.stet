@@ -3,7 +3,6 @@ part proofs/reordering
 
 import ./analysis { jittery_sources, punctual_sources, response_of }
 import ./chooser { Choice, choose }
-import ./combinations { max_open_waits }
 import ./orders {
   Order, all_orders, count_reversed_pairs, file_order, is_allowed, is_order, obeys, single_moves,
   slack_order,
@@ -48,7 +47,7 @@ pub fn find_order(set: TaskSet, keeps: [Keep]) -> Ordering {
     fail Failure.hopeless(task)
   }
 
-  if set.tasks.size <= max_tasks and set.open_wait_count() <= max_open_waits {
+  if set.tasks.size <= max_tasks and not set.has_too_many_open_waits() {
     best_working(all_orders(set.tasks.size), set, keeps) else fail Failure.impossible
   } else {
     best_nearby(set, keeps) else fail Failure.not_found
@@ -60,7 +59,7 @@ pub fn find_order(set: TaskSet, keeps: [Keep]) -> Ordering {
 fn is_hopeless(task: Task, set: TaskSet) -> Bool {
   claim result == (shortest_job(task, set) > min(task.deadline, task.period))
 
-  sleeps = task.waits.count(wait => wait.length.longest > set.spin_limit)
+  sleeps = task.waits.count(wait => set.kind_of(wait) is :long)
   response = task.runs.sum(run => run.longest)
     + task.waits.sum(wait => wait.length.longest)
     + sleeps * set.sleep_cost

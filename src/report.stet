@@ -1,10 +1,9 @@
 // Lays out the results as text.
 import unicode
 import ./chooser { Choice, Decision }
-import ./combinations { max_open_waits }
 import ./plan { Plan }
 import ./search { Finding }
-import ./task_set { Span, TaskSet }
+import ./task_set { Span, TaskSet, max_open_waits }
 
 pub fn render(choice: Choice, findings: [Finding]) -> Text {
   "Waits\n{waits_table(choice)}\nResponse times\n{bounds_table(choice.plan, findings)}"
@@ -90,8 +89,8 @@ fn bounds_table(plan: Plan, findings: [Finding]) -> Text {
 
 // With too many open waits to try every combination, a task may fail that one of them would save.
 fn untried_note(plan: Plan) -> Text {
+  if plan.all_pass() or not plan.set.has_too_many_open_waits() { return "" }
   open = plan.set.open_wait_count()
-  if plan.all_pass() or open <= max_open_waits { return "" }
   "Not every choice of waits was tried: {open} are open, and the limit is {max_open_waits}.\n"
 }
 

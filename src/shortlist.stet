@@ -3,7 +3,6 @@
 part proofs/longest
 
 import ./analysis { Load, is_load_of }
-import ./combinations { max_open_waits }
 import ./demands { Demand, may_meet_deadlines, meets_demands, stands_for }
 import ./proofs/choices { can_be_all_safe }
 import ./proofs/lighter { Analysis }
@@ -18,11 +17,7 @@ pub fn may_be_all_safe(set: TaskSet) -> Bool {
     Demand { period: task.period, deadline: task.deadline, loads: shortlist(task, set) }
   })
 
-  if set.open_wait_count() > max_open_waits {
-    may_meet_deadlines(demands)
-  } else {
-    explore(demands)
-  }
+  if set.has_too_many_open_waits() { may_meet_deadlines(demands) } else { explore(demands) }
 }
 
 // The modes of one task's waits, with the load that follows from them.
@@ -60,12 +55,13 @@ fn shortlist(task: Task, set: TaskSet) -> List<Load> {
     invariant load.suspension == first_suspension(task, set, at)
 
     length = wait.length.longest
-    if length > set.spin_limit {
+    kind = set.kind_of(wait)
+    if kind is :long {
       load.execution += set.sleep_cost
       load.suspension += length
     } else {
       load.execution += length
-      if length > set.sleep_cost { open.push(length) }
+      if kind is :open { open.push(length) }
     }
   }
 

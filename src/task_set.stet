@@ -69,7 +69,16 @@ pub spec fn shares_no_device(tasks: [Task]) -> Bool {
   }
 }
 
-// A wait is open if neither the sleep cost nor the spin limit settles its mode.
+// A long wait can outlast the spin limit, so it has to sleep. A cheap one is no longer than a sleep
+// costs, so it always spins. Only an open one leaves a choice.
+pub type WaitKind = long | cheap | open
+
+pub fn TaskSet.kind_of(self, wait: Wait) -> WaitKind {
+  longest = wait.length.longest
+  if longest > @spin_limit { :long } else if longest <= @sleep_cost { :cheap } else { :open }
+}
+
+// Claims spell out the comparisons, as this does, so that a slip in `kind_of` can't change them.
 pub spec fn count_open_waits(set: TaskSet) -> Int {
   set.tasks.sum(task => {
     task.waits.count(wait => set.sleep_cost < wait.length.longest <= set.spin_limit)
@@ -79,5 +88,14 @@ pub spec fn count_open_waits(set: TaskSet) -> Int {
 pub fn TaskSet.open_wait_count(self) -> Int {
   claim result == count_open_waits(self)
 
-  @tasks.sum(task => task.waits.count(wait => @sleep_cost < wait.length.longest <= @spin_limit))
+  @tasks.sum(task => task.waits.count(wait => @kind_of(wait) is :open))
+}
+
+// Each one more can double the time that it takes to try every combination of them.
+pub const max_open_waits = 16
+
+pub fn TaskSet.has_too_many_open_waits(self) -> Bool {
+  claim result == (count_open_waits(self) > max_open_waits)
+
+  @open_wait_count() > max_open_waits
 }
