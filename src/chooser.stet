@@ -5,13 +5,16 @@ part proofs/requests
 
 import ./combinations { best_gain }
 import ./plan {
-  Plan, Refusal, earlier_could_gain_too, safe_choice_is_a_gain, spins_cheap_waits,
+  Plan, are_allowed_modes, earlier_could_gain_too, safe_choice_is_a_gain, spins_cheap_waits,
   spins_cheap_waits_of,
 }
 import ./proofs/choices { can_be_all_safe }
 import ./proofs/lighter { adds_cheap_spins }
-import ./score { Rank, Score, rank_of }
+import ./score { Rank, rank_of }
 import ./task_set { Mode, TaskSet, WaitKind, count_open_waits }
+
+// Why a change wasn't made. `would_fail` names a task that passes now, and then wouldn't.
+pub type Refusal = too_long | would_fail(Int) | not_wanted
 
 // A wait is `cheap` if it's no longer than a sleep costs. It `still_spins` if later changes took
 // away its gain, but it can't be changed back.
@@ -48,7 +51,7 @@ fn first_choice(take set: TaskSet) -> Choice {
   var plan = with_cheap_spins(set)
   var decisions = improve(edit plan)
   if best_gain(plan) is some(best) {
-    plan = best
+    _ = plan.try_plan(best)
     spec found = plan
     decisions = improve(edit plan)  // Nothing improves on the best, so this just gives the reasons.
     proof earlier_could_gain_too(plan, found)  // This keeps the proof quick.
@@ -110,7 +113,7 @@ fn try_task_requests(edit plan: Plan, task: Int) {
   // A task's jitter only goes away with its last sleep, so its spins may only fit together.
   together = plan.requested_modes(task)
   if together == plan.modes[task] { return }
-  _ = plan.try_modes(task, together, _ => true)
+  _ = plan.try_plan(plan.with_task_modes(task, together))
 
   for wait, mode in together {
     invariant plan.keeps_safe(old plan), plan.only_adds_requested_spins(old plan)
@@ -121,7 +124,7 @@ fn try_task_requests(edit plan: Plan, task: Int) {
     if mode is :sleep or plan.modes[task][wait] is :spin { continue }
     var modes = copy plan.modes[task]
     modes[wait] = :spin
-    _ = plan.try_modes(task, modes, _ => true)
+    _ = plan.try_plan(plan.with_task_modes(task, modes))
   }
 }
 
@@ -168,7 +171,7 @@ fn with_cheap_spins(take set: TaskSet) -> Plan {
 
     modes = modes_spinning(plan.set, task, kind => kind is :cheap)
     prove adds_cheap_spins(modes, plan.modes[task], plan.set.tasks[task], plan.set.sleep_cost)
-    if modes.has(:spin) { _ = plan.try_modes(task, modes, _ => true) }
+    if modes.has(:spin) { _ = plan.try_plan(plan.with_task_modes(task, modes)) }
     prove spins_cheap_waits_of(plan, task)
   }
 
@@ -205,6 +208,7 @@ fn improve_wait(edit plan: Plan, task: Int, wait: Int) -> Decision {
   claim is_same_or_better(plan, old plan)
 
   if plan.kind_of(task, wait) is :cheap { return :cheap }
+  if plan.kind_of(task, wait) is :long { return :sleeps(:too_long) }
 
   var modes = copy plan.modes[task]
   modes[wait] = if modes[wait] is :spin { :sleep } else { :spin }
@@ -217,18 +221,20 @@ fn improve_wait(edit plan: Plan, task: Int, wait: Int) -> Decision {
 type Attempt { refusal: Refusal?, is_worse: Bool }
 
 fn try_improving(edit plan: Plan, task: Int, take modes: List<Mode>) -> Attempt {
+  proved require 0 <= task < plan.modes.size
+  proved require are_allowed_modes(modes, plan.set.tasks[task], plan.set.spin_limit)
   claim is_same_or_better(plan, old plan)
 
-  deadlines = plan.set.tasks.map(each => each.deadline)
-  current = Score.of(plan.bounds, deadlines)
-  var is_worse = false
-  refusal = plan.try_modes(task, modes, bounds => {
-    score = Score.of(bounds, deadlines)
-    is_worse = current.beats(score, deadlines.size)
-    score.beats(current, deadlines.size)
-  })
+  other = plan.with_task_modes(task, modes)
+  (current, score) = (plan.score(), other.score())
+  is_worse = current.beats(score, plan.modes.size)
+  if plan.task_lost_by(other.bounds) is some(lost) {
+    return Attempt { refusal: :would_fail(lost), is_worse }
+  }
 
-  Attempt { refusal, is_worse }
+  if not score.beats(current, plan.modes.size) { return Attempt { refusal: :not_wanted, is_worse } }
+  _ = plan.try_plan(other)
+  Attempt { refusal: none, is_worse }
 }
 
 spec fn rank(plan: Plan) -> Rank {

@@ -1,15 +1,18 @@
-// Which waits sleep and which spin, with the bounds that follow from that. The fields can only be
-// changed here, so whatever picks the changes can't make a task fail.
+// Which waits sleep and which spin, with the bounds that follow from that.
+//
+// The `with_` methods each return a separate plan, in which any task may fail. Only `try_plan`
+// edits a plan, and it loses no task. Nothing here stops a caller from replacing a plan outright,
+// so it's the claims in chooser.stet that say that the choice as a whole loses none.
 import ./analysis { Bounds, Load, analyze, has_bound, is_analysis_of, is_load_of, load_of }
 import ./proofs/choices { Combination, can_be_all_safe, keeps_passing, lighter_loads_keep_passing }
 import ./proofs/lighter { Analysis, adds_cheap_spins, bounds_are_no_worse, cheap_spins_are_lighter }
 import ./proofs/segments { jobs_are_within_bounds }
 import ./schedule { State, is_done_within, is_possible }
 import ./score { Score }
-import ./task_set { Mode, TaskSet, WaitKind }
+import ./task_set { Mode, Task, TaskSet, WaitKind }
 
 pub type Plan {
-  pub readonly set: TaskSet,
+  pub readonly set: Frozen<TaskSet>,  // shared, since a plan is made for each change that's tried
   pub readonly modes: List<List<Mode>>,  // by task, and then by wait
   pub readonly bounds: List<Bounds>,
   loads: List<Load>,
@@ -135,6 +138,26 @@ pub proof fn no_job_outlasts_its_bound(plan: Plan, schedule: [List<State>], task
   }
 }
 
+// There's a mode for each of the task's waits, and no long one spins.
+pub spec fn are_allowed_modes(modes: [Mode], task: Task, spin_limit: Int) -> Bool {
+  modes.size == task.waits.size and every wait, mode in modes {
+    mode is :sleep or task.waits[wait].length.longest <= spin_limit
+  }
+}
+
+spec fn are_all_allowed(modes: [List<Mode>], set: TaskSet) -> Bool {
+  modes.size == set.tasks.size
+    and every index, task in set.tasks { are_allowed_modes(modes[index], task, set.spin_limit) }
+}
+
+fn Plan.of(take set: Frozen<TaskSet>, take modes: List<List<Mode>>) -> Plan {
+  proved require are_all_allowed(modes, set)
+  claim result.set == old set, result.modes == old modes
+
+  loads = List.filled_by(modes.size, at => load_of(set.tasks[at], modes[at], set.sleep_cost))
+  Plan { set, modes, bounds: analyze(loads), loads }
+}
+
 pub fn Plan.all_sleeping(take set: TaskSet) -> Plan {
   claim result.set == old set
   claim every modes in result.modes {
@@ -142,8 +165,7 @@ pub fn Plan.all_sleeping(take set: TaskSet) -> Plan {
   }
 
   modes = set.tasks.map(task => List.filled(task.waits.size, Mode.sleep))
-  loads = List.filled_by(set.tasks.size, at => load_of(set.tasks[at], modes[at], set.sleep_cost))
-  Plan { set, modes, bounds: analyze(loads), loads }
+  Plan.of(Frozen.of(set), modes)
 }
 
 pub fn Plan.passes(self, task: Int) -> Bool {
@@ -192,7 +214,6 @@ pub fn Plan.requested_modes(self, task: Int) -> List<Mode> {
   })
 }
 
-// Returns a separate plan, in which a task may fail that passes in this one.
 pub fn Plan.with_requested_spins(self) -> Plan {
   claim result.only_adds_requested_spins(self)
   claim every task, modes in result.modes {
@@ -202,14 +223,11 @@ pub fn Plan.with_requested_spins(self) -> Plan {
     }
   }
 
-  modes = List.filled_by(@modes.size, task => @requested_modes(task))
-  loads = List.filled_by(modes.size, at => load_of(@set.tasks[at], modes[at], @set.sleep_cost))
-  Plan { set: @set, modes, bounds: analyze(loads), loads }
+  @with_modes(List.filled_by(@modes.size, task => @requested_modes(task)))
 }
 
-// Returns a separate plan too, in which the waits of all tasks may differ.
 pub fn Plan.with_modes(self, take modes: List<List<Mode>>) -> Plan {
-  proved require any choice: Combination { choice.modes == modes and choice.is_of(@set) }
+  proved require are_all_allowed(modes, @set)
   claim result.set == @set, result.modes == old modes
   claim every choice: Combination {
     if choice.modes == old modes and choice.is_of(@set) {
@@ -220,52 +238,28 @@ pub fn Plan.with_modes(self, take modes: List<List<Mode>>) -> Plan {
     lighter_loads_keep_passing(analysis, choice.analysis, @set)
   }
 
-  loads = List.filled_by(modes.size, at => load_of(@set.tasks[at], modes[at], @set.sleep_cost))
-  Plan { set: @set, modes, bounds: analyze(loads), loads }
+  Plan.of(@set, modes)
 }
 
-// Why a change wasn't made. `would_fail` names a task that passes now, and then wouldn't.
-pub type Refusal = too_long | would_fail(Int) | not_wanted
-
-// Gives one task's waits new modes, if that's safe and `is_wanted` likes the bounds that result.
-// Otherwise it changes nothing, and returns the reason. `is_wanted` sees unsafe bounds too.
-pub fn Plan.try_modes(
-  edit self,
-  task: Int,
-  take modes: List<Mode>,
-  is_wanted: fn([Bounds]) -> Bool,
-) -> Refusal? {
-  claim @keeps_safe(old self)
-  claim if result is none { @modes[task] == old modes } else { self == old self }
-  claim if result is none { @modes == (old @modes).with_item_at(task, old modes) }
-  spec is_cheap =
-    adds_cheap_spins(old modes, (old @modes)[task], (old @set).tasks[task], old @set.sleep_cost)
-  claim if is_cheap { result is not :would_fail(_) }
-  claim if result is :would_fail(_) { @would_lose_a_task(task, old modes) }
-
-  for wait, mode in modes {
-    if mode is :spin and @kind_of(task, wait) is :long { return :too_long }
+// Changes one task's modes. That's quicker than `with_modes`, since the other loads stay.
+pub fn Plan.with_task_modes(self, task: Int, take modes: List<Mode>) -> Plan {
+  require 0 <= task < @modes.size
+  proved require are_allowed_modes(modes, @set.tasks[task], @set.spin_limit)
+  claim result.set == @set, result.modes == @modes.with_item_at(task, old modes)
+  spec is_cheap = adds_cheap_spins(old modes, @modes[task], @set.tasks[task], @set.sleep_cost)
+  claim if is_cheap { result.keeps_safe(self) } by {
+    cheap_spins_fail_nobody(self, task, old modes, result.loads[task], result.bounds)
   }
 
-  var loads = copy @loads
+  claim if not result.keeps_safe(self) { @would_lose_a_task(task, old modes) } by {
+    analysis = Analysis { loads: result.loads, all: result.bounds }
+    prove Combination { modes: @modes.with_item_at(task, old modes), analysis }.is_of(@set)
+  }
+
+  var all_modes = copy @modes, loads = copy @loads
   loads[task] = load_of(@set.tasks[task], modes, @set.sleep_cost)
-  bounds = analyze(loads)
-  proof if is_cheap {
-    cheap_spins_fail_nobody(self, task, modes, loads[task], bounds)
-  }
-
-  is_liked = is_wanted(bounds)
-  if @task_lost_by(bounds) is some(other) {
-    spec analysis = Analysis { loads, all: bounds }
-    prove Combination { modes: @modes.with_item_at(task, modes), analysis }.is_of(@set)
-    return :would_fail(other)
-  }
-
-  if not is_liked { return :not_wanted }
-  @modes[task] = modes
-  @loads = loads
-  @bounds = bounds
-  none
+  all_modes[task] = modes
+  Plan { set: @set, modes: all_modes, bounds: analyze(loads), loads }
 }
 
 // Takes all of another plan's modes, unless that would make a task fail. Returns whether it did.
@@ -274,10 +268,7 @@ pub fn Plan.try_plan(edit self, take other: Plan) -> Bool {
   claim result == (old other).keeps_safe(old self)
   claim self == if result { old other } else { old self }
 
-  for task in 0..@set.tasks.size {
-    if @passes(task) and not other.passes(task) { return false }
-  }
-
+  if @task_lost_by(other.bounds) is not none { return false }
   self = other
   true
 }

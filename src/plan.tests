@@ -17,27 +17,25 @@ fn best_bounds(plan: Plan) -> List<Int?> { plan.bounds.map(bounds => bounds.best
 test "a wait that spins saves the sleep cost, and holds up lower tasks" {
   var plan = plan_with(18, 6)
   expect best_bounds(plan) == [9, 13]
-  expect plan.try_modes(0, [:spin], _ => true) is none
+  expect plan.try_plan(plan.with_task_modes(0, [:spin]))
   expect plan.modes == [[:spin], []]
   expect best_bounds(plan) == [8, 18]
 }
 
 test "a task that already fails doesn't stand in the way" {
   var plan = plan_with(12, 6)
-  expect plan.try_modes(0, [:spin], _ => true) is none
+  expect plan.try_plan(plan.with_task_modes(0, [:spin]))
 }
 
-fn refusal_of(take plan: Plan, is_wanted: Bool) -> Refusal? {
-  before = copy plan
-  refusal = plan.try_modes(0, [:spin], _ => is_wanted)
-  expect plan == before
-  refusal
+test "a change that would make a task fail leaves the plan as it was" {
+  var plan = plan_with(17, 6)
+  other = plan.with_task_modes(0, [:spin])
+  expect plan.task_lost_by(other.bounds) == 1
+  expect not plan.try_plan(other) and plan == plan_with(17, 6)
 }
 
-test "a change that's refused leaves the plan as it was" {
-  expect refusal_of(plan_with(17, 6), true) == :would_fail(1)
-  expect refusal_of(plan_with(18, 5), true) == :too_long
-  expect refusal_of(plan_with(18, 6), false) == :not_wanted
+test "a long wait doesn't spin, even if it's asked to" {
+  expect plan_with(18, 5).with_requested_spins() == plan_with(18, 5)
 }
 
 test "a plan with the requested spins is only taken if it loses no task" {
@@ -56,7 +54,7 @@ test "the waits of several tasks can change at once" {
     task b period 53: run 4, wait 9, run 1, wait 6, run 3
     """
   var plan = Plan.all_sleeping(task_file.parse(text).set)
-  expect plan.try_modes(0, [:spin], _ => true) is none and best_bounds(plan) == [18, none]
+  expect plan.try_plan(plan.with_task_modes(0, [:spin])) and best_bounds(plan) == [18, none]
   other = plan.with_modes([[:sleep], [:spin, :spin]])
   expect other.modes == [[:sleep], [:spin, :spin]] and best_bounds(other) == [21, 50]
 }

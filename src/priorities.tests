@@ -49,7 +49,7 @@ fn model_outcome(set: TaskSet, keeps: [Keep]) -> Outcome {
       if wait.length.longest <= set.spin_limit { Mode.spin } else { Mode.sleep }
     })
 
-    expect alone.try_modes(0, modes, _ => true) is none
+    expect alone.try_plan(alone.with_task_modes(0, modes))
     if not alone.all_pass() { return :failed(:hopeless(index)) }
   }
 
