@@ -3,25 +3,12 @@
 // The spins that the file asks for come last.
 part proofs/requests
 
+import ./choice { Choice, is_same_or_better, rank }
 import ./combinations { best_gain }
-import ./plan {
-  Plan, are_allowed_modes, earlier_could_gain_too, safe_choice_is_a_gain, spins_cheap_waits,
-  spins_cheap_waits_of,
-}
+import ./plan { Plan, safe_choice_is_a_gain, spins_cheap_waits, spins_cheap_waits_of }
 import ./proofs/choices { can_be_all_safe }
 import ./proofs/lighter { adds_cheap_spins }
-import ./score { Rank, rank_of }
-import ./task_set { Mode, TaskSet, WaitKind, count_open_waits }
-
-// Why a change wasn't made. `would_fail` names a task that passes now, and then wouldn't.
-pub type Refusal = too_long | would_fail(Int) | not_wanted
-
-// A wait is `cheap` if it's no longer than a sleep costs. It `still_spins` if later changes took
-// away its gain, but it can't be changed back.
-pub type Decision = requested | cheap | helps | still_spins(Refusal) | sleeps(Refusal)
-
-// The decisions go by task, and then by wait.
-pub data Choice { plan: Plan, decisions: List<List<Decision>> }
+import ./task_set { Mode, Place, TaskSet, WaitKind, count_open_waits }
 
 pub fn choose(take set: TaskSet) -> Choice {
   claim result.plan.keeps_safe(Plan.all_sleeping(old set))
@@ -36,7 +23,7 @@ pub fn choose(take set: TaskSet) -> Choice {
   claim terminates
 
   var choice = first_choice(set)
-  if choice.plan.set.requests_spins() { choice.decisions = grant_requests(edit choice.plan) }
+  if choice.plan.set.requests_spins() { grant_requests(edit choice) }
   proof safe_choice_is_a_gain(choice.plan)
   choice
 }
@@ -48,52 +35,46 @@ fn first_choice(take set: TaskSet) -> Choice {
   claim if count_open_waits(old set) <= 16 { not result.plan.can_gain_a_task() }
   claim terminates
 
-  var plan = with_cheap_spins(set)
-  var decisions = improve(edit plan)
-  if best_gain(plan) is some(best) {
-    _ = plan.try_plan(best)
-    spec found = plan
-    decisions = improve(edit plan)  // Nothing improves on the best, so this just gives the reasons.
-    proof earlier_could_gain_too(plan, found)  // This keeps the proof quick.
-  }
-
-  Choice { plan, decisions }
+  var choice = Choice(with_cheap_spins(set))
+  improve(edit choice)
+  if best_gain(choice.plan) is some(best) { _ = choice.try_plan(best) }
+  choice
 }
 
 // Improving the other waits may win back a task that the requested spins would lose by themselves.
-// So both are done on trial, and are then taken or refused as one change.
-fn grant_requests(edit plan: Plan) -> List<List<Decision>> {
-  claim plan.keeps_safe(old plan), grants_what_it_can(plan)
-  claim if spins_cheap_waits(old plan) { spins_cheap_waits(plan) }
+// So both are done on trial, and are then taken or dropped as one change.
+fn grant_requests(edit choice: Choice) {
+  claim choice.plan.keeps_safe(old choice.plan), grants_what_it_can(choice.plan)
+  claim if spins_cheap_waits(old choice.plan) { spins_cheap_waits(choice.plan) }
 
-  var trial = plan.with_requested_spins()
-  decisions = improve(edit trial, keeps_requests: true)
-  if plan.try_plan(trial) { decisions } else { grant_some_requests(edit plan) }
+  var trial = Choice(choice.plan.with_requested_spins())
+  improve(edit trial, keeps_requests: true)
+  if not choice.try_choice(trial) { grant_some_requests(edit choice) }
 }
 
 // Grants each request that loses no task. Improving the other waits may make room for more.
-fn grant_some_requests(edit plan: Plan) -> List<List<Decision>> {
-  claim plan.keeps_safe(old plan), grants_what_it_can(plan)
-  claim if spins_cheap_waits(old plan) { spins_cheap_waits(plan) }
+fn grant_some_requests(edit choice: Choice) {
+  claim choice.plan.keeps_safe(old choice.plan), grants_what_it_can(choice.plan)
+  claim if spins_cheap_waits(old choice.plan) { spins_cheap_waits(choice.plan) }
 
-  try_requests(edit plan)
+  _ = choice.try_plan(with_more_granted(choice.plan))
   loop {
-    decreases count_refused(plan, plan.modes.size)
+    decreases count_refused(choice.plan, choice.plan.modes.size)
 
-    spec earlier = plan
-    decisions = improve(edit plan, keeps_requests: true)
-    spec improved = plan
-    before = copy plan.modes
-    try_requests(edit plan)
-    if plan.modes == before { return decisions }
-    proof fewer_are_refused(improved, earlier, plan.modes.size)
-    proof fewer_are_refused(plan, improved, plan.modes.size)
+    spec earlier = choice.plan
+    improve(edit choice, keeps_requests: true)
+    spec improved = choice.plan
+    granted = with_more_granted(choice.plan)
+    if granted.modes == choice.plan.modes { return }
+    _ = choice.try_plan(granted)
+    proof fewer_are_refused(improved, earlier, choice.plan.modes.size)
+    proof fewer_are_refused(choice.plan, improved, choice.plan.modes.size)
   }
 }
 
-fn try_requests(edit plan: Plan) {
-  claim plan.keeps_safe(old plan), plan.only_adds_requested_spins(old plan)
-  claim if plan.modes == old plan.modes { grants_what_it_can(plan) }
+fn with_more_granted(take plan: Plan) -> Plan {
+  claim result.keeps_safe(old plan), result.only_adds_requested_spins(old plan)
+  claim if result.modes == old plan.modes { grants_what_it_can(old plan) }
 
   for task in 0..plan.set.tasks.size {
     invariant plan.keeps_safe(old plan), plan.only_adds_requested_spins(old plan)
@@ -103,6 +84,8 @@ fn try_requests(edit plan: Plan) {
 
     try_task_requests(edit plan, task)
   }
+
+  plan
 }
 
 fn try_task_requests(edit plan: Plan, task: Int) {
@@ -129,33 +112,31 @@ fn try_task_requests(edit plan: Plan, task: Int) {
 }
 
 // With `keeps_requests`, a spin that the file asks for isn't tried as a sleep.
-fn improve(edit plan: Plan, keeps_requests: Bool = false) -> List<List<Decision>> {
-  claim plan.keeps_safe(old plan)
-  claim if spins_cheap_waits(old plan) { spins_cheap_waits(plan) }
-  claim if keeps_requests { keeps_requested_spins(plan, old plan) }
+fn improve(edit choice: Choice, keeps_requests: Bool = false) {
+  claim choice.plan.keeps_safe(old choice.plan)
+  claim if spins_cheap_waits(old choice.plan) { spins_cheap_waits(choice.plan) }
+  claim if keeps_requests { keeps_requested_spins(choice.plan, old choice.plan) }
 
-  // The last round changes nothing, so its reasons hold for the final plan.
   loop {
-    invariant if spins_cheap_waits(old plan) { spins_cheap_waits(plan) }
-    invariant if keeps_requests { keeps_requested_spins(plan, old plan) }
-    decreases (rank(plan).failing, rank(plan).unbounded, rank(plan).pressure)
+    invariant if spins_cheap_waits(old choice.plan) { spins_cheap_waits(choice.plan) }
+    invariant if keeps_requests { keeps_requested_spins(choice.plan, old choice.plan) }
+    decreases (rank(choice.plan).failing, rank(choice.plan).unbounded, rank(choice.plan).pressure)
 
-    spec earlier = plan
-    before = copy plan.modes
-    var decisions = List<List<Decision>>()
-    for task in 0..plan.set.tasks.size {
-      invariant is_same_or_better(plan, earlier)
-      invariant plan.keeps_safe(old plan)
-      invariant if spins_cheap_waits(old plan) { spins_cheap_waits(plan) }
+    spec earlier = choice.plan
+    before = copy choice.plan.modes
+    for task in 0..choice.plan.set.tasks.size {
+      invariant is_same_or_better(choice.plan, earlier)
+      invariant choice.plan.keeps_safe(old choice.plan)
+      invariant if spins_cheap_waits(old choice.plan) { spins_cheap_waits(choice.plan) }
 
-      decisions.push(improve_task(edit plan, task, keeps_requests))
+      improve_task(edit choice, task, keeps_requests)
     }
 
-    if plan.modes == before { return decisions }
+    if choice.plan.modes == before { return }
   }
 }
 
-// Spinning through a cheap wait can't raise any bound, so it's never refused. It's done even where
+// Spinning through a cheap wait can't raise any bound, so it loses no task. It's done even where
 // it doesn't lower one yet, since it can take several changes before a task has a bound at all.
 fn with_cheap_spins(take set: TaskSet) -> Plan {
   claim result.keeps_safe(Plan.all_sleeping(old set))
@@ -182,67 +163,26 @@ fn modes_spinning(set: TaskSet, task: Int, spins: fn(WaitKind) -> Bool) -> List<
   set.tasks[task].waits.map(wait => if spins(set.kind_of(wait)) { Mode.spin } else { Mode.sleep })
 }
 
-fn improve_task(edit plan: Plan, task: Int, keeps_requests: Bool) -> List<Decision> {
-  claim is_same_or_better(plan, old plan)
-  claim plan.keeps_safe(old plan)
-  claim if keeps_requests { keeps_requested_spins(plan, old plan) }
+fn improve_task(edit choice: Choice, task: Int, keeps_requests: Bool) {
+  claim is_same_or_better(choice.plan, old choice.plan)
+  claim choice.plan.keeps_safe(old choice.plan)
+  claim if keeps_requests { keeps_requested_spins(choice.plan, old choice.plan) }
 
-  var decisions = List<Decision>()
-  for wait in 0..plan.modes[task].size {
-    is_kept = keeps_requests and plan.is_requested(task, wait) and plan.modes[task][wait] is :spin
-    decisions.push(if is_kept { :requested } else { improve_wait(edit plan, task, wait) })
+  // A spin is tried again as a sleep, as later changes may have made it a bad bargain.
+  for wait in 0..choice.plan.modes[task].size {
+    is_kept = keeps_requests
+      and choice.plan.is_requested(task, wait)
+      and choice.plan.modes[task][wait] is :spin
+    if choice.plan.kind_of(task, wait) is :open and not is_kept {
+      choice.try_switching(Place { task, wait })
+    }
   }
 
   // A task's jitter only goes away with its last sleep, which single changes may never reach.
-  modes = modes_spinning(plan.set, task, kind => kind is not :long)
-  if modes.count(mode => mode is :spin) >= plan.modes[task].count(mode => mode is :spin) + 2 {
-    _ = try_improving(edit plan, task, modes)
+  modes = modes_spinning(choice.plan.set, task, kind => kind is not :long)
+  if count_spins(modes) >= count_spins(choice.plan.modes[task]) + 2 {
+    choice.try_improving(choice.plan.with_task_modes(task, modes))
   }
-
-  decisions
 }
 
-// Tries the wait's other mode. A spin is tried again as a sleep, as later changes may have made it
-// a bad bargain.
-fn improve_wait(edit plan: Plan, task: Int, wait: Int) -> Decision {
-  claim is_same_or_better(plan, old plan)
-
-  if plan.kind_of(task, wait) is :cheap { return :cheap }
-  if plan.kind_of(task, wait) is :long { return :sleeps(:too_long) }
-
-  var modes = copy plan.modes[task]
-  modes[wait] = if modes[wait] is :spin { :sleep } else { :spin }
-  attempt = try_improving(edit plan, task, modes)
-  reason = attempt.refusal else :not_wanted
-  if plan.modes[task][wait] is :sleep { return :sleeps(reason) }
-  if attempt.refusal is none or attempt.is_worse { :helps } else { :still_spins(reason) }
-}
-
-type Attempt { refusal: Refusal?, is_worse: Bool }
-
-fn try_improving(edit plan: Plan, task: Int, take modes: List<Mode>) -> Attempt {
-  proved require 0 <= task < plan.modes.size
-  proved require are_allowed_modes(modes, plan.set.tasks[task], plan.set.spin_limit)
-  claim is_same_or_better(plan, old plan)
-
-  other = plan.with_task_modes(task, modes)
-  (current, score) = (plan.score(), other.score())
-  is_worse = current.beats(score, plan.modes.size)
-  if plan.task_lost_by(other.bounds) is some(lost) {
-    return Attempt { refusal: :would_fail(lost), is_worse }
-  }
-
-  if not score.beats(current, plan.modes.size) { return Attempt { refusal: :not_wanted, is_worse } }
-  _ = plan.try_plan(other)
-  Attempt { refusal: none, is_worse }
-}
-
-spec fn rank(plan: Plan) -> Rank {
-  rank_of(plan.bounds, plan.set.tasks.map(task => task.deadline))
-}
-
-spec fn is_same_or_better(plan: Plan, earlier: Plan) -> Bool {
-  (now, then) = (rank(plan), rank(earlier))
-  plan == earlier
-    or (now.failing, now.unbounded, now.pressure) < (then.failing, then.unbounded, then.pressure)
-}
+fn count_spins(modes: [Mode]) -> Int { modes.count(mode => mode is :spin) }

@@ -2,13 +2,14 @@ import ./choice_model {
   all_choices, best_gaining_choice, gains_a_task, loses_no_task, merit_with, passing_with,
   safe_choices,
 }
+import ./reasons { Reason, expect_true_reason, reasons_of }
 import ./samples {
   Deadlines, sample_set, set_with_deadlines, set_with_hopeless_tasks, set_with_safe_choice,
   with_drawn_requests,
 }
 import ./task_file
 
-fn decisions_for(text: Str) -> List<List<Decision>> { choose(task_file.parse(text).set).decisions }
+fn reasons_for(text: Str) -> List<List<Reason>> { reasons_of(choose(task_file.parse(text).set)) }
 
 test "gives the reason for each wait" {
   text = """
@@ -17,74 +18,39 @@ test "gives the reason for each wait" {
     task a period 100: run 1, wait 2, run 1, wait 21, run 1, wait 20, run 1, wait 9, run 1
     task b period 100 deadline 40: run 15, wait 3, run 1
     """
-  expect decisions_for(text)
-    == [[:cheap, :sleeps(:too_long), :sleeps(:would_fail(1)), :sleeps(:not_wanted)], [:helps]]
+  expect reasons_for(text)
+    == [[:cheap, :long, :spin_would_lose(1), :spin_would_not_help], [:spin_helps]]
 }
 
 test "a wait spins to save its own task, but not at the price of another" {
   urgent = "sleep_cost 1\ntask a period 50 deadline 12: run 1, wait 10, run 1\n"
-  expect decisions_for(urgent + "task b period 50 deadline 13: run 1") == [[:helps], []]
-  expect decisions_for(urgent + "task b period 50 deadline 12: run 1")
-    == [[:sleeps(:would_fail(1))], []]
+  expect reasons_for(urgent + "task b period 50 deadline 13: run 1") == [[:spin_helps], []]
+  expect reasons_for(urgent + "task b period 50 deadline 12: run 1") == [[:spin_would_lose(1)], []]
 }
 
 test "waits spin together if neither would help alone" {
-  expect decisions_for("sleep_cost 1\ntask a period 9: run 1, wait 3, run 1, wait 3, run 1")
-    == [[:helps, :helps]]
+  expect reasons_for("sleep_cost 1\ntask a period 9: run 1, wait 3, run 1, wait 3, run 1")
+    == [[:spin_helps, :spin_helps]]
 }
 
 test "even a cheap wait keeps to the spin limit" {
-  expect decisions_for("sleep_cost 9\nspin_limit 2\ntask a period 50: run 1, wait 3, run 1")
-    == [[:sleeps(:too_long)]]
+  expect reasons_for("sleep_cost 9\nspin_limit 2\ntask a period 50: run 1, wait 3, run 1")
+    == [[:long]]
 }
 
 test "a wait sleeps if spinning gains nothing" {
-  expect decisions_for("task a period 50: run 1, wait 3, run 1") == [[:sleeps(:not_wanted)]]
+  expect reasons_for("task a period 50: run 1, wait 3, run 1") == [[:spin_would_not_help]]
 }
 
 test "a wait sleeps if its task would gain exactly the share that another would lose" {
   period = each(20..40)
   text = "sleep_cost 1\ntask a period {period}: run 1, wait 2, run 1\ntask b period {period}: run 3"
-  expect decisions_for(text) == [[:sleeps(:not_wanted)], []]
+  expect reasons_for(text) == [[:spin_would_not_help], []]
 }
 
 test "a single tick counts, even against the longest deadline" {
-  expect decisions_for("sleep_cost 1\ntask a period 1000000000000: run 1, wait 3, run 1")
-    == [[:helps]]
-}
-
-// Compares the final plan with one in which just this wait has its other mode.
-fn expect_true_reason(choice: Choice, task: Int, wait: Int) {
-  set = choice.plan.set
-  chosen = choice.plan.modes
-  var other = copy chosen
-  other[task][wait] = if chosen[task][wait] is :spin { :sleep } else { :spin }
-  (passing, other_passing) = (passing_with(set, chosen), passing_with(set, other))
-  victims = List.filled_by(chosen.size, at => passing[at] and not other_passing[at])
-  longest = set.tasks[task].waits[wait].length.longest
-  decision = choice.decisions[task][wait]
-
-  expect (chosen[task][wait] is :sleep) == (decision is :sleeps(_))
-  expect (decision is :sleeps(:too_long)) == (longest > set.spin_limit)
-  if set.tasks[task].waits[wait].is_spin_requested {
-    expect decision is :requested | :sleeps(:too_long) | :sleeps(:would_fail(_))
-  } else {
-    expect decision is not :requested
-    expect (decision is :cheap) == (longest <= set.sleep_cost and longest <= set.spin_limit)
-  }
-
-  if decision is :helps | :still_spins(_) {
-    expect (decision is :helps) == (merit_with(set, chosen) > merit_with(set, other))
-  }
-
-  if decision is :sleeps(refusal) | :still_spins(refusal) {
-    match refusal {
-      :too_long => expect decision is :sleeps(_)
-      :would_fail(victim) => expect victims[victim]
-      :not_wanted =>
-        expect not victims.has(true) and merit_with(set, other) <= merit_with(set, chosen)
-    }
-  }
+  expect reasons_for("sleep_cost 1\ntask a period 1000000000000: run 1, wait 3, run 1")
+    == [[:spin_helps]]
 }
 
 fn expect_sound_choice(set: TaskSet) -> Choice {
@@ -97,10 +63,9 @@ fn expect_sound_choice(set: TaskSet) -> Choice {
   }
 
   // Any change beyond the cheap waits is an improvement.
-  var only_cheap = copy choice.plan.modes
-  for task, edit modes in only_cheap {
-    modes = choice.decisions[task].map(each => if each is :cheap { Mode.spin } else { Mode.sleep })
-  }
+  only_cheap = reasons_of(choice).map(reasons => {
+    reasons.map(reason => if reason is :cheap { Mode.spin } else { Mode.sleep })
+  })
 
   expect choice.plan.modes == only_cheap
     or merit_with(set, choice.plan.modes) > merit_with(set, only_cheap)
@@ -117,8 +82,8 @@ test "a spin isn't said to help once later changes have made it a tie" {
     task a period 14 deadline 42: run 2, wait 2, run 1
     task b period 22 deadline 42: run 1, wait 4, run 3
     """
-  expect expect_sound_choice(task_file.parse(text).set).decisions
-    == [[:still_spins(:not_wanted)], [:helps]]
+  expect reasons_of(expect_sound_choice(task_file.parse(text).set))
+    == [[:sleep_would_not_help], [:spin_helps]]
 }
 
 test "nor if sleeping would be better overall, but would make a task fail" {
@@ -127,8 +92,8 @@ test "nor if sleeping would be better overall, but would make a task fail" {
     task a period 23 deadline 11: run 1, wait 8, run 2
     task b period 39 deadline 18: run 1, wait 4, run 6
     """
-  expect expect_sound_choice(task_file.parse(text).set).decisions
-    == [[:still_spins(:would_fail(0))], [:helps]]
+  expect reasons_of(expect_sound_choice(task_file.parse(text).set))
+    == [[:sleep_would_lose(0)], [:spin_helps]]
 }
 
 test "saves all of the task sets that spinning can save" {
@@ -159,9 +124,9 @@ test "no choice makes another task pass without losing one" (seed: Int) {
 }
 
 fn improved_singly(set: TaskSet) -> Choice {
-  var plan = with_cheap_spins(set)
-  decisions = improve(edit plan)
-  Choice { plan, decisions }
+  var choice = Choice(with_cheap_spins(set))
+  improve(edit choice)
+  choice
 }
 
 test "a combination only decides when single changes leave a task that it can save" (seed: Int) {
@@ -196,12 +161,12 @@ test "up to 16 open waits are combined, and the other waits don't count" {
 test "a requested wait spins though it gains nothing, and says so even if it's cheap or it helps" {
   cost = each(0, 1, 3)
   text = "spin adc\nsleep_cost {cost}\ntask a period 50: run 1, wait 3 adc, run 1"
-  expect decisions_for(text) == [[:requested]]
+  expect reasons_for(text) == [[:requested]]
 }
 
 test "a request doesn't lift the spin limit, but its device's short waits still spin" {
   text = "spin_limit 3\nspin adc\ntask a period 50: run 1, wait 1..4 adc, run 1, wait 3 adc, run 1"
-  expect decisions_for(text) == [[:sleeps(:too_long), :requested]]
+  expect reasons_for(text) == [[:long, :requested]]
 }
 
 test "a request is refused just for the waits that would make a task fail" {
@@ -210,11 +175,10 @@ test "a request is refused just for the waits that would make a task fail" {
     task a period 50: run 1, wait 6 adc, run 1, wait 2 adc, run 1
     task b period 50 deadline
     """
-  expect decisions_for("{tasks} 12: run 1") == [[:requested, :requested], []]
-  expect decisions_for("{tasks} 11: run 1") == [[:requested, :sleeps(:would_fail(1))], []]
-  expect decisions_for("{tasks} 6: run 1") == [[:sleeps(:would_fail(1)), :requested], []]
-  expect decisions_for("{tasks} 4: run 1")
-    == [[:sleeps(:would_fail(1)), :sleeps(:would_fail(1))], []]
+  expect reasons_for("{tasks} 12: run 1") == [[:requested, :requested], []]
+  expect reasons_for("{tasks} 11: run 1") == [[:requested, :spin_would_lose(1)], []]
+  expect reasons_for("{tasks} 6: run 1") == [[:spin_would_lose(1), :requested], []]
+  expect reasons_for("{tasks} 4: run 1") == [[:spin_would_lose(1), :spin_would_lose(1)], []]
 }
 
 test "a request doesn't lose a task that only passes because of the first choice" {
@@ -224,7 +188,7 @@ test "a request doesn't lose a task that only passes because of the first choice
     task a period 26 deadline 23: run 3, wait 12 camera, run 3
     task b period 53: run 4, wait 9, run 1, wait 6, run 3
     """
-  expect decisions_for(text) == [[:sleeps(:would_fail(1))], [:helps, :helps]]
+  expect reasons_for(text) == [[:spin_would_lose(1)], [:spin_helps, :spin_helps]]
 }
 
 test "a task's requests are granted together if neither fits alone, though another is refused" {
@@ -235,7 +199,7 @@ test "a task's requests are granted together if neither fits alone, though anoth
     spin camera
     spin valve
     """
-  expect decisions_for(text) == [[:sleeps(:would_fail(1))], [:requested, :requested], []]
+  expect reasons_for(text) == [[:spin_would_lose(1)], [:requested, :requested], []]
 }
 
 test "a request that was refused is granted once a later one has made room" {
@@ -246,7 +210,7 @@ test "a request that was refused is granted once a later one has made room" {
     spin adc
     spin gauge
     """
-  expect decisions_for(text) == [[:sleeps(:would_fail(2)), :requested], [:requested], []]
+  expect reasons_for(text) == [[:spin_would_lose(2), :requested], [:requested], []]
 }
 
 // Only one of a's waits can spin if b is to pass, and the first choice is the shorter one.
@@ -256,8 +220,8 @@ test "a request is granted if improving the other waits wins back the task that 
     task a period 19: run 3, wait 3 gauge, run 2, wait 5 adc, run 2
     task b period 16: run 3
     """
-  expect decisions_for(tasks) == [[:helps, :sleeps(:would_fail(1))], []]
-  expect decisions_for("{tasks}\nspin adc") == [[:sleeps(:would_fail(1)), :requested], []]
+  expect reasons_for(tasks) == [[:spin_helps, :spin_would_lose(1)], []]
+  expect reasons_for("{tasks}\nspin adc") == [[:spin_would_lose(1), :requested], []]
 }
 
 test "requests lose no task, and each reason is true of the final plan" (

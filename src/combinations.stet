@@ -12,14 +12,14 @@ import ./proofs/choices {
 import ./proofs/lighter { Analysis, is_lighter }
 import ./score { Score }
 import ./shortlist { may_be_all_safe }
-import ./task_set { Mode, PositiveTicks, Task, TaskSet, WaitKind, count_open_waits, max_open_waits }
+import ./task_set {
+  Mode, Place, PositiveTicks, Task, TaskSet, WaitKind, count_open_waits, max_open_waits,
+}
 
 // The combinations that start with some picks. A wait that's still undecided is none, and counts as
 // a sleep of no length. That's lighter than either mode, so none of them has a lower bound than
 // these.
 type Branch { picks: List<List<Mode?>>, loads: List<Load>, bounds: List<Bounds> }
-
-type Place { task: Int, wait: Int }
 
 // A combination that's the best so far, or ties with it.
 type Leader { branch: Branch, score: Score }

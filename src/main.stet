@@ -4,7 +4,8 @@
 import cli
 import io
 import system
-import ./chooser { Choice }
+import ./choice { Choice }
+import ./chooser
 import ./mistakes { Mistake }
 import ./priorities
 import ./proofs/choices { can_be_all_safe }

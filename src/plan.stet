@@ -282,12 +282,6 @@ pub proof fn safe_plan_is_safe_choice(plan: Plan) {
   prove Combination { modes: plan.modes, analysis }.is_safe_for(plan.set)
 }
 
-// What could be gained now could have been gained before.
-pub proof fn earlier_could_gain_too(plan: Plan, earlier: Plan) {
-  require plan.keeps_safe(earlier)
-  claim if plan.can_gain_a_task() { earlier.can_gain_a_task() }
-}
-
 pub proof fn safe_choice_is_a_gain(plan: Plan) {
   claim if can_be_all_safe(plan.set) { plan.is_all_safe() or plan.can_gain_a_task() }
 }

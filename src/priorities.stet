@@ -2,7 +2,8 @@
 part proofs/reordering
 
 import ./analysis { jittery_sources, punctual_sources, response_of }
-import ./chooser { Choice, choose }
+import ./choice { Choice }
+import ./chooser { choose }
 import ./orders {
   Order, all_orders, count_reversed_pairs, file_order, is_allowed, is_order, obeys, single_moves,
   slack_order,

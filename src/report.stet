@@ -1,9 +1,10 @@
 // Lays out the results as text.
 import unicode
-import ./chooser { Choice, Decision }
+import ./choice { Choice }
 import ./plan { Plan }
+import ./reasons { Reason, reason_for }
 import ./search { Finding }
-import ./task_set { Span, TaskSet, max_open_waits }
+import ./task_set { Place, Span, TaskSet, max_open_waits }
 
 pub fn render(choice: Choice, findings: [Finding]) -> Text {
   "Waits\n{waits_table(choice)}\nResponse times\n{bounds_table(choice.plan, findings)}"
@@ -22,7 +23,7 @@ fn waits_table(choice: Choice) -> Text {
         "{position + 1} {wait.device else ""}",
         span_cell(wait.length),
         choice.plan.modes[index][position].name,
-        reason(set, choice.decisions[index][position]),
+        wording(set, reason_for(choice, Place { task: index, wait: position })),
       ])
     }
   }
@@ -40,7 +41,7 @@ pub fn refusals(choice: Choice) -> List<Text> {
     for position, wait in task.waits {
       if not wait.is_spin_requested or choice.plan.modes[index][position] is :spin { continue }
       device = wait.device else panic("a request names a device")
-      why = reason(set, choice.decisions[index][position])
+      why = wording(set, reason_for(choice, Place { task: index, wait: position }))
       messages.push("task {task.name}, wait {position + 1}: {device} sleeps, since {why}")
     }
   }
@@ -48,17 +49,16 @@ pub fn refusals(choice: Choice) -> List<Text> {
   messages
 }
 
-fn reason(set: TaskSet, decision: Decision) -> Text {
-  match decision {
+fn wording(set: TaskSet, reason: Reason) -> Text {
+  match reason {
     :requested => "the file asks for it"
     :cheap => "it's no longer than a sleep costs"
-    :helps => "spinning improves the bounds"
-    :still_spins(:would_fail(task)) => "sleeping would make {set.tasks[task].name} fail"
-    :still_spins(:not_wanted) => "sleeping wouldn't improve the bounds overall"
-    :still_spins(:too_long) => panic("the spin limit can't refuse a sleep")
-    :sleeps(:too_long) => "it can outlast the spin limit"
-    :sleeps(:would_fail(task)) => "spinning would make {set.tasks[task].name} fail"
-    :sleeps(:not_wanted) => "spinning wouldn't improve the bounds overall"
+    :spin_helps => "spinning improves the bounds"
+    :sleep_would_not_help => "sleeping wouldn't improve the bounds overall"
+    :sleep_would_lose(task) => "sleeping would make {set.tasks[task].name} fail"
+    :long => "it can outlast the spin limit"
+    :spin_would_not_help => "spinning wouldn't improve the bounds overall"
+    :spin_would_lose(task) => "spinning would make {set.tasks[task].name} fail"
   }
 }
 

@@ -1,16 +1,16 @@
 import ./task_file
 
-fn wording(decision: Decision) -> Text {
-  reason(task_file.parse("task a period 9: run 1\ntask b period 9: run 1").set, decision)
+fn wording_of(reason: Reason) -> Text {
+  wording(task_file.parse("task a period 9: run 1\ntask b period 9: run 1").set, reason)
 }
 
-test wording {
-  :requested                   => "the file asks for it"
-  :cheap                       => "it's no longer than a sleep costs"
-  :helps                       => "spinning improves the bounds"
-  :still_spins(:would_fail(1)) => "sleeping would make b fail"
-  :still_spins(:not_wanted)    => "sleeping wouldn't improve the bounds overall"
-  :sleeps(:too_long)           => "it can outlast the spin limit"
-  :sleeps(:would_fail(0))      => "spinning would make a fail"
-  :sleeps(:not_wanted)         => "spinning wouldn't improve the bounds overall"
+test wording_of {
+  :requested            => "the file asks for it"
+  :cheap                => "it's no longer than a sleep costs"
+  :spin_helps           => "spinning improves the bounds"
+  :sleep_would_lose(1)  => "sleeping would make b fail"
+  :sleep_would_not_help => "sleeping wouldn't improve the bounds overall"
+  :long                 => "it can outlast the spin limit"
+  :spin_would_lose(0)   => "spinning would make a fail"
+  :spin_would_not_help  => "spinning wouldn't improve the bounds overall"
 }

@@ -11,6 +11,13 @@ pub fn Score.beats(self, other: Score, task_count: Int) -> Bool {
   (@failing, @unbounded, @pressure + task_count) <= (other.failing, other.unbounded, other.pressure)
 }
 
+pub type Comparison = better | tied | worse
+
+pub fn Score.compared_to(self, other: Score, task_count: Int) -> Comparison {
+  if @beats(other, task_count) { return :better }
+  if other.beats(self, task_count) { :worse } else { :tied }
+}
+
 pub fn Score.is_below(self, other: Score) -> Bool {
   (@failing, @unbounded, @pressure) < (other.failing, other.unbounded, other.pressure)
 }

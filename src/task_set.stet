@@ -37,6 +37,9 @@ pub data TaskSet {
   spin_limit: Ticks = max_ticks,  // the longest wait that may spin
 }
 
+// Where a wait is: its task's position in the set, and its own among that task's waits.
+pub data Place { task: Int, wait: Int }
+
 // An order lists the tasks' present positions, from its highest priority to its lowest.
 pub fn TaskSet.reordered(self, order: [Int]) -> TaskSet {
   claim result.is_reordering(self, order)
