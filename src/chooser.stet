@@ -36,7 +36,7 @@ fn first_choice(take set: TaskSet) -> Choice {
   claim terminates
 
   var choice = Choice(with_cheap_spins(set))
-  improve(edit choice)
+  improve(edit choice, pinned: Set())
   if best_gain(choice.plan) is some(best) { _ = choice.try_plan(best) }
   choice
 }
@@ -48,7 +48,7 @@ fn grant_requests(edit choice: Choice) {
   claim if spins_cheap_waits(old choice.plan) { spins_cheap_waits(choice.plan) }
 
   var trial = Choice(choice.plan.with_requested_spins())
-  improve(edit trial, keeps_requests: true)
+  improve(edit trial, pinned: trial.plan.set.requested_waits())
   if not choice.try_choice(trial) { grant_some_requests(edit choice) }
 }
 
@@ -62,7 +62,7 @@ fn grant_some_requests(edit choice: Choice) {
     decreases count_refused(choice.plan, choice.plan.modes.size)
 
     spec earlier = choice.plan
-    improve(edit choice, keeps_requests: true)
+    improve(edit choice, pinned: choice.plan.set.requested_waits())
     spec improved = choice.plan
     granted = with_more_granted(choice.plan)
     if granted.modes == choice.plan.modes { return }
@@ -111,15 +111,16 @@ fn try_task_requests(edit plan: Plan, task: Int) {
   }
 }
 
-// With `keeps_requests`, a spin that the file asks for isn't tried as a sleep.
-fn improve(edit choice: Choice, keeps_requests: Bool = false) {
+// Makes one improvement after another, until none is left. A pinned wait that spins goes on
+// spinning.
+fn improve(edit choice: Choice, pinned: Set<Place>) {
   claim choice.plan.keeps_safe(old choice.plan)
   claim if spins_cheap_waits(old choice.plan) { spins_cheap_waits(choice.plan) }
-  claim if keeps_requests { keeps_requested_spins(choice.plan, old choice.plan) }
+  claim keeps_spins(pinned, choice.plan, old choice.plan)
 
   loop {
     invariant if spins_cheap_waits(old choice.plan) { spins_cheap_waits(choice.plan) }
-    invariant if keeps_requests { keeps_requested_spins(choice.plan, old choice.plan) }
+    invariant keeps_spins(pinned, choice.plan, old choice.plan)
     decreases (rank(choice.plan).failing, rank(choice.plan).unbounded, rank(choice.plan).pressure)
 
     spec earlier = choice.plan
@@ -129,7 +130,7 @@ fn improve(edit choice: Choice, keeps_requests: Bool = false) {
       invariant choice.plan.keeps_safe(old choice.plan)
       invariant if spins_cheap_waits(old choice.plan) { spins_cheap_waits(choice.plan) }
 
-      improve_task(edit choice, task, keeps_requests)
+      improve_task(edit choice, task, pinned)
     }
 
     if choice.plan.modes == before { return }
@@ -163,19 +164,16 @@ fn modes_spinning(set: TaskSet, task: Int, spins: fn(WaitKind) -> Bool) -> List<
   set.tasks[task].waits.map(wait => if spins(set.kind_of(wait)) { Mode.spin } else { Mode.sleep })
 }
 
-fn improve_task(edit choice: Choice, task: Int, keeps_requests: Bool) {
+fn improve_task(edit choice: Choice, task: Int, pinned: Set<Place>) {
   claim is_same_or_better(choice.plan, old choice.plan)
   claim choice.plan.keeps_safe(old choice.plan)
-  claim if keeps_requests { keeps_requested_spins(choice.plan, old choice.plan) }
+  claim keeps_spins(pinned, choice.plan, old choice.plan)
 
   // A spin is tried again as a sleep, as later changes may have made it a bad bargain.
   for wait in 0..choice.plan.modes[task].size {
-    is_kept = keeps_requests
-      and choice.plan.is_requested(task, wait)
-      and choice.plan.modes[task][wait] is :spin
-    if choice.plan.kind_of(task, wait) is :open and not is_kept {
-      choice.try_switching(Place { task, wait })
-    }
+    place = Place { task, wait }
+    if choice.plan.modes[task][wait] is :spin and pinned.has(place) { continue }
+    if choice.plan.kind_of(task, wait) is :open { choice.try_switching(place) }
   }
 
   // A task's jitter only goes away with its last sleep, which single changes may never reach.
@@ -186,3 +184,12 @@ fn improve_task(edit choice: Choice, task: Int, keeps_requests: Bool) {
 }
 
 fn count_spins(modes: [Mode]) -> Int { modes.count(mode => mode is :spin) }
+
+// Each of these waits that spun in the earlier plan spins in this one.
+spec fn keeps_spins(waits: Set<Place>, plan: Plan, earlier: Plan) -> Bool {
+  plan.set == earlier.set and every task, modes in plan.modes {
+    every wait, mode in modes {
+      if waits.has(Place { task, wait }) and earlier.modes[task][wait] is :spin { mode is :spin }
+    }
+  }
+}

@@ -125,7 +125,7 @@ test "no choice makes another task pass without losing one" (seed: Int) {
 
 fn improved_singly(set: TaskSet) -> Choice {
   var choice = Choice(with_cheap_spins(set))
-  improve(edit choice)
+  improve(edit choice, pinned: Set())
   choice
 }
 

@@ -58,6 +58,23 @@ pub fn TaskSet.requests_spins(self) -> Bool {
   @tasks.any(task => task.waits.any(wait => wait.is_spin_requested))
 }
 
+pub fn TaskSet.requested_waits(self) -> Set<Place> {
+  claim every index, task in @tasks {
+    every at, wait in task.waits {
+      result.has(Place { task: index, wait: at }) == wait.is_spin_requested
+    }
+  }
+
+  var places = Set<Place>()
+  for index, task in @tasks {
+    for at, wait in task.waits {
+      if wait.is_spin_requested { places.add(Place { task: index, wait: at }) }
+    }
+  }
+
+  places
+}
+
 // One task has to have a higher priority than another. Both are positions in the file's order.
 pub data Keep { higher: Int, lower: Int }
 
