@@ -2,7 +2,7 @@
 //
 // Weighing a switch takes a whole analysis. The chooser ends by weighing every switch, and the
 // reasons need the same answers, so they're remembered until the plan changes.
-import ./plan { Plan, are_allowed_modes }
+import ./plan { Plan }
 import ./score { Comparison, Rank, rank_of }
 import ./task_set { Place }
 

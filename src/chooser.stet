@@ -37,6 +37,7 @@ fn first_choice(take set: TaskSet) -> Choice {
 
   var choice = Choice(with_cheap_spins(set))
   improve(edit choice, pinned: Set())
+  prove count_open_waits(choice.plan.set) == count_open_waits(old set)
   if best_gain(choice.plan) is some(best) { _ = choice.try_plan(best) }
   choice
 }
@@ -59,6 +60,7 @@ fn grant_some_requests(edit choice: Choice) {
 
   _ = choice.try_plan(with_more_granted(choice.plan))
   loop {
+    invariant if spins_cheap_waits(old choice.plan) { spins_cheap_waits(choice.plan) }
     decreases count_refused(choice.plan, choice.plan.modes.size)
 
     spec earlier = choice.plan
@@ -140,7 +142,7 @@ fn improve(edit choice: Choice, pinned: Set<Place>) {
 // Spinning through a cheap wait can't raise any bound, so it loses no task. It's done even where
 // it doesn't lower one yet, since it can take several changes before a task has a bound at all.
 fn with_cheap_spins(take set: TaskSet) -> Plan {
-  claim result.keeps_safe(Plan.all_sleeping(old set))
+  claim result.set == old set, result.keeps_safe(Plan.all_sleeping(old set))
   claim spins_cheap_waits(result)
 
   var plan = Plan.all_sleeping(set)
@@ -167,10 +169,13 @@ fn modes_spinning(set: TaskSet, task: Int, spins: fn(WaitKind) -> Bool) -> List<
 fn improve_task(edit choice: Choice, task: Int, pinned: Set<Place>) {
   claim is_same_or_better(choice.plan, old choice.plan)
   claim choice.plan.keeps_safe(old choice.plan)
+  claim if spins_cheap_waits(old choice.plan) { spins_cheap_waits(choice.plan) }
   claim keeps_spins(pinned, choice.plan, old choice.plan)
 
   // A spin is tried again as a sleep, as later changes may have made it a bad bargain.
   for wait in 0..choice.plan.modes[task].size {
+    invariant if spins_cheap_waits(old choice.plan) { spins_cheap_waits(choice.plan) }
+
     place = Place { task, wait }
     if choice.plan.modes[task][wait] is :spin and pinned.has(place) { continue }
     if choice.plan.kind_of(task, wait) is :open { choice.try_switching(place) }

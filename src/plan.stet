@@ -9,10 +9,10 @@ import ./proofs/lighter { Analysis, adds_cheap_spins, bounds_are_no_worse, cheap
 import ./proofs/segments { jobs_are_within_bounds }
 import ./schedule { State, is_done_within, is_possible }
 import ./score { Score }
-import ./task_set { Mode, Task, TaskSet, WaitKind }
+import ./task_set { Mode, TaskSet, WaitKind, keep_spin_limit }
 
 pub type Plan {
-  pub readonly set: Frozen<TaskSet>,  // shared, since a plan is made for each change that's tried
+  pub readonly set: Frozen<TaskSet>,     // shared, since each change that's tried makes a plan
   pub readonly modes: List<List<Mode>>,  // by task, and then by wait
   pub readonly bounds: List<Bounds>,
   loads: List<Load>,
@@ -138,20 +138,13 @@ pub proof fn no_job_outlasts_its_bound(plan: Plan, schedule: [List<State>], task
   }
 }
 
-// There's a mode for each of the task's waits, and no long one spins.
-pub spec fn are_allowed_modes(modes: [Mode], task: Task, spin_limit: Int) -> Bool {
-  modes.size == task.waits.size and every wait, mode in modes {
-    mode is :sleep or task.waits[wait].length.longest <= spin_limit
-  }
-}
-
-spec fn are_all_allowed(modes: [List<Mode>], set: TaskSet) -> Bool {
+spec fn all_keep_spin_limit(modes: [List<Mode>], set: TaskSet) -> Bool {
   modes.size == set.tasks.size
-    and every index, task in set.tasks { are_allowed_modes(modes[index], task, set.spin_limit) }
+    and every index, task in set.tasks { keep_spin_limit(modes[index], task, set) }
 }
 
 fn Plan.of(take set: Frozen<TaskSet>, take modes: List<List<Mode>>) -> Plan {
-  proved require are_all_allowed(modes, set)
+  proved require all_keep_spin_limit(modes, set)
   claim result.set == old set, result.modes == old modes
 
   loads = List.filled_by(modes.size, at => load_of(set.tasks[at], modes[at], set.sleep_cost))
@@ -209,8 +202,8 @@ pub fn Plan.is_requested(self, task: Int, wait: Int) -> Bool {
 // Returns a task's modes, with a spin for each wait that the file asks for, unless it's long.
 pub fn Plan.requested_modes(self, task: Int) -> List<Mode> {
   List.filled_by(@modes[task].size, wait => {
-    is_granted = @is_requested(task, wait) and @kind_of(task, wait) is not :long
-    if is_granted { Mode.spin } else { @modes[task][wait] }
+    spins = @is_requested(task, wait) and @kind_of(task, wait) is not :long
+    if spins { Mode.spin } else { @modes[task][wait] }
   })
 }
 
@@ -227,7 +220,7 @@ pub fn Plan.with_requested_spins(self) -> Plan {
 }
 
 pub fn Plan.with_modes(self, take modes: List<List<Mode>>) -> Plan {
-  proved require are_all_allowed(modes, @set)
+  proved require all_keep_spin_limit(modes, @set)
   claim result.set == @set, result.modes == old modes
   claim every choice: Combination {
     if choice.modes == old modes and choice.is_of(@set) {
@@ -244,7 +237,7 @@ pub fn Plan.with_modes(self, take modes: List<List<Mode>>) -> Plan {
 // Changes one task's modes. That's quicker than `with_modes`, since the other loads stay.
 pub fn Plan.with_task_modes(self, task: Int, take modes: List<Mode>) -> Plan {
   require 0 <= task < @modes.size
-  proved require are_allowed_modes(modes, @set.tasks[task], @set.spin_limit)
+  proved require keep_spin_limit(modes, @set.tasks[task], @set)
   claim result.set == @set, result.modes == @modes.with_item_at(task, old modes)
   spec is_cheap = adds_cheap_spins(old modes, @modes[task], @set.tasks[task], @set.sleep_cost)
   claim if is_cheap { result.keeps_safe(self) } by {

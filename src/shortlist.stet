@@ -6,7 +6,7 @@ import ./analysis { Load, is_load_of }
 import ./demands { Demand, may_meet_deadlines, meets_demands, stands_for }
 import ./proofs/choices { can_be_all_safe }
 import ./proofs/lighter { Analysis }
-import ./task_set { Mode, Task, TaskSet }
+import ./task_set { Mode, Task, TaskSet, keep_spin_limit }
 
 // Returns false only if no choice is safe. With too many open waits, it only takes a first look.
 pub fn may_be_all_safe(set: TaskSet) -> Bool {
@@ -25,12 +25,6 @@ spec data TaskChoice { modes: List<Mode>, load: Load }
 
 spec fn TaskChoice.is_of(self, task: Task, set: TaskSet) -> Bool {
   keep_spin_limit(@modes, task, set) and is_load_of(@load, task, @modes, set.sleep_cost)
-}
-
-spec fn keep_spin_limit(modes: [Mode], task: Task, set: TaskSet) -> Bool {
-  modes.size == task.waits.size and every wait, mode in modes {
-    mode is :sleep or task.waits[wait].length.longest <= set.spin_limit
-  }
 }
 
 // Returns a load for each number of open waits that could sleep, from none to all. Any choice of

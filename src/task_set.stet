@@ -61,7 +61,7 @@ pub fn TaskSet.requests_spins(self) -> Bool {
 pub fn TaskSet.requested_waits(self) -> Set<Place> {
   claim every index, task in @tasks {
     every at, wait in task.waits {
-      result.has(Place { task: index, wait: at }) == wait.is_spin_requested
+      if wait.is_spin_requested { result.has(Place { task: index, wait: at }) }
     }
   }
 
@@ -98,7 +98,13 @@ pub fn TaskSet.kind_of(self, wait: Wait) -> WaitKind {
   if longest > @spin_limit { :long } else if longest <= @sleep_cost { :cheap } else { :open }
 }
 
-// Claims spell out the comparisons, as this does, so that a slip in `kind_of` can't change them.
+// Specs spell out the comparisons, so that a slip in `kind_of` can't change them too.
+pub spec fn keep_spin_limit(modes: [Mode], task: Task, set: TaskSet) -> Bool {
+  modes.size == task.waits.size and every wait, mode in modes {
+    mode is :sleep or task.waits[wait].length.longest <= set.spin_limit
+  }
+}
+
 pub spec fn count_open_waits(set: TaskSet) -> Int {
   set.tasks.sum(task => {
     task.waits.count(wait => set.sleep_cost < wait.length.longest <= set.spin_limit)
