@@ -3,23 +3,24 @@
 // Weighing a switch takes a whole analysis. The chooser ends by weighing every switch, and the
 // reasons need the same answers, so they're remembered until the plan changes.
 import ./plan { Plan }
-import ./score { Comparison, Rank, rank_of }
+import ./score { Comparison, Rank, Score, rank_of }
 import ./task_set { Place }
 
 // How another plan differs from this one. `lost_task` is the first that only passes in this one.
 pub data Effect { lost_task: Int?, score: Comparison }
 
-pub type Choice { pub readonly plan: Plan, weighed: Map<Place, Effect> }
+pub type Choice { pub readonly plan: Plan, score: Score, weighed: Map<Place, Effect> }
   // What's remembered is never out of date.
+  claim @score.is_at(rank(@plan))
   claim every place, effect in @weighed {
-    is_switchable(@plan, place) and effect == effect_of(switched(@plan, place), @plan)
+    is_switchable(@plan, place) and effect == effect_of(switched(@plan, place), @plan, @score)
   }
   claim every method { @plan.keeps_safe(old @plan) }
 
 pub fn Choice.new(take plan: Plan) -> Choice {
   claim result.plan == old plan
 
-  Choice { plan, weighed: Map() }
+  Choice { score: plan.score(), plan, weighed: Map() }
 }
 
 pub spec fn is_switchable(plan: Plan, place: Place) -> Bool {
@@ -30,9 +31,9 @@ pub spec fn is_switchable(plan: Plan, place: Place) -> Bool {
 
 pub fn Choice.effect_of_switching(self, place: Place) -> Effect {
   proved require is_switchable(@plan, place)
-  claim result == effect_of(switched(@plan, place), @plan)
+  claim result == effect_of(switched(@plan, place), @plan, @score)
 
-  @weighed.get(place) else effect_of(switched(@plan, place), @plan)
+  @weighed.get(place) else effect_of(switched(@plan, place), @plan, @score)
 }
 
 // Switches the wait, if that improves the bounds and loses no task.
@@ -42,7 +43,7 @@ pub fn Choice.try_switching(edit self, place: Place) {
 
   if @weighed.has(place) { return }
   other = switched(@plan, place)
-  effect = effect_of(other, @plan)
+  effect = effect_of(other, @plan, @score)
   is_taken = effect.score is :better and @try_plan(other)
   if not is_taken { @weighed[place] = effect }
 }
@@ -53,7 +54,7 @@ pub fn Choice.try_improving(edit self, take other: Plan) {
   claim is_same_or_better(@plan, old @plan)
   claim @plan == old @plan or @plan == old other
 
-  if effect_of(other, @plan).score is :better { _ = @try_plan(other) }
+  if effect_of(other, @plan, @score).score is :better { _ = @try_plan(other) }
 }
 
 // Takes the other plan, unless that would make a task fail. Returns whether it did.
@@ -72,6 +73,7 @@ pub fn Choice.try_choice(edit self, take other: Choice) -> Bool {
   claim @plan == if result { old other.plan } else { old @plan }
 
   if not @plan.try_plan(take other.plan) { return false }
+  @score = other.score
   @weighed = take other.weighed
   true
 }
@@ -84,10 +86,11 @@ fn switched(plan: Plan, place: Place) -> Plan {
   plan.with_task_modes(place.task, modes)
 }
 
-fn effect_of(other: Plan, plan: Plan) -> Effect {
+// `score` is that of `plan`.
+fn effect_of(other: Plan, plan: Plan, score: Score) -> Effect {
   Effect {
     lost_task: plan.task_lost_by(other.bounds),
-    score: other.score().compared_to(plan.score(), plan.modes.size),
+    score: other.score().compared_to(score, plan.modes.size),
   }
 }
 
