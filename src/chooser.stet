@@ -5,9 +5,8 @@ part proofs/requests
 
 import ./choice { Choice, is_same_or_better, rank }
 import ./combinations { best_gain }
-import ./plan { Plan, safe_choice_is_a_gain, spins_cheap_waits, spins_cheap_waits_of }
+import ./plan { Plan, safe_choice_is_a_gain, spins_cheap_waits }
 import ./proofs/choices { can_be_all_safe }
-import ./proofs/lighter { adds_cheap_spins }
 import ./task_set { Mode, Place, TaskSet, WaitKind, count_open_waits }
 
 pub fn choose(take set: TaskSet) -> Choice {
@@ -146,19 +145,12 @@ fn with_cheap_spins(take set: TaskSet) -> Plan {
   claim spins_cheap_waits(result)
 
   var plan = Plan.all_sleeping(set)
-  for task in 0..plan.set.tasks.size {
-    // The higher tasks' cheap waits spin already, and the rest haven't been touched.
-    invariant every done in 0..task { spins_cheap_waits_of(plan, done) }
-    invariant every later in task..plan.modes.size {
-      every mode in plan.modes[later] { mode is :sleep }
-    }
+  modes = List.filled_by(plan.modes.size, task => {
+    modes_spinning(plan.set, task, kind => kind is :cheap)
+  })
 
-    modes = modes_spinning(plan.set, task, kind => kind is :cheap)
-    prove adds_cheap_spins(modes, plan.modes[task], plan.set.tasks[task], plan.set.sleep_cost)
-    if modes.has(:spin) { _ = plan.try_plan(plan.with_task_modes(task, modes)) }
-    prove spins_cheap_waits_of(plan, task)
-  }
-
+  prove plan.differs_by_cheap_spins(modes)
+  if modes != plan.modes { _ = plan.try_plan(plan.with_modes(modes)) }
   plan
 }
 

@@ -5,7 +5,7 @@
 // so it's the claims in chooser.stet that say that the choice as a whole loses none.
 import ./analysis { Bounds, Load, analyze, has_bound, is_analysis_of, is_load_of, load_of }
 import ./proofs/choices { Combination, can_be_all_safe, keeps_passing, lighter_loads_keep_passing }
-import ./proofs/lighter { Analysis, adds_cheap_spins, bounds_are_no_worse, cheap_spins_are_lighter }
+import ./proofs/lighter { Analysis, adds_cheap_spins, cheap_spins_are_lighter, is_lighter }
 import ./proofs/segments { jobs_are_within_bounds }
 import ./schedule { State, is_done_within, is_possible }
 import ./score { Score }
@@ -110,11 +110,17 @@ pub spec fn Plan.gains_a_task_by(self, all: [Bounds]) -> Bool {
   }
 }
 
+pub spec fn Plan.differs_by_cheap_spins(self, modes: [List<Mode>]) -> Bool {
+  modes.size == @modes.size and every task, row in modes {
+    adds_cheap_spins(row, @modes[task], @set.tasks[task], @set.sleep_cost)
+  }
+}
+
 pub spec fn spins_cheap_waits(plan: Plan) -> Bool {
   every task in 0..plan.modes.size { spins_cheap_waits_of(plan, task) }
 }
 
-pub spec fn spins_cheap_waits_of(plan: Plan, task: Int) -> Bool {
+spec fn spins_cheap_waits_of(plan: Plan, task: Int) -> Bool {
   require 0 <= task < plan.modes.size
 
   every wait, mode in plan.modes[task] {
@@ -222,6 +228,10 @@ pub fn Plan.with_requested_spins(self) -> Plan {
 pub fn Plan.with_modes(self, take modes: List<List<Mode>>) -> Plan {
   proved require all_keep_spin_limit(modes, @set)
   claim result.set == @set, result.modes == old modes
+  claim if @differs_by_cheap_spins(old modes) { result.keeps_safe(self) } by {
+    cheap_spins_fail_nobody(result, self)
+  }
+
   claim every choice: Combination {
     if choice.modes == old modes and choice.is_of(@set) {
       keeps_passing(result.bounds, choice.analysis.all, @set)
@@ -239,11 +249,6 @@ pub fn Plan.with_task_modes(self, task: Int, take modes: List<Mode>) -> Plan {
   require 0 <= task < @modes.size
   proved require keep_spin_limit(modes, @set.tasks[task], @set)
   claim result.set == @set, result.modes == @modes.with_item_at(task, old modes)
-  spec is_cheap = adds_cheap_spins(old modes, @modes[task], @set.tasks[task], @set.sleep_cost)
-  claim if is_cheap { result.keeps_safe(self) } by {
-    cheap_spins_fail_nobody(self, task, old modes, result.loads[task], result.bounds)
-  }
-
   claim if not result.keeps_safe(self) { @would_lose_a_task(task, old modes) } by {
     analysis = Analysis { loads: result.loads, all: result.bounds }
     prove Combination { modes: @modes.with_item_at(task, old modes), analysis }.is_of(@set)
@@ -279,27 +284,21 @@ pub proof fn safe_choice_is_a_gain(plan: Plan) {
   claim if can_be_all_safe(plan.set) { plan.is_all_safe() or plan.can_gain_a_task() }
 }
 
-proof fn cheap_spins_fail_nobody(plan: Plan, task: Int, modes: [Mode], load: Load, all: [Bounds]) {
-  require 0 <= task < plan.loads.size
+proof fn cheap_spins_fail_nobody(plan: Plan, earlier: Plan) {
+  require plan.set == earlier.set, earlier.differs_by_cheap_spins(plan.modes)
+  claim plan.keeps_safe(earlier)
 
-  spec loads = plan.loads.with_item_at(task, load)
-  spec cost = plan.set.sleep_cost
-
-  require adds_cheap_spins(modes, plan.modes[task], plan.set.tasks[task], cost)
-  require is_load_of(load, plan.set.tasks[task], modes, cost), is_analysis_of(all, loads)
-
-  claim every other, bounds in all {
-    if plan.is_safe(other) { bounds.meets(plan.set.tasks[other].deadline) }
-  } by {
+  prove every task, load in plan.loads { is_lighter(load, earlier.loads[task]) } by {
     cheap_spins_are_lighter(
       load,
-      plan.loads[task],
-      modes,
+      earlier.loads[task],
       plan.modes[task],
+      earlier.modes[task],
       plan.set.tasks[task],
-      cost,
+      plan.set.sleep_cost,
     )
-    heavy = Analysis { loads: plan.loads, all: plan.bounds }
-    bounds_are_no_worse(Analysis { loads, all }, heavy, other)
   }
+
+  heavy = Analysis { loads: earlier.loads, all: earlier.bounds }
+  lighter_loads_keep_passing(Analysis { loads: plan.loads, all: plan.bounds }, heavy, plan.set)
 }
