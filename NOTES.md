@@ -20,8 +20,6 @@
 These are the ones that neither SPEC.md nor README.md gives.
 
 ### Bad input
-- A run takes at least 1 tick, and a wait may take 0. A job, with a sleep cost for each of its waits,
-  can take at most 10^12 ticks.
 - A shared device is reported at the first task that names an earlier task's, and the message names
   that task's first such device. A mistake in the form of that line or an earlier one comes first.
 - A `keep` line that names no task or that the file's order breaks, or a `spin` line whose device no
@@ -34,18 +32,7 @@ These are the ones that neither SPEC.md nor README.md gives.
   the first.
 - `--task` or `--full` with `--order` is rejected before the file is read.
 
-### The bounds
-- A task spins at its own priority, so a more urgent task still gets in, and the device works on
-  meanwhile. The bounds don't hold for firmware that spins with preemption turned off.
-- Context switches are free, apart from the sleep cost, so their cost belongs in the runs.
-- A task that may overrun its period gets no bound, and nor does any below it, so it's never called
-  safe, however long its deadline. Nor is it always found to be late:
-  `period 10 deadline 100: run 11` only "may be late".
-
 ### The choice of waits
-- A change to an open wait that no `spin` line asks for has to improve, in this order: how many
-  tasks are safe, how many have a bound, and the sum of each bound divided by its deadline. So a
-  safe task may lose some of its margin.
 - A tie is no improvement. The sum of each bound divided by its deadline is rounded, so a gain below
   2^-59 per task may be missed. A combination of the open waits ties with the best if the best isn't
   an improvement on it, and sums that are exactly equal always tie.
@@ -60,11 +47,12 @@ These are the ones that neither SPEC.md nor README.md gives.
 
 ### The simulation
 - The sleep cost counts as running time, in the run after the sleep. A sleep of 0 ticks pays it too.
-- A preempted spin counts as ready time, and so does the time behind an earlier job of the same task.
+- A preempted spin counts as ready time, and so does the time behind an earlier job of the same
+  task.
 - A late job is never dropped.
 - A simulated run stops releasing jobs when the task that it's aimed at has none left, at twice that
-  task's period or deadline, whichever is longer, or at the budget or a million segments. Then it
-  finishes the jobs that are under way. If a limit stopped the printed timeline, the output says so.
+  task's period or deadline, whichever is longer, or at the limit on segments. Then it finishes the
+  jobs that are under way.
 
 ### The output
 - If several tasks tie as the most pressed for time, the lowest is shown. A task's timeline leaves

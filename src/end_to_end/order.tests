@@ -63,6 +63,17 @@ test "--order prints an order that works, and then says which spins are refused"
   })
 }
 
+// README.md gives this as a limit.
+test "--order doesn't look for an order that grants the spin lines" with scenarios {
+  a = "task a period 100: run 1, wait 10 adc, run 1\n"
+  b = "task b period 100 deadline 10: run 2\n"
+  with_tool(() => {
+    run = ordering("{a}{b}spin adc")
+    expect run.exit_code == 4 and run.stdout == "{a}{b}spin adc"
+    expect run_command("--segments 20", input: "{b}{a}spin adc").exit_code == 0
+  })
+}
+
 // There are too many open waits to try every combination, and single changes miss that b's have to
 // spin.
 test "--order counts the spins that the file asks for when it judges an order" with scenarios {

@@ -46,6 +46,23 @@ test "a late task decides the exit code, and the refused waits are still named" 
   })
 }
 
+// README.md gives this as a limit.
+test "a spin line can be refused although a safe choice grants it" with scenarios {
+  input = """
+    sleep_cost 1
+    task a period 59: run 3, wait 2 gauge, run 3, wait 5 adc, run 3
+    task b period 23: run 1, wait 4 valve, run 3
+    task c period 76: run 2, wait 3, run 1
+    spin adc
+    """
+  with_tool(() => {
+    run = run_command("--segments 20", input: input)
+    expect run.exit_code == 4
+    expect run.stderr == "midway: task a, wait 2: adc sleeps, since spinning would make b fail\n"
+    expect run_command("--segments 20", input: "{input}\nspin valve").exit_code == 0
+  })
+}
+
 // Checks the exit code and the messages against the two tables.
 pub fn expect_true_ending(run: CommandResult, input: Str) {
   refusals = refusals_in(run.stdout, input)
