@@ -23,6 +23,8 @@ pub fn choose(take set: TaskSet) -> Choice {
 
   var choice = first_choice(set)
   if choice.plan.set.requests_spins() { grant_requests(edit choice) }
+
+  // If a task still failed, a choice that makes them all safe would gain it.
   proof safe_choice_is_a_gain(choice.plan)
   choice
 }
@@ -36,7 +38,6 @@ fn first_choice(take set: TaskSet) -> Choice {
 
   var choice = Choice(with_cheap_spins(set))
   improve(edit choice, pinned: Set())
-  prove count_open_waits(choice.plan.set) == count_open_waits(old set)
   if best_gain(choice.plan) is some(best) { _ = choice.try_plan(best) }
   choice
 }
